@@ -1,0 +1,36 @@
+// What each key does.
+import extra/term_ui as ui
+import extra/tui { Key }
+import ./app { App }
+
+// How many tiles the cursor moves while Shift is held.
+const stride = 5
+
+data Direction { arrow: Key, letter: Char, capital: Char, right: Int, down: Int }
+
+const directions = [
+  Direction { arrow: :left, letter: 'h', capital: 'H', right: -1, down: 0 },
+  Direction { arrow: :down, letter: 'j', capital: 'J', right: 0, down: 1 },
+  Direction { arrow: :up, letter: 'k', capital: 'K', right: 0, down: -1 },
+  Direction { arrow: :right, letter: 'l', capital: 'L', right: 1, down: 0 },
+]
+
+pub fn handle(edit app: App) {
+  handle_moves(edit app)
+  if is_typed('w') { app.lay(:wall) }
+  if is_typed('s') { app.lay(:shelf) }
+  if is_typed('a') { app.lay(:shallows) }
+  if is_typed('x') { app.lay(:deep) }
+  if is_typed('q') { ui.quit() }
+}
+
+fn handle_moves(edit app: App) {
+  for way in directions {
+    if ui.is_pressed(way.arrow) or is_typed(way.letter) { app.move_cursor(way.right, way.down) }
+    if ui.is_pressed(way.arrow, mods: :shift) or is_typed(way.capital) {
+      app.move_cursor(way.right * stride, way.down * stride)
+    }
+  }
+}
+
+fn is_typed(char: Char) -> Bool { ui.is_pressed(:char(char)) }

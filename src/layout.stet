@@ -1,0 +1,45 @@
+// What stands in the pond, tile by tile. The pond is the same size on every terminal, so that a
+// challenge is the same for every student.
+
+pub const width = 60
+pub const height = 40
+
+pub type Column = Int where 0 <= it < width
+pub type Row = Int where 0 <= it < height
+
+// The position of a tile, counted from the top left.
+pub data Spot { x: Column, y: Row }
+
+// Returns the spot that's this far away, or the nearest one to it that's in the pond.
+pub fn Spot.moved(self, right: Int, down: Int) -> Spot {
+  Spot { x: (@x + right).clamp(0, width - 1), y: (@y + down).clamp(0, height - 1) }
+}
+
+pub table Floor | depth_mm: Int | title: Str {
+  deep          | 16            | "deep water"
+  shelf         | 9             | "shelf"
+  shallows      | 4             | "shallows"
+  wall          | 0             | "wall"
+}
+
+pub data Tile { floor: Floor = :deep }
+
+pub type Layout { tiles: List<Tile> } where tiles.size == width * height
+
+// Returns deep water with nothing in it.
+pub fn Layout.new() -> Layout { Layout { tiles: List.filled(width * height, Tile {}) } }
+
+pub fn Layout.at(self, spot: Spot) -> Tile { @tiles[spot.y * width + spot.x] }
+
+pub fn Layout.set(edit self, spot: Spot, tile: Tile) {
+  claim every other: Spot {
+    @at(other) == if other == spot { tile } else { (old self).at(other) }
+  }
+
+  @tiles[spot.y * width + spot.x] = tile
+}
+
+test "a move stops at the pond's edge" {
+  expect Spot { x: 1, y: 38 }.moved(-5, 5) == Spot { x: 0, y: 39 }
+  expect Spot { x: 1, y: 38 }.moved(5, -5) == Spot { x: 6, y: 33 }
+}
