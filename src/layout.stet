@@ -15,14 +15,26 @@ pub fn Spot.moved(self, right: Int, down: Int) -> Spot {
   Spot { x: (@x + right).clamp(0, width - 1), y: (@y + down).clamp(0, height - 1) }
 }
 
-pub table Floor | depth_mm: Int | title: Str {
-  deep          | 16            | "deep water"
-  shelf         | 9             | "shelf"
-  shallows      | 4             | "shallows"
-  wall          | 0             | "wall"
+pub table Floor | depth_mm: Int | speed: Int | title: Str {
+  deep          | 16            | 4          | "deep water"
+  shelf         | 9             | 3          | "shelf"
+  shallows      | 4             | 2          | "shallows"
+  wall          | 0             | 0          | "wall"
 }
 
-pub data Tile { floor: Floor = :deep }
+// The speed of a ripple in shallow water goes as the square root of the depth.
+claim every floor: Floor {
+  floor.speed >= 0 and floor.speed * floor.speed == floor.depth_mm
+}
+
+// How many quarters of a cycle a dipper is behind the motor.
+pub type Lag = Int where 0 <= it < 4
+
+// A point makes rings, and a row of bar tiles makes straight ripples.
+pub type Dipper = point(Lag) | bar
+
+pub data Tile { floor: Floor = :deep, dipper: Dipper? = none }
+  where floor is not :wall or dipper is none
 
 pub type Layout { tiles: List<Tile> } where tiles.size == width * height
 

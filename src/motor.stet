@@ -1,0 +1,56 @@
+// The one motor that drives every dipper, and so sets the length of a cycle.
+import math { tau }
+import ./layout { Dipper }
+
+pub const steps_per_second = 60
+
+// Taps in ten seconds. Slower ripples would be too long for the pond, and in the shallows quicker
+// ones would be too short to see.
+pub type Rhythm = Int where 8 <= it <= 25
+
+// The motor turns by its rhythm in each step, so this much turning is one cycle.
+pub const full_turn = 10 * steps_per_second
+
+type Angle = Int where 0 <= it < full_turn
+
+const sine_scale = 1000
+
+const sines: List<Int> = List.filled_by(full_turn, angle => {
+  (F64(sine_scale) * (tau * F64(angle) / F64(full_turn)).sin()).round().to_int() else panic("NaN")
+})
+
+// How far a dipper raises the water beneath it in one step, at most, in nanometers. A bar's ripples
+// don't thin out as they go, so it needs far less.
+const point_strength = 3_000_000
+const bar_strength = 300_000
+
+pub data Motor { rhythm: Rhythm = 15, is_running: Bool = true, angle: Angle = 0 }
+
+pub fn Motor.turn(edit self) {
+  if @is_running { @angle = (@angle + @rhythm) % full_turn }
+}
+
+// Returns how far this dipper raises the water beneath it in this step, in nanometers.
+pub fn Motor.push(self, dipper: Dipper) -> Int {
+  if not @is_running { return 0 }
+  (strength, lag) = match dipper {
+    :point(quarters) => (point_strength, quarters * full_turn / 4)
+    :bar => (bar_strength, 0)
+  }
+
+  strength * sines[(@angle - lag).floor_mod(full_turn)] / sine_scale
+}
+
+test "at a rhythm of 15, the motor makes three turns in two seconds" {
+  var motor = Motor { rhythm: 15 }, turns = 0
+  for _ in 0..2 * steps_per_second {
+    motor.turn()
+    if motor.angle == 0 { turns += 1 }
+  }
+
+  expect turns == 3
+}
+
+test "a dipper that lags by half a cycle does the opposite" (motor: Motor) {
+  expect motor.push(:point(2)) == -motor.push(:point(0))
+}

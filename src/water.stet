@@ -1,0 +1,158 @@
+// The surface of the water, and how it moves in one step of time.
+//
+// This solves the linear shallow-water equations on a grid of cells, with four to a tile. A
+// difference in level between two cells starts a flow across the side that they share, and the
+// flows then change the levels. It works in integers, so a challenge goes the same way on every
+// machine.
+import ./layout { Layout, Spot, Tile }
+import ./motor { Motor }
+
+// Levels are in nanometers above the level of still water.
+pub const per_millimeter = 1_000_000
+
+// The number of cells along a tile's side.
+pub const detail = 2
+
+// A beach that's out of sight surrounds the pond and soaks up the ripples that leave. Each tile at
+// the pond's edge carries on across it, so that nothing gets around the end of a wall.
+const beach = 10
+const columns = layout.width * detail + 2 * beach
+const rows = layout.height * detail + 2 * beach
+
+// A floor's speed is in eighths of a cell for each step.
+const speed_scale = 8
+
+// Each step keeps so many 4096ths of a level or a flow. These tables have an entry for the middle
+// of each cell, and then one for its far side.
+const keep_scale = 4096
+const keep_across = keep_table(columns)
+const keep_down = keep_table(rows)
+
+fn keep_table(cells: Int) -> List<Int> {
+  friction = 6
+  loss_at_rim = 2000
+  List.filled_by(cells * 2, half => {
+    ashore = max(max(beach * 2 - 1 - half, half + 1 - (cells - beach) * 2), 0)
+    keep_scale - friction - loss_at_rim * ashore * ashore / (4 * beach * beach)
+  })
+}
+
+// The level is kept in two parts, by which way the water came, so that the beach can damp just the
+// motion toward it. That's a "perfectly matched layer", which reflects next to nothing.
+//
+// A flow is divided by the wave speed, which makes the water's energy the sum of the squares of the
+// levels and flows whatever the depth. So laying a shelf under a ripple doesn't add any.
+data Cell { level_across: Int = 0, level_down: Int = 0, flow_right: Int = 0, flow_down: Int = 0 }
+
+fn Cell.level(self) -> Int { @level_across + @level_down }
+
+pub type Water { cells: List<List<Cell>> }
+  where cells.size == rows and cells.all(row => row.size == columns)
+
+pub fn Water.still() -> Water {
+  Water { cells: List.filled(rows, List.filled(columns, Cell {})) }
+}
+
+// Returns the level of a cell, counted from the top left of the pond itself.
+pub fn Water.cell_level(self, x: Int, y: Int) -> Int {
+  require 0 <= x < layout.width * detail, 0 <= y < layout.height * detail
+
+  @cells[y + beach][x + beach].level()
+}
+
+// Returns the level of something that floats on this tile.
+pub fn Water.level_at(self, spot: Spot) -> Int {
+  (x, y) = (spot.x * detail, spot.y * detail)
+  upper = @cell_level(x, y) + @cell_level(x + 1, y)
+  lower = @cell_level(x, y + 1) + @cell_level(x + 1, y + 1)
+  (upper + lower) / 4
+}
+
+// Returns the water one step later.
+pub fn Water.stepped(self, pond: Layout, motor: Motor) -> Water {
+  flowing = Water {
+    cells: List.filled_by(rows, y => List.filled_by(columns, x => @with_new_flows(pond, x, y))),
+  }
+
+  Water {
+    cells: List.filled_by(rows, y => {
+      List.filled_by(columns, x => flowing.with_new_level(pond, motor, x, y))
+    }),
+  }
+}
+
+fn Water.with_new_flows(self, pond: Layout, x: Int, y: Int) -> Cell {
+  cell = @cells[y][x]
+  right = speed_between(pond, x, y, x + 1, y)
+  down = speed_between(pond, x, y, x, y + 1)
+  flow_right = if right == 0 {
+    0
+  } else {
+    advanced(
+      cell.flow_right,
+      right * (cell.level() - @cells[y][x + 1].level()),
+      keep_across[x * 2 + 1],
+    )
+  }
+
+  flow_down = if down == 0 {
+    0
+  } else {
+    advanced(cell.flow_down, down * (cell.level() - @cells[y + 1][x].level()), keep_down[y * 2 + 1])
+  }
+
+  Cell { ..cell, flow_right, flow_down }
+}
+
+fn Water.with_new_level(self, pond: Layout, motor: Motor, x: Int, y: Int) -> Cell {
+  tile = pond.at(spot_of(x, y))
+  if tile.floor is :wall { return Cell {} }
+
+  cell = @cells[y][x]
+  across = @carried_right(pond, x - 1, y) - @carried_right(pond, x, y)
+  down = @carried_down(pond, x, y - 1) - @carried_down(pond, x, y)
+  half_push = if tile.dipper is some(dipper) and not is_beach(x, y) {
+    motor.push(dipper) / 2
+  } else {
+    0
+  }
+
+  Cell {
+    ..cell,
+    level_across: advanced(cell.level_across + half_push, across, keep_across[x * 2]),
+    level_down: advanced(cell.level_down + half_push, down, keep_down[y * 2]),
+  }
+}
+
+fn Water.carried_right(self, pond: Layout, x: Int, y: Int) -> Int {
+  speed = speed_between(pond, x, y, x + 1, y)
+  if speed == 0 { 0 } else { speed * @cells[y][x].flow_right }
+}
+
+fn Water.carried_down(self, pond: Layout, x: Int, y: Int) -> Int {
+  speed = speed_between(pond, x, y, x, y + 1)
+  if speed == 0 { 0 } else { speed * @cells[y][x].flow_down }
+}
+
+// Rounding toward zero lets the last of a ripple die away completely.
+fn advanced(value: Int, change: Int, keep: Int) -> Int {
+  (value * speed_scale + change) * keep / (speed_scale * keep_scale)
+}
+
+// Returns the wave speed across the side between a cell and the next one to its right or below it.
+// The shallower of them sets it, so it's 0 beside a wall. It's also 0 at the rim of the beach.
+fn speed_between(pond: Layout, x: Int, y: Int, next_x: Int, next_y: Int) -> Int {
+  if x < 0 or y < 0 or next_x >= columns or next_y >= rows { return 0 }
+  min(pond.at(spot_of(x, y)).floor.speed, pond.at(spot_of(next_x, next_y)).floor.speed)
+}
+
+fn spot_of(x: Int, y: Int) -> Spot {
+  Spot {
+    x: (x - beach).clamp(0, layout.width * detail - 1) / detail,
+    y: (y - beach).clamp(0, layout.height * detail - 1) / detail,
+  }
+}
+
+fn is_beach(x: Int, y: Int) -> Bool {
+  x < beach or x >= columns - beach or y < beach or y >= rows - beach
+}

@@ -1,0 +1,145 @@
+// These tests measure the water as a physics class would, and compare it with the textbook.
+import ./layout { Dipper, Floor }
+
+type Trough { pond: Layout, water: Water = Water.still(), motor: Motor = Motor {} }
+
+fn Trough.run(edit self, steps: Int) {
+  for _ in 0..steps {
+    @water = @water.stepped(@pond, @motor)
+    @motor.turn()
+  }
+}
+
+fn Trough.level(self, x: Int, y: Int) -> Int { @water.level_at(Spot { x, y }) }
+
+// Returns the greatest height of each tile in this row during one cycle.
+fn Trough.heights(edit self, y: Int) -> List<Int> {
+  var heights = List.filled(layout.width, 0)
+  for _ in 0..motor.full_turn / @motor.rhythm {
+    @run(1)
+    for x in 0..layout.width { heights[x] = max(heights[x], @level(x, y).abs()) }
+  }
+
+  heights
+}
+
+// Runs until the first crest has reached this tile, and returns how many steps that took.
+fn Trough.steps_to_crest(edit self, x: Int, y: Int) -> Int {
+  var steps = 0
+  loop {
+    before = @level(x, y)
+    @run(1)
+    steps += 1
+    if before > per_millimeter / 10 and @level(x, y) < before { return steps }
+  }
+}
+
+fn pond_of(tile: fn(Int, Int) -> Tile) -> Layout {
+  var pond = Layout.new()
+  for y in 0..layout.height {
+    for x in 0..layout.width { pond.set(Spot { x, y }, tile(x, y)) }
+  }
+
+  pond
+}
+
+fn dipper_if(is_here: Bool, dipper: Dipper) -> Dipper? {
+  if is_here { dipper } else { none }
+}
+
+test "a crest's speed goes as the square root of the depth that it's over" {
+  floor = each(Floor.deep, :shelf, :shallows)
+  pond = pond_of((x, _) => {
+    Tile { floor: if x < 25 { :deep } else { floor }, dipper: dipper_if(x == 1, :bar) }
+  })
+
+  var trough = Trough { pond, motor: Motor { rhythm: 10 } }
+  _ = trough.steps_to_crest(4, 20)
+  over_deep_water = trough.steps_to_crest(19, 20)
+  _ = trough.steps_to_crest(30, 20)
+  over_the_floor = trough.steps_to_crest(45, 20)
+
+  // In 16 mm of water, a crest covers 15 tiles in a second.
+  expect (over_deep_water - 60).abs() <= 2
+  expect (F64(over_the_floor) / 60.0 / (16.0 / F64(floor.depth_mm)).sqrt() - 1.0).abs() < 0.04
+}
+
+test "rings thin out as the square root of the distance, with no echo from the pond's edge" {
+  pond = pond_of((x, y) => Tile { dipper: dipper_if(x == 10 and y == 20, :point(0)) })
+  var trough = Trough { pond, motor: Motor { rhythm: each(8, 20) } }
+  trough.run(600)
+  heights = trough.heights(20)
+
+  // An echo would make some tiles rougher than their neighbors. Friction takes 0.6% a tile.
+  for x in 20..layout.width {
+    expected = F64(heights[20]) * (10.0 / F64(x - 10)).sqrt() * (0.994).powi(x - 20)
+    expect (F64(heights[x]) / expected - 1.0).abs() < 0.06
+  }
+}
+
+test "two dippers cancel halfway between them if they're opposed, and add if they're in step" {
+  lag = each(0, 2)
+  pond = pond_of((x, y) => {
+    Tile {
+      dipper: dipper_if(x == 10 and y == 14, :point(0))
+        else dipper_if(x == 10 and y == 26, :point(lag)),
+    }
+  })
+
+  var trough = Trough { pond }
+  trough.run(300)
+  height = trough.heights(20)[30]
+  expect if lag == 0 { height > per_millimeter / 2 } else { height < per_millimeter / 100 }
+}
+
+test "a wall reflects ripples, and makes a calm line a quarter of a wavelength from it" {
+  pond = pond_of((x, _) => {
+    Tile { floor: if x == 30 { :wall } else { :deep }, dipper: dipper_if(x == 5, :bar) }
+  })
+
+  // The wavelength is 10 tiles.
+  var trough = Trough { pond, motor: Motor { rhythm: 15 } }
+  trough.run(300)
+  heights = trough.heights(20)
+  expect heights[27] * 5 < heights[29] and heights[27] * 5 < heights[25]
+}
+
+test "nothing crosses a wall from edge to edge, even a slanted one, until it has a gap" {
+  has_gap = each(false, true)
+  pond = pond_of((x, y) => {
+    is_wall = x == y + 10 and not (has_gap and y == 20)
+    Tile { floor: if is_wall { :wall } else { :deep }, dipper: dipper_if(x == 0, :bar) }
+  })
+
+  var trough = Trough { pond }
+  trough.run(400)
+  for y in 0..layout.height {
+    is_still = every x in y + 11..layout.width { trough.level(x, y) == 0 }
+    expect is_still == not has_gap
+  }
+}
+
+fn Water.largest_level(self) -> Int {
+  @cells.flat_map(row => row.map(cell => cell.level().abs())).max() else panic("there are no cells")
+}
+
+test "a closed tank that's full of dippers stays bounded as its floor changes, and then settles" {
+  set_time_limit(120s)
+  ponds = [Floor.deep, :shallows].map(floor => pond_of((x, y) => {
+    is_rim = x == 0 or y == 0 or x == layout.width - 1 or y == layout.height - 1
+    if is_rim { Tile { floor: :wall } } else { Tile { floor, dipper: :point(x / 5 % 2 * 2) } }
+  }))
+
+  // The dippers are in stripes of half a wavelength, so that the tank resonates.
+  var trough = Trough { pond: ponds[0] }
+  for round in 0..150 {
+    trough.pond = ponds[if round < 50 { 0 } else { round % 2 }]
+    trough.run(10)
+    expect trough.water.largest_level() < 3000 * per_millimeter
+  }
+
+  stirred = trough.water.largest_level()
+  trough.motor.is_running = false
+  trough.run(2000)
+  expect trough.water.largest_level() * 10 < stirred
+}
