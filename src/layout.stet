@@ -15,6 +15,9 @@ pub fn Spot.moved(self, right: Int, down: Int) -> Spot {
   Spot { x: (@x + right).clamp(0, width - 1), y: (@y + down).clamp(0, height - 1) }
 }
 
+// Two tiles touch if they share a side. Water doesn't pass between tiles that only share a corner.
+pub spec fn touches(a: Spot, b: Spot) -> Bool { (a.x - b.x).abs() + (a.y - b.y).abs() == 1 }
+
 pub table Floor | depth_mm: Int | speed: Int | title: Str {
   deep          | 16            | 4          | "deep water"
   shelf         | 9             | 3          | "shelf"
@@ -49,6 +52,16 @@ pub fn Layout.set(edit self, spot: Spot, tile: Tile) {
   }
 
   @tiles[spot.y * width + spot.x] = tile
+}
+
+// Whether an unbroken wall parts these tiles from the rest of the pond. It may end at the pond's
+// edge.
+pub spec fn Layout.walls_off(self, region: Set<Spot>) -> Bool {
+  every inside in region {
+    every beside: Spot {
+      if touches(inside, beside) { region.has(beside) or @at(beside).floor is :wall }
+    }
+  }
 }
 
 test "a move stops at the pond's edge" {

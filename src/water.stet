@@ -4,6 +4,8 @@
 // difference in level between two cells starts a flow across the side that they share, and the
 // flows then change the levels. It works in integers, so a challenge goes the same way on every
 // machine.
+part walls
+
 import ./layout { Layout, Spot, Tile }
 import ./motor { Motor }
 
@@ -70,18 +72,29 @@ pub fn Water.level_at(self, spot: Spot) -> Int {
 
 // Returns the water one step later.
 pub fn Water.stepped(self, pond: Layout, motor: Motor) -> Water {
-  flowing = Water {
-    cells: List.filled_by(rows, y => List.filled_by(columns, x => @with_new_flows(pond, x, y))),
+  @with_new_flows(pond).with_new_levels(pond, motor)
+}
+
+fn Water.with_new_flows(self, pond: Layout) -> Water {
+  claim every y in 0..rows {
+    every x in 0..columns { result.cells[y][x] == @flowed(pond, x, y) }
+  }
+
+  Water { cells: List.filled_by(rows, y => List.filled_by(columns, x => @flowed(pond, x, y))) }
+}
+
+fn Water.with_new_levels(self, pond: Layout, motor: Motor) -> Water {
+  claim every y in 0..rows {
+    every x in 0..columns { result.cells[y][x] == @filled(pond, motor, x, y) }
   }
 
   Water {
-    cells: List.filled_by(rows, y => {
-      List.filled_by(columns, x => flowing.with_new_level(pond, motor, x, y))
-    }),
+    cells: List.filled_by(rows, y => List.filled_by(columns, x => @filled(pond, motor, x, y))),
   }
 }
 
-fn Water.with_new_flows(self, pond: Layout, x: Int, y: Int) -> Cell {
+// Returns this cell once the slope of the surface has changed its flows.
+fn Water.flowed(self, pond: Layout, x: Int, y: Int) -> Cell {
   cell = @cells[y][x]
   right = speed_between(pond, x, y, x + 1, y)
   down = speed_between(pond, x, y, x, y + 1)
@@ -104,7 +117,8 @@ fn Water.with_new_flows(self, pond: Layout, x: Int, y: Int) -> Cell {
   Cell { ..cell, flow_right, flow_down }
 }
 
-fn Water.with_new_level(self, pond: Layout, motor: Motor, x: Int, y: Int) -> Cell {
+// Returns this cell once the flows and any dipper have changed its level.
+fn Water.filled(self, pond: Layout, motor: Motor, x: Int, y: Int) -> Cell {
   tile = pond.at(spot_of(x, y))
   if tile.floor is :wall { return Cell {} }
 
