@@ -1,10 +1,35 @@
 // The state of the interface, and what the user can do to it. It knows nothing about the screen.
-import ./layout { Floor, Layout, Spot, Tile }
+import ./layout { Layout, Piece, Spot, Tile }
+import ./motor { Rhythm }
+import ./tank { Tank }
+import ./water { Water }
 
-pub data App { layout: Layout, cursor: Spot = Spot { x: 30, y: 20 } }
+pub const frames_per_second = 20
+const steps_per_frame = motor.steps_per_second / frames_per_second
 
-pub fn App.new() -> App { App { layout: Layout.new() } }
+pub data App { tank: Tank, cursor: Spot = Spot { x: 30, y: 20 }, is_paused: Bool = false }
+
+pub fn App.new() -> App {
+  var pond = Layout.new()
+  pond.set(Spot { x: 12, y: 20 }, Tile { dipper: :point(0) })
+  App { tank: Tank.new(pond, 15) }
+}
+
+pub fn App.advance_frame(edit self) {
+  for _ in 0..steps_per_frame { @tank.step() }
+}
 
 pub fn App.move_cursor(edit self, right: Int, down: Int) { @cursor = @cursor.moved(right, down) }
 
-pub fn App.lay(edit self, floor: Floor) { @layout.set(@cursor, Tile { floor }) }
+pub fn App.lay(edit self, piece: Piece) {
+  @tank.layout.set(@cursor, @tank.layout.at(@cursor).after(piece))
+}
+
+// The rhythm stays as it is at either end of its range.
+pub fn App.change_rhythm(edit self, change: Int) {
+  if Rhythm.of(@tank.motor.rhythm + change) is some(rhythm) { @tank.motor.rhythm = rhythm }
+}
+
+pub fn App.switch_motor(edit self) { @tank.motor.is_running = not @tank.motor.is_running }
+
+pub fn App.still_the_water(edit self) { @tank.water = Water.still() }

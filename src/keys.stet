@@ -20,7 +20,15 @@ pub fn handle(edit app: App) {
   if is_typed('w') { app.lay(:wall) }
   if is_typed('s') { app.lay(:shelf) }
   if is_typed('a') { app.lay(:shallows) }
-  if is_typed('x') { app.lay(:deep) }
+  if is_typed('d') { app.lay(:dipper) }
+  if is_typed('b') { app.lay(:bar) }
+  if is_typed('x') { app.lay(:nothing) }
+  if is_typed('+') or is_typed('=') { app.change_rhythm(1) }
+  if is_typed('-') { app.change_rhythm(-1) }
+  if is_typed('m') { app.switch_motor() }
+  if is_typed('r') { app.still_the_water() }
+  if is_typed('p') { app.is_paused = not app.is_paused }
+  if app.is_paused and is_typed('.') { app.advance_frame() }
   if is_typed('q') { ui.quit() }
 }
 

@@ -39,6 +39,24 @@ pub type Dipper = point(Lag) | bar
 pub data Tile { floor: Floor = :deep, dipper: Dipper? = none }
   where floor is not :wall or dipper is none
 
+// What the user can lay on a tile. Laying nothing clears it.
+pub type Piece = wall | shelf | shallows | dipper | bar | nothing
+
+// Returns this tile once the piece is laid on it. A dipper takes the place of a wall but stands on
+// a shelf, and laying one on another makes it lag by a further quarter of a cycle.
+pub fn Tile.after(self, piece: Piece) -> Tile {
+  footing = if @floor is :wall { Floor.deep } else { @floor }
+  lag = if @dipper is some(:point(quarters)) { (quarters + 1) % 4 } else { 0 }
+  match piece {
+    :wall => Tile { floor: :wall }
+    :shelf => Tile { floor: :shelf, dipper: @dipper }
+    :shallows => Tile { floor: :shallows, dipper: @dipper }
+    :dipper => Tile { floor: footing, dipper: :point(lag) }
+    :bar => Tile { floor: footing, dipper: :bar }
+    :nothing => Tile {}
+  }
+}
+
 pub type Layout { tiles: List<Tile> } where tiles.size == width * height
 
 // Returns deep water with nothing in it.
@@ -67,4 +85,16 @@ pub spec fn Layout.walls_off(self, region: Set<Spot>) -> Bool {
 test "a move stops at the pond's edge" {
   expect Spot { x: 1, y: 38 }.moved(-5, 5) == Spot { x: 0, y: 39 }
   expect Spot { x: 1, y: 38 }.moved(5, -5) == Spot { x: 6, y: 33 }
+}
+
+test "a wall and a dipper replace each other, and a dipper shares its tile with a shelf" {
+  expect Tile { dipper: :bar }.after(:wall) == Tile { floor: :wall }
+  expect Tile { floor: :wall }.after(:bar) == Tile { dipper: :bar }
+  expect Tile {}.after(:shelf).after(:dipper) == Tile { floor: :shelf, dipper: :point(0) }
+  expect Tile {}.after(:dipper).after(:shelf) == Tile { floor: :shelf, dipper: :point(0) }
+  expect Tile { floor: :shelf, dipper: :bar }.after(:nothing) == Tile {}
+}
+
+test "a dipper's lag goes round to none" {
+  expect Tile { dipper: :point(3) }.after(:dipper) == Tile { dipper: :point(0) }
 }

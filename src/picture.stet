@@ -2,7 +2,8 @@
 // them about square.
 import extra/tui { Color, Frame, Style }
 import ./app { App }
-import ./layout { Floor, Spot }
+import ./layout { Dipper, Floor, Spot }
+import ./water
 
 // The picture's size in pixels.
 pub data Zoom { width: Int, height: Int } where width >= layout.width and height >= layout.height
@@ -22,7 +23,12 @@ fn Zoom.spot_at(self, x: Int, y: Int) -> Spot {
   Spot { x: x * layout.width / @width, y: y * layout.height / @height }
 }
 
-type Pixel = floor(Floor) | cursor
+// How bright the water is, from the deepest trough to the highest crest. With only this many
+// shades, calm water doesn't have to be sent to the terminal again in every frame.
+const max_shade = 16
+type Shade = Int where -max_shade <= it <= max_shade
+
+type Pixel = water(Floor, Shade) | wall | dipper(Dipper) | cursor
 
 pub fn draw(edit frame: Frame, app: App, zoom: Zoom) {
   for row in 0..zoom.rows() {
@@ -36,15 +42,65 @@ pub fn draw(edit frame: Frame, app: App, zoom: Zoom) {
 
 fn pixel_at(app: App, zoom: Zoom, x: Int, y: Int) -> Pixel {
   spot = zoom.spot_at(x, y)
-  if spot == app.cursor { :cursor } else { :floor(app.layout.at(spot).floor) }
+  tile = app.tank.layout.at(spot)
+  if spot == app.cursor { return :cursor }
+  if tile.dipper is some(dipper) { return :dipper(dipper) }
+  if tile.floor is :wall { return :wall }
+
+  cell_x = x * layout.width * water.detail / zoom.width
+  cell_y = y * layout.height * water.detail / zoom.height
+  :water(tile.floor, shade_of(app.tank.water.cell_level(cell_x, cell_y)))
 }
 
-table color_of(pixel: Pixel) -> Color {
-  :floor(:deep)     => :rgb(20, 80, 150)
-  :floor(:shelf)    => :rgb(25, 120, 140)
-  :floor(:shallows) => :rgb(80, 145, 110)
-  :floor(:wall)     => :rgb(190, 110, 70)
-  :cursor           => :rgb(255, 60, 200)
+// The scale flattens toward its ends, so that faint ripples and tall ones can both be seen.
+fn shade_of(level: Int) -> Shade {
+  half_bright = water.per_millimeter * 4 / 10
+  (max_shade + 1) * level / (level.abs() + half_bright)
+}
+
+fn color_of(pixel: Pixel) -> Color {
+  match pixel {
+    :water(floor, shade) => shaded(hue_of(floor), shade)
+    :wall => :rgb(185, 105, 65)
+    :dipper(:point(lag)) => lag_colors[lag]
+    :dipper(:bar) => lag_colors[0]
+    :cursor => :rgb(255, 60, 200)
+  }
+}
+
+const lag_colors: [Color; 4] = [
+  :rgb(255, 220, 0),
+  :rgb(255, 145, 0),
+  :rgb(255, 45, 45),
+  :rgb(170, 90, 255),
+]
+
+type Rgb = (u8, u8, u8)
+
+// Each floor has a hue of its own, so that a shelf shows through the ripples.
+data Hue { trough: Rgb, still: Rgb, crest: Rgb }
+
+table hue_of(floor: Floor) -> Hue {
+  :deep or :wall => Hue { trough: (2, 10, 50), still: (25, 95, 180), crest: (215, 240, 255) }
+  :shelf         => Hue { trough: (0, 45, 45), still: (15, 145, 140), crest: (190, 255, 230) }
+  :shallows      => Hue { trough: (30, 50, 5), still: (120, 160, 70), crest: (250, 255, 175) }
+}
+
+fn shaded(hue: Hue, shade: Shade) -> Color {
+  mixed(hue.still, if shade < 0 { hue.trough } else { hue.crest }, shade.abs(), max_shade)
+}
+
+// Returns the color that's so many parts of the way from one to the other.
+fn mixed(from: Rgb, to: Rgb, parts: Int, whole: Int) -> Color {
+  :rgb(
+    between(from.0, to.0, parts, whole),
+    between(from.1, to.1, parts, whole),
+    between(from.2, to.2, parts, whole),
+  )
+}
+
+fn between(from: Int, to: Int, parts: Int, whole: Int) -> u8 {
+  u8(from + (to - from) * parts / whole)
 }
 
 test Zoom.fitting {

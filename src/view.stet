@@ -1,14 +1,17 @@
 // The screen: a heading, the pond with a panel beside it, a status line and a reminder of the keys.
 import extra/term_ui as ui
 import extra/tui { Run, Style }
-import ./app { App }
+import ./app { App, frames_per_second }
 import ./keys
+import ./layout { Tile }
 import ./picture { Zoom }
 
 const min_panel_columns = 20
 
 // The heading, the status line and two rows of keys.
 const text_rows = 4
+
+const warning = Style { color: :yellow, bold: true }
 
 // This runs again after every key or timer, so change the state only inside a handler, such as
 // `if ui.is_pressed(…)` or `if ui.every(…)`.
@@ -17,23 +20,51 @@ pub fn show(edit app: App) {
     zoom = Zoom.fitting(columns - min_panel_columns, rows - text_rows)
       else return ui.text("The pond needs a terminal of at least 80 by 24. Enlarge it, or press q.")
 
-    ui.label(" Ripple Pond", style: Style { bold: true })
+    heading(app)
     ui.row(height: :fixed(zoom.rows()), () => {
       ui.canvas(width: :fixed(zoom.width), (edit frame) => picture.draw(edit frame, app, zoom))
     })
 
     status_line(app)
-    key_row([("arrows", "move"), ("w", "wall"), ("s", "shelf"), ("a", "shallows"), ("x", "erase")])
-    key_row([("q", "quit")])
+    key_row([
+      ("arrows", "move"),
+      ("w", "wall"),
+      ("s", "shelf"),
+      ("a", "shallows"),
+      ("d", "dipper"),
+      ("b", "bar"),
+      ("x", "erase"),
+    ])
+    key_row([("+-", "rhythm"), ("m", "motor"), ("p", "pause"), ("q", "quit")])
+    if not app.is_paused and ui.every("frame", 1s / frames_per_second) { app.advance_frame() }
   })
 
   keys.handle(edit app)
 }
 
+fn heading(app: App) {
+  motor = app.tank.motor
+  ui.row(gap: 2, padding: (1, 0), () => {
+    ui.label("Ripple Pond", style: Style { bold: true }, width: :fill)
+    if app.is_paused { ui.label("Paused", style: warning) }
+    if not motor.is_running { ui.label("Motor off", style: warning) }
+    ui.label("{motor.rhythm / 10}.{motor.rhythm % 10} Hz")
+  })
+}
+
 fn status_line(app: App) {
-  floor = app.layout.at(app.cursor).floor
-  depth = if floor is :wall { "" } else { ", {floor.depth_mm} mm" }
-  ui.label(" {app.cursor.x},{app.cursor.y}: {floor.title}{depth}")
+  ui.label(" {app.cursor.x},{app.cursor.y}: {describe(app.tank.layout.at(app.cursor))}")
+}
+
+fn describe(tile: Tile) -> Text {
+  if tile.floor is :wall { return tile.floor.title }
+  floor = "{tile.floor.title}, {tile.floor.depth_mm} mm"
+  match tile.dipper {
+    none => floor
+    some(:bar) => "bar in {floor}"
+    some(:point(0)) => "dipper in {floor}"
+    some(:point(lag)) => "dipper, {lag}/4 of a cycle late, in {floor}"
+  }
 }
 
 fn key_row(entries: [(Str, Str)]) {

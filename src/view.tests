@@ -1,5 +1,6 @@
 // A Session runs the view with no terminal.
 import ./layout { Spot }
+import ./water
 
 type Screen { app: App, session: ui.Session }
 
@@ -13,6 +14,19 @@ fn Screen.press(edit self, typed: Str) -> ignorable Text {
   @session.render((edit provider) => with ui.View = edit provider { show(edit @app) }).text()
 }
 
+// Lets this much time pass, a frame at a time.
+fn Screen.wait(edit self, time: Duration) -> ignorable Text {
+  var text = @press("")
+  for _ in 0..time.ms() * frames_per_second / 1000 {
+    @session.advance(1s / frames_per_second)
+    text = @press("")
+  }
+
+  text
+}
+
+fn Screen.level(self, x: Int, y: Int) -> Int { @app.tank.water.level_at(Spot { x, y }) }
+
 test "the cursor moves by arrows or letters, and further with Shift" {
   var screen = Screen.new()
   expect screen.press("\x1b[C\x1b[Bll").contains("33,21: deep water, 16 mm")
@@ -25,7 +39,7 @@ test "walls and shelves are laid and erased at the cursor" {
   expect screen.press("ls").contains("31,20: shelf, 9 mm")
   expect screen.press("a").contains("31,20: shallows, 4 mm")
   expect screen.press("x").contains("31,20: deep water")
-  expect screen.app.layout.at(Spot { x: 30, y: 20 }).floor == :wall
+  expect screen.app.tank.layout.at(Spot { x: 30, y: 20 }).floor == :wall
 }
 
 test "a terminal that's too small says so, and can still quit" {
@@ -33,4 +47,37 @@ test "a terminal that's too small says so, and can still quit" {
   expect screen.press("").contains("at least 80 by 24")
   screen.press("q")
   expect screen.session.has_quit()
+}
+
+test "ripples spread by themselves, until the pond is paused" {
+  var screen = Screen.new()
+  screen.wait(1s)
+  before = screen.level(20, 20)
+  expect before != 0 and screen.level(55, 20) == 0
+  expect screen.press("p").contains("Paused")
+  screen.wait(1s)
+  expect screen.level(20, 20) == before
+  screen.press(".")
+  expect screen.level(20, 20) != before
+}
+
+test "stilled water stays still while the motor is off" {
+  var screen = Screen.new()
+  screen.wait(500ms)
+  expect screen.press("mr").contains("Motor off")
+  screen.wait(500ms)
+  expect screen.app.tank.water == water.Water.still()
+}
+
+test "the rhythm changes by tenths, within its range" {
+  var screen = Screen.new()
+  expect screen.press("++-").contains("1.6 Hz")
+  expect screen.press("+".repeat(20)).contains("2.5 Hz")
+  expect screen.press("-".repeat(20)).contains("0.8 Hz")
+}
+
+test "a second d makes a dipper lag" {
+  var screen = Screen.new()
+  expect screen.press("d").contains("dipper in deep water")
+  expect screen.press("dd").contains("dipper, 2/4 of a cycle late")
 }
