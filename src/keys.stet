@@ -17,6 +17,9 @@ const directions = [
 
 pub fn handle(edit app: App) {
   handle_moves(edit app)
+  if is_typed(' ') { app.toggle_mark() }
+  if ui.is_pressed(:escape) { app.mark = none }
+  if app.mark is not none and ui.is_pressed(:tab) { app.shape = app.shape.next() }
   if is_typed('w') { app.lay(:wall) }
   if is_typed('s') { app.lay(:shelf) }
   if is_typed('a') { app.lay(:shallows) }

@@ -72,6 +72,10 @@ pub fn Layout.set(edit self, spot: Spot, tile: Tile) {
   @tiles[spot.y * width + spot.x] = tile
 }
 
+pub fn Layout.lay(edit self, piece: Piece, spots: [Spot]) {
+  for spot in spots { @set(spot, @at(spot).after(piece)) }
+}
+
 // Whether an unbroken wall parts these tiles from the rest of the pond. It may end at the pond's
 // edge.
 pub spec fn Layout.walls_off(self, region: Set<Spot>) -> Bool {

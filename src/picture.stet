@@ -28,22 +28,24 @@ fn Zoom.spot_at(self, x: Int, y: Int) -> Spot {
 const max_shade = 16
 type Shade = Int where -max_shade <= it <= max_shade
 
-type Pixel = water(Floor, Shade) | wall | dipper(Dipper) | cursor
+type Pixel = water(Floor, Shade) | wall | dipper(Dipper) | selected | cursor
 
 pub fn draw(edit frame: Frame, app: App, zoom: Zoom) {
+  selection = Set.of(app.selection())
   for row in 0..zoom.rows() {
     for x in 0..zoom.width {
-      upper = pixel_at(app, zoom, x, row * 2)
-      lower = pixel_at(app, zoom, x, row * 2 + 1)
+      upper = pixel_at(app, selection, zoom, x, row * 2)
+      lower = pixel_at(app, selection, zoom, x, row * 2 + 1)
       frame.put(x, row, "▀", Style { color: color_of(upper), background: color_of(lower) })
     }
   }
 }
 
-fn pixel_at(app: App, zoom: Zoom, x: Int, y: Int) -> Pixel {
+fn pixel_at(app: App, selection: Set<Spot>, zoom: Zoom, x: Int, y: Int) -> Pixel {
   spot = zoom.spot_at(x, y)
   tile = app.tank.layout.at(spot)
   if spot == app.cursor { return :cursor }
+  if selection.has(spot) { return :selected }
   if tile.dipper is some(dipper) { return :dipper(dipper) }
   if tile.floor is :wall { return :wall }
 
@@ -64,6 +66,7 @@ fn color_of(pixel: Pixel) -> Color {
     :wall => :rgb(185, 105, 65)
     :dipper(:point(lag)) => lag_colors[lag]
     :dipper(:bar) => lag_colors[0]
+    :selected => :rgb(165, 85, 170)
     :cursor => :rgb(255, 60, 200)
   }
 }

@@ -35,7 +35,7 @@ pub fn show(edit app: App) {
       ("b", "bar"),
       ("x", "erase"),
     ])
-    key_row([("+-", "rhythm"), ("m", "motor"), ("p", "pause"), ("q", "quit")])
+    key_row([("space", "mark"), ("+-", "rhythm"), ("m", "motor"), ("p", "pause"), ("q", "quit")])
     if not app.is_paused and ui.every("frame", 1s / frames_per_second) { app.advance_frame() }
   })
 
@@ -53,6 +53,13 @@ fn heading(app: App) {
 }
 
 fn status_line(app: App) {
+  if app.mark is not none {
+    tiles = app.selection().size.with_noun("tile", "tiles")
+    return ui.label(
+      " Marked {app.shape.name}, {tiles}. A piece's key lays it, and Tab changes its shape."
+    )
+  }
+
   ui.label(" {app.cursor.x},{app.cursor.y}: {describe(app.tank.layout.at(app.cursor))}")
 }
 

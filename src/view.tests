@@ -81,3 +81,20 @@ test "a second d makes a dipper lag" {
   expect screen.press("d").contains("dipper in deep water")
   expect screen.press("dd").contains("dipper, 2/4 of a cycle late")
 }
+
+test "a wall is laid from the mark to the cursor, and a gap is cut in it" {
+  var screen = Screen.new()
+  expect screen.press(" JJ").contains("Marked line, 11 tiles")
+  screen.press("wKx")
+  for y in 0..40 {
+    is_wall = screen.app.tank.layout.at(Spot { x: 30, y }).floor is :wall
+    expect is_wall == (20 <= y <= 30 and y != 25)
+  }
+}
+
+test "Tab changes the marked shape, and Esc drops it" {
+  var screen = Screen.new()
+  expect screen.press(" lljj\t").contains("Marked box, 9 tiles")
+  expect screen.press("\t").contains("Marked wedge, 6 tiles")
+  expect not screen.press("\x1b").contains("Marked")
+}
