@@ -1,4 +1,5 @@
 // The state of the interface, and what the user can do to it. It knows nothing about the screen.
+import ./cork { Cork }
 import ./layout { Layout, Piece, Spot, Tile }
 import ./motor { Rhythm }
 import ./stroke { Shape, Stroke }
@@ -10,11 +11,14 @@ const steps_per_frame = motor.steps_per_second / frames_per_second
 
 pub data App {
   tank: Tank,
+  corks: List<Cork> = [],
   cursor: Spot = Spot { x: 30, y: 20 },
   // While there's a mark, a piece is laid in `shape`, from the mark to the cursor.
   mark: Spot? = none,
   shape: Shape = :line,
   is_paused: Bool = false,
+  // A message for the status line, which lasts until the next key.
+  notice: Text? = none,
 }
 
 pub fn App.new() -> App {
@@ -24,7 +28,10 @@ pub fn App.new() -> App {
 }
 
 pub fn App.advance_frame(edit self) {
-  for _ in 0..steps_per_frame { @tank.step() }
+  for _ in 0..steps_per_frame {
+    @tank.step()
+    for edit cork in @corks { cork.ride(@tank.water) }
+  }
 }
 
 pub fn App.move_cursor(edit self, right: Int, down: Int) { @cursor = @cursor.moved(right, down) }
@@ -39,8 +46,30 @@ pub fn App.selection(self) -> List<Spot> {
 }
 
 pub fn App.lay(edit self, piece: Piece) {
-  @tank.layout.lay(piece, @selection())
+  spots = @selection()
+  @tank.layout.lay(piece, spots)
+  if piece is :wall | :nothing { @corks.retain(cork => not spots.has(cork.spot)) }
   @mark = none
+}
+
+pub fn App.toggle_cork(edit self) {
+  if @corks.find_where(cork => cork.spot == @cursor) is some(index) {
+    @corks.remove(index)
+  } else if @tank.layout.at(@cursor).floor is :wall {
+    @notice = "A cork can't float on a wall."
+  } else {
+    @corks.push(Cork.new(@cursor))
+  }
+}
+
+// Returns the positions in `corks` of up to so many that are nearest the cursor, in order.
+pub fn App.nearest_corks(self, count: Size) -> List<Int> {
+  by_distance = List.filled_by(@corks.size, index => index).sorted_by(index => {
+    spot = @corks[index].spot
+    (spot.x - @cursor.x).pow(2) + (spot.y - @cursor.y).pow(2)
+  })
+
+  by_distance.first_items(count).sorted()
 }
 
 // The rhythm stays as it is at either end of its range.

@@ -16,6 +16,11 @@ const directions = [
 ]
 
 pub fn handle(edit app: App) {
+  ui.intercept_keys(_ => {
+    app.notice = none
+    false
+  })
+
   handle_moves(edit app)
   if is_typed(' ') { app.toggle_mark() }
   if ui.is_pressed(:escape) { app.mark = none }
@@ -26,6 +31,7 @@ pub fn handle(edit app: App) {
   if is_typed('d') { app.lay(:dipper) }
   if is_typed('b') { app.lay(:bar) }
   if is_typed('x') { app.lay(:nothing) }
+  if is_typed('c') { app.toggle_cork() }
   if is_typed('+') or is_typed('=') { app.change_rhythm(1) }
   if is_typed('-') { app.change_rhythm(-1) }
   if is_typed('m') { app.switch_motor() }

@@ -23,6 +23,11 @@ fn Zoom.spot_at(self, x: Int, y: Int) -> Spot {
   Spot { x: x * layout.width / @width, y: y * layout.height / @height }
 }
 
+// Returns the column and row of the character that shows the tile's top left corner.
+fn Zoom.character_at(self, spot: Spot) -> (Int, Int) {
+  ((spot.x * @width).ceil_div(layout.width), (spot.y * @height).ceil_div(layout.height) / 2)
+}
+
 // How bright the water is, from the deepest trough to the highest crest. With only this many
 // shades, calm water doesn't have to be sent to the terminal again in every frame.
 const max_shade = 16
@@ -39,6 +44,27 @@ pub fn draw(edit frame: Frame, app: App, zoom: Zoom) {
       frame.put(x, row, "▀", Style { color: color_of(upper), background: color_of(lower) })
     }
   }
+
+  for index, cork in app.corks {
+    draw_float(
+      edit frame,
+      app,
+      zoom,
+      cork.spot,
+      if index < 9 { "{index + 1}" } else { "o" },
+      cork_color,
+    )
+  }
+}
+
+const cork_color = Color.rgb(240, 205, 140)
+
+// Something that floats takes up a whole character, which has the cursor's color while it hides it.
+fn draw_float(edit frame: Frame, app: App, zoom: Zoom, spot: Spot, symbol: Str, color: Color) {
+  (x, row) = zoom.character_at(spot)
+  hides_cursor = zoom.character_at(app.cursor) == (x, row)
+  background = if hides_cursor { color_of(:cursor) } else { color }
+  frame.put(x, row, symbol, Style { color: :rgb(0, 0, 0), background, bold: true })
 }
 
 fn pixel_at(app: App, selection: Set<Spot>, zoom: Zoom, x: Int, y: Int) -> Pixel {

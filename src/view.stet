@@ -4,6 +4,7 @@ import extra/tui { Run, Style }
 import ./app { App, frames_per_second }
 import ./keys
 import ./layout { Tile }
+import ./panel
 import ./picture { Zoom }
 
 const min_panel_columns = 20
@@ -23,6 +24,7 @@ pub fn show(edit app: App) {
     heading(app)
     ui.row(height: :fixed(zoom.rows()), () => {
       ui.canvas(width: :fixed(zoom.width), (edit frame) => picture.draw(edit frame, app, zoom))
+      panel.show(app)
     })
 
     status_line(app)
@@ -35,7 +37,14 @@ pub fn show(edit app: App) {
       ("b", "bar"),
       ("x", "erase"),
     ])
-    key_row([("space", "mark"), ("+-", "rhythm"), ("m", "motor"), ("p", "pause"), ("q", "quit")])
+    key_row([
+      ("space", "mark"),
+      ("c", "cork"),
+      ("+-", "rhythm"),
+      ("m", "motor"),
+      ("p", "pause"),
+      ("q", "quit"),
+    ])
     if not app.is_paused and ui.every("frame", 1s / frames_per_second) { app.advance_frame() }
   })
 
@@ -53,6 +62,7 @@ fn heading(app: App) {
 }
 
 fn status_line(app: App) {
+  if app.notice is some(notice) { return ui.label(" {notice}", style: warning) }
   if app.mark is not none {
     tiles = app.selection().size.with_noun("tile", "tiles")
     return ui.label(

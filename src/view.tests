@@ -98,3 +98,27 @@ test "Tab changes the marked shape, and Esc drops it" {
   expect screen.press("\t").contains("Marked wedge, 6 tiles")
   expect not screen.press("\x1b").contains("Marked")
 }
+
+test "a cork graphs the water beneath it, and c picks it up again" {
+  var screen = Screen.new()
+  screen.press("HHcLLLLLLLc")
+  text = screen.wait(1s)
+  expect screen.app.corks[0].levels.last() == screen.level(20, 20)
+  expect screen.app.corks[0].motion() > water.per_millimeter / 2
+  expect text.lines().any(line => line.contains("Cork 2") and line.contains("±0.00 mm"))
+  expect not screen.press("c").contains("Cork 2")
+}
+
+test "a cork and a wall never share a tile" {
+  var screen = Screen.new()
+  expect not screen.press("cw").contains("Cork 1")
+  expect screen.press("c").contains("can't float on a wall")
+  expect screen.press("l").contains("31,20: deep water")
+}
+
+test "if there's no room for every graph, the corks near the cursor have one" {
+  var screen = Screen.new()
+  text = screen.press("cl".repeat(12))
+  expect text.contains("123456789ooo") and text.contains("Cork 12") and not text.contains("Cork 2")
+  expect screen.press("HHH").contains("Cork 2")
+}
