@@ -1,5 +1,6 @@
 // The state of the interface, and what the user can do to it. It knows nothing about the screen.
 import ./cork { Cork }
+import ./exposure { Exposure }
 import ./layout { Layout, Piece, Spot, Tile }
 import ./motor { Rhythm }
 import ./stroke { Shape, Stroke }
@@ -12,6 +13,9 @@ const steps_per_frame = motor.steps_per_second / frames_per_second
 pub data App {
   tank: Tank,
   corks: List<Cork> = [],
+  // This is kept up while it's hidden, so that it's ready to be shown.
+  exposure: Exposure = Exposure.blank(),
+  shows_exposure: Bool = false,
   cursor: Spot = Spot { x: 30, y: 20 },
   // While there's a mark, a piece is laid in `shape`, from the mark to the cursor.
   mark: Spot? = none,
@@ -32,6 +36,8 @@ pub fn App.advance_frame(edit self) {
     @tank.step()
     for edit cork in @corks { cork.ride(@tank.water) }
   }
+
+  @exposure.add_frame(@tank.water)
 }
 
 pub fn App.move_cursor(edit self, right: Int, down: Int) { @cursor = @cursor.moved(right, down) }
@@ -79,4 +85,7 @@ pub fn App.change_rhythm(edit self, change: Int) {
 
 pub fn App.switch_motor(edit self) { @tank.motor.is_running = not @tank.motor.is_running }
 
-pub fn App.still_the_water(edit self) { @tank.water = Water.still() }
+pub fn App.still_the_water(edit self) {
+  @tank.water = Water.still()
+  @exposure = Exposure.blank()
+}

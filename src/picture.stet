@@ -77,13 +77,25 @@ fn pixel_at(app: App, selection: Set<Spot>, zoom: Zoom, x: Int, y: Int) -> Pixel
 
   cell_x = x * layout.width * water.detail / zoom.width
   cell_y = y * layout.height * water.detail / zoom.height
-  :water(tile.floor, shade_of(app.tank.water.cell_level(cell_x, cell_y)))
+  shade = if app.shows_exposure {
+    exposed_shade(app.exposure.roughness(cell_x, cell_y))
+  } else {
+    shade_of(app.tank.water.cell_level(cell_x, cell_y))
+  }
+
+  :water(tile.floor, shade)
 }
 
 // The scale flattens toward its ends, so that faint ripples and tall ones can both be seen.
 fn shade_of(level: Int) -> Shade {
   half_bright = water.per_millimeter * 4 / 10
   (max_shade + 1) * level / (level.abs() + half_bright)
+}
+
+// A long exposure uses the same shades, from the darkest for still water.
+fn exposed_shade(roughness: Int) -> Shade {
+  half_bright = water.per_millimeter * 3 / 10
+  (2 * max_shade + 1) * roughness / (roughness + half_bright) - max_shade
 }
 
 fn color_of(pixel: Pixel) -> Color {

@@ -42,6 +42,7 @@ pub fn show(edit app: App) {
       ("c", "cork"),
       ("+-", "rhythm"),
       ("m", "motor"),
+      ("e", "exposure"),
       ("p", "pause"),
       ("q", "quit"),
     ])
@@ -55,6 +56,7 @@ fn heading(app: App) {
   motor = app.tank.motor
   ui.row(gap: 2, padding: (1, 0), () => {
     ui.label("Ripple Pond", style: Style { bold: true }, width: :fill)
+    if app.shows_exposure { ui.label("Long exposure: dark is calm") }
     if app.is_paused { ui.label("Paused", style: warning) }
     if not motor.is_running { ui.label("Motor off", style: warning) }
     ui.label("{motor.rhythm / 10}.{motor.rhythm % 10} Hz")

@@ -122,3 +122,11 @@ test "if there's no room for every graph, the corks near the cursor have one" {
   expect text.contains("123456789ooo") and text.contains("Cork 12") and not text.contains("Cork 2")
   expect screen.press("HHH").contains("Cork 2")
 }
+
+test "e switches to the long exposure, which is already developed" {
+  var screen = Screen.new()
+  screen.wait(1s)
+  expect screen.press("e").contains("Long exposure")
+  expect screen.app.exposure.roughness(30, 40) > 0
+  expect not screen.press("e").contains("Long exposure")
+}
