@@ -18,6 +18,26 @@ pub fn Spot.moved(self, right: Int, down: Int) -> Spot {
 // Two tiles touch if they share a side. Water doesn't pass between tiles that only share a corner.
 pub spec fn touches(a: Spot, b: Spot) -> Bool { (a.x - b.x).abs() + (a.y - b.y).abs() == 1 }
 
+pub fn Spot.neighbors(self) -> List<Spot> {
+  claim every other: Spot { result.has(other) == touches(self, other) }
+
+  var spots = List<Spot>()
+  if @x > 0 { spots.push(Spot { x: @x - 1, y: @y }) }
+  if @x < width - 1 { spots.push(Spot { x: @x + 1, y: @y }) }
+  if @y > 0 { spots.push(Spot { x: @x, y: @y - 1 }) }
+  if @y < height - 1 { spots.push(Spot { x: @x, y: @y + 1 }) }
+  spots
+}
+
+// Returns every spot in the pond, row by row.
+pub fn all_spots() -> List<Spot> {
+  claim every spot: Spot { result.has(spot) }
+
+  spots = List.filled_by(width * height, i => Spot { x: i % width, y: i / width })
+  prove every spot: Spot { spots[spot.y * width + spot.x] == spot }
+  spots
+}
+
 pub table Floor | depth_mm: Int | speed: Int | title: Str {
   deep          | 16            | 4          | "deep water"
   shelf         | 9             | 3          | "shelf"
@@ -74,6 +94,12 @@ pub fn Layout.set(edit self, spot: Spot, tile: Tile) {
 
 pub fn Layout.lay(edit self, piece: Piece, spots: [Spot]) {
   for spot in spots { @set(spot, @at(spot).after(piece)) }
+}
+
+pub fn Layout.dippers(self) -> List<Spot> {
+  claim every spot: Spot { result.has(spot) == (@at(spot).dipper is not none) }
+
+  all_spots().filter(spot => @at(spot).dipper is not none)
 }
 
 // Whether an unbroken wall parts these tiles from the rest of the pond. It may end at the pond's

@@ -1,0 +1,92 @@
+// Finds out whether the lily is fenced in, by flooding the pond from it.
+import ./layout { Layout, Spot, touches }
+
+// Whether an unbroken wall parts the lily from any dipper, whichever of the two it goes around.
+pub spec fn is_fenced(pond: Layout, lily: Spot) -> Bool {
+  any region: Set<Spot> { is_fence(pond, lily, region) }
+}
+
+spec fn is_fence(pond: Layout, lily: Spot, region: Set<Spot>) -> Bool {
+  pond.walls_off(region)
+    and region.has(lily)
+    and any spot: Spot { pond.at(spot).dipper is not none and not region.has(spot) }
+}
+
+// Whether these tiles are on the lily's side of every unbroken wall.
+spec fn is_with_lily(pond: Layout, lily: Spot, reached: Set<Spot>) -> Bool {
+  every region: Set<Spot> {
+    if pond.walls_off(region) and region.has(lily) {
+      every spot in reached { region.has(spot) }
+    }
+  }
+}
+
+// Returns how many tiles the farthest dipper is from the lily by water, going along rows and
+// columns. It's none if the lily is fenced in.
+pub fn farthest_dipper(pond: Layout, lily: Spot) -> Size? {
+  claim (result is none) == is_fenced(pond, lily)
+
+  (reached, farthest) = flood(pond, lily)
+  if pond.dippers().all(spot => reached.has(spot)) { return farthest }
+  prove is_fence(pond, lily, reached)
+  none
+}
+
+// Returns the tiles that water joins to the lily, and the distance to the farthest dipper of those.
+fn flood(pond: Layout, lily: Spot) -> (Set<Spot>, Size) {
+  claim result.0.has(lily) and pond.walls_off(result.0) and is_with_lily(pond, lily, result.0)
+
+  var reached = Set.of([lily]), front: List<Spot> = [lily], distance: Size = 0, farthest: Size = 0
+  while not front.is_empty() {
+    invariant reached.has(lily) and is_with_lily(pond, lily, reached)
+    invariant every spot in front { reached.has(spot) }
+    invariant every spot in reached { front.has(spot) or is_flooded_around(pond, spot, reached) }
+
+    if front.any(spot => pond.at(spot).dipper is not none) { farthest = distance }
+    front = spread(pond, front, edit reached)
+    distance += 1
+  }
+
+  (reached, farthest)
+}
+
+spec fn is_flooded_around(pond: Layout, spot: Spot, reached: Set<Spot>) -> Bool {
+  every beside: Spot {
+    if touches(spot, beside) { reached.has(beside) or pond.at(beside).floor is :wall }
+  }
+}
+
+// Floods the open tiles beside the front, and returns those that are new.
+fn spread(pond: Layout, front: [Spot], edit reached: Set<Spot>) -> List<Spot> {
+  claim every spot: Spot {
+    reached.has(spot) == ((old reached).has(spot) or result.has(spot))
+  }
+
+  claim every spot in front { is_flooded_around(pond, spot, reached) }
+  claim every spot in result {
+    pond.at(spot).floor is not :wall and any from in front { touches(from, spot) }
+  }
+
+  beside = neighbors_of(front)
+  fresh = beside.keys().filter(spot => pond.at(spot).floor is not :wall and not reached.has(spot))
+  prove every spot in fresh { beside.has(spot) }
+  reached.extend(fresh)
+  fresh
+}
+
+fn neighbors_of(spots: [Spot]) -> Set<Spot> {
+  claim every other: Spot {
+    result.has(other) == any spot in spots { touches(spot, other) }
+  }
+
+  var found = Set<Spot>()
+  for done, spot in spots {
+    invariant every other: Spot {
+      found.has(other) == any i in 0..done { touches(spots[i], other) }
+    }
+
+    found.extend(spot.neighbors())
+  }
+
+  found
+}
