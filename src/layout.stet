@@ -79,6 +79,8 @@ pub fn Tile.after(self, piece: Piece) -> Tile {
 
 pub type Layout { tiles: List<Tile> } where tiles.size == width * height
 
+pub Layout is Equal
+
 // Returns deep water with nothing in it.
 pub fn Layout.new() -> Layout { Layout { tiles: List.filled(width * height, Tile {}) } }
 
@@ -93,6 +95,8 @@ pub fn Layout.set(edit self, spot: Spot, tile: Tile) {
 }
 
 pub fn Layout.lay(edit self, piece: Piece, spots: [Spot]) {
+  claim every spot: Spot { spots.has(spot) or @at(spot) == (old self).at(spot) }
+
   for spot in spots { @set(spot, @at(spot).after(piece)) }
 }
 

@@ -6,7 +6,7 @@
 // machine.
 part walls
 
-import ./layout { Layout, Spot, Tile }
+import ./layout { Floor, Layout, Spot, Tile }
 import ./motor { Motor }
 
 // Levels are in nanometers above the level of still water.
@@ -23,6 +23,13 @@ const rows = layout.height * detail + 2 * beach
 
 // A floor's speed is in eighths of a cell for each step.
 const speed_scale = 8
+
+// Returns how many steps a ripple takes to cross one tile.
+pub fn steps_to_cross(floor: Floor) -> Int {
+  require floor is not :wall
+
+  (detail * speed_scale).ceil_div(floor.speed)
+}
 
 // Each step keeps so many 4096ths of a level or a flow. These tables have an entry for the middle
 // of each cell, and then one for its far side.

@@ -1,5 +1,5 @@
 // These tests measure the water as a physics class would, and compare it with the textbook.
-import ./layout { Dipper, Floor }
+import ./layout { Dipper }
 
 type Trough { pond: Layout, water: Water = Water.still(), motor: Motor = Motor {} }
 

@@ -1,0 +1,137 @@
+// A student's attempt at a challenge. Only this module can change its tank, so it's here that the
+// rules of a challenge are kept.
+import ./fence { farthest_dipper, is_fenced }
+import ./layout { Layout, Piece, Spot, Tile, all_spots }
+import ./motor { Rhythm, steps_per_second }
+import ./tank { Tank }
+import ./trial { Goal, Reading, Trial }
+import ./water { Water }
+
+// Numbers of tiles. Shallows count as shelves, and bars as dippers.
+pub data Kit { walls: Size, shelves: Size, dippers: Size }
+
+// `kit` is what a student may add to the pond.
+pub data Challenge { lily: Spot, goal: Goal, kit: Kit }
+
+pub type Refusal = only_fixed_tiles | too_many_walls | too_many_shelves | too_many_dippers
+
+// `setup` and `rhythm` are as the teacher left them.
+pub type Attempt {
+  pub readonly challenge: Challenge,
+  pub readonly setup: Layout,
+  pub readonly rhythm: Rhythm,
+  pub readonly tank: Tank,
+  pub readonly trial: Trial?,
+}
+  // The teacher's rhythm, her pieces and the lily's own tile never change.
+  claim @tank.motor.rhythm == @rhythm
+  claim every spot: Spot {
+    if @setup.at(spot) != Tile {} or spot == @challenge.lily {
+      @tank.layout.at(spot) == @setup.at(spot)
+    }
+  }
+  // The student never has more pieces in the pond than were given.
+  claim pieces_added(@setup, @tank.layout).walls <= @challenge.kit.walls
+  claim pieces_added(@setup, @tank.layout).shelves <= @challenge.kit.shelves
+  claim pieces_added(@setup, @tank.layout).dippers <= @challenge.kit.dippers
+  // The lily is on trial whenever it isn't fenced in, and on the challenge's terms.
+  claim (@trial is none) == is_fenced(@tank.layout, @challenge.lily)
+  claim if @trial is some(trial) { trial.goal == @challenge.goal and trial.rhythm == @rhythm }
+
+pub fn Attempt.new(challenge: Challenge, setup: Layout, rhythm: Rhythm) -> Attempt {
+  claim result.challenge == challenge and result.setup == setup and result.rhythm == rhythm
+  claim result.is_starting()
+
+  tank = Tank.new(setup, rhythm)
+  Attempt { challenge, setup, rhythm, trial: new_trial(challenge, tank), tank }
+}
+
+spec fn Attempt.is_starting(self) -> Bool {
+  if @trial is some(trial) { trial.readings.size == 0 } else { true }
+}
+
+// The trial waits for as long as a ripple could take to come from the farthest dipper, were it over
+// shallows all the way, and then a little longer for its echoes.
+fn new_trial(challenge: Challenge, tank: Tank) -> Trial? {
+  distance = try farthest_dipper(tank.layout, challenge.lily)
+  wait = distance * water.steps_to_cross(:shallows) + 2 * steps_per_second
+  Trial.new(challenge.goal, tank.motor.rhythm, wait)
+}
+
+pub fn Attempt.is_passed(self) -> Bool {
+  claim result == (@trial is some(trial) and trial.is_passed())
+  claim if result { not is_fenced(@tank.layout, @challenge.lily) }
+
+  @trial is some(trial) and trial.is_passed()
+}
+
+pub fn Attempt.step(edit self) {
+  // The trial is told of every step, with the lily's real level and the motor's real state.
+  claim if old @trial is some(before) and not before.is_passed() {
+    @trial is some(after)
+      and after.readings
+        == before.readings + [
+          Reading {
+            level: @tank.water.level_at(@challenge.lily),
+            is_running: old @tank.motor.is_running,
+          },
+        ]
+  }
+
+  @tank.step()
+  reading = Reading {
+    level: @tank.water.level_at(@challenge.lily),
+    is_running: @tank.motor.is_running,
+  }
+
+  if edit @trial is some(trial) { trial.record(reading) }
+}
+
+pub fn Attempt.switch_motor(edit self) { @tank.motor.is_running = not @tank.motor.is_running }
+
+pub fn Attempt.still_the_water(edit self) {
+  claim @is_starting()
+
+  @tank.water = Water.still()
+  @trial = new_trial(@challenge, @tank)
+}
+
+// Lays the piece on those of the spots that the teacher left clear, or fails with a Refusal.
+pub fn Attempt.lay(edit self, piece: Piece, spots: [Spot]) {
+  // Calm that was earned in one pond never counts toward another.
+  claim if @tank.layout != old @tank.layout { @is_starting() }
+  claim if fails { identical(self, old self) }
+
+  clear = spots.filter(spot => @setup.at(spot) == Tile {} and spot != @challenge.lily)
+  if clear.is_empty() { fail Refusal.only_fixed_tiles }
+
+  var changed = @tank.layout
+  changed.lay(piece, clear)
+  if changed == @tank.layout { return }
+
+  added = pieces_added(@setup, changed)
+  if added.walls > @challenge.kit.walls { fail Refusal.too_many_walls }
+  if added.shelves > @challenge.kit.shelves { fail Refusal.too_many_shelves }
+  if added.dippers > @challenge.kit.dippers { fail Refusal.too_many_dippers }
+
+  @tank.layout = changed
+  @trial = new_trial(@challenge, @tank)
+}
+
+pub fn Attempt.pieces_left(self) -> Kit {
+  (kit, added) = (@challenge.kit, pieces_added(@setup, @tank.layout))
+  Kit {
+    walls: kit.walls - added.walls,
+    shelves: kit.shelves - added.shelves,
+    dippers: kit.dippers - added.dippers,
+  }
+}
+
+fn pieces_added(setup: Layout, pond: Layout) -> Kit {
+  added = all_spots().filter(spot => pond.at(spot) != setup.at(spot)).map(spot => pond.at(spot))
+  Kit {
+    walls: added.count(tile => tile.floor is :wall),
+    shelves: added.count(tile => tile.floor is :shelf | :shallows),
+    dippers: added.count(tile => tile.dipper is not none),
+  }
+}

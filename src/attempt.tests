@@ -1,0 +1,80 @@
+import ./stroke { Stroke }
+
+const lily = Spot { x: 25, y: 20 }
+const dipper = Spot { x: 10, y: 20 }
+const rock = Spot { x: 50, y: 5 }
+
+// In the open, this lily moves by about 0.4 mm.
+fn attempt_with(limit: Int) -> Attempt {
+  var setup = Layout.new()
+  setup.lay(:dipper, [dipper])
+  setup.lay(:wall, [rock])
+  kit = Kit { walls: 10, shelves: 4, dippers: 1 }
+  Attempt.new(Challenge { lily, goal: Goal { limit, cycles: 2 }, kit }, setup, 20)
+}
+
+fn line(x: Int, y: Int, to_x: Int, to_y: Int) -> List<Spot> {
+  Stroke { shape: :line, from: Spot { x, y }, to: Spot { x: to_x, y: to_y } }.spots()
+}
+
+fn Attempt.passes_within(edit self, steps: Int) -> Bool {
+  for _ in 0..steps { @step() }
+  @is_passed()
+}
+
+// The wait is 8 steps for each of 15 tiles and 120 for echoes, and two cycles are 60.
+const steps_to_pass = 300
+
+test "a calm lily passes after the wait and the cycles, and no sooner" {
+  var attempt = attempt_with(limit: 100)
+  expect not attempt.passes_within(steps_to_pass - 1)
+  expect attempt.passes_within(1)
+}
+
+test "a rough lily doesn't pass, though it's still until the ripples come" {
+  var attempt = attempt_with(limit: 10)
+  expect not attempt.passes_within(2 * steps_to_pass)
+}
+
+test "it isn't passed with the motor off" {
+  var attempt = attempt_with(limit: 100)
+  attempt.switch_motor()
+  expect not attempt.passes_within(2 * steps_to_pass)
+  attempt.switch_motor()
+  expect attempt.passes_within(steps_to_pass)
+}
+
+test "a fenced lily is still but doesn't pass, and opening the fence starts from nothing" {
+  var attempt = attempt_with(limit: 10)
+  attempt.lay(:wall, each(lily, dipper).neighbors())
+  expect not attempt.passes_within(2 * steps_to_pass) and attempt.tank.water.level_at(lily) == 0
+  attempt.lay(:nothing, line(0, 20, 59, 20))
+  expect not attempt.passes_within(2 * steps_to_pass)
+}
+
+test "a change to the pond, or stilling it, starts the trial again" {
+  var attempt = attempt_with(limit: 100)
+  expect not attempt.passes_within(steps_to_pass - 1)
+  if each(true, false) { attempt.still_the_water() } else { attempt.lay(:shelf, line(0, 0, 1, 0)) }
+  expect not attempt.passes_within(steps_to_pass - 1)
+  expect attempt.passes_within(1)
+}
+
+test "the teacher's pieces and the lily can't be touched" {
+  var attempt = attempt_with(limit: 10)
+  expect attempt.lay(each(Piece.all), [lily, dipper, rock]) fails :only_fixed_tiles
+}
+
+test "pieces are counted, refused past the kit, and given back when they're erased" {
+  var attempt = attempt_with(limit: 10)
+  attempt.lay(:wall, line(0, 0, 9, 0))
+  attempt.lay(:shelf, line(0, 1, 1, 1))
+  attempt.lay(:shallows, line(2, 1, 3, 1))
+  attempt.lay(:dipper, line(0, 1, 0, 1))
+  expect attempt.pieces_left() == Kit { walls: 0, shelves: 0, dippers: 0 }
+  expect attempt.lay(:wall, line(0, 2, 0, 2)) fails :too_many_walls
+  expect attempt.lay(:shelf, line(0, 2, 0, 2)) fails :too_many_shelves
+  expect attempt.lay(:bar, line(0, 2, 0, 2)) fails :too_many_dippers
+  attempt.lay(:nothing, line(0, 0, 0, 1))
+  expect attempt.pieces_left() == Kit { walls: 1, shelves: 1, dippers: 1 }
+}
