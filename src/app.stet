@@ -1,8 +1,9 @@
 // The state of the interface, and what the user can do to it. It knows nothing about the screen.
 import ./cork { Cork }
 import ./exposure { Exposure }
-import ./layout { Layout, Piece, Spot, Tile }
+import ./layout { Piece, Spot }
 import ./motor { Rhythm }
+import ./scene { Scene }
 import ./stroke { Shape, Stroke }
 import ./tank { Tank }
 import ./water { Water }
@@ -10,7 +11,14 @@ import ./water { Water }
 pub const frames_per_second = 20
 const steps_per_frame = motor.steps_per_second / frames_per_second
 
+pub type Dialog = menu
+
 pub data App {
+  // What the menu lists, and the position of the one that it has selected.
+  scenes: List<Scene>,
+  chosen: Size = 0,
+  dialog: Dialog? = none,
+  title: Text,
   tank: Tank,
   corks: List<Cork> = [],
   // This is kept up while it's hidden, so that it's ready to be shown.
@@ -25,11 +33,22 @@ pub data App {
   notice: Text? = none,
 }
 
-pub fn App.new() -> App {
-  var pond = Layout.new()
-  pond.set(Spot { x: 12, y: 20 }, Tile { dipper: :point(0) })
-  App { tank: Tank.new(pond, 15) }
+// Returns the app as it is when this scene has just been opened.
+pub fn App.new(take scenes: List<Scene>, chosen: Size = 0) -> App {
+  require chosen < scenes.size
+
+  scene = scenes[chosen]
+  App {
+    title: scene.name,
+    tank: Tank.new(scene.layout, scene.rhythm),
+    corks: scene.corks.map(spot => Cork.new(spot)),
+    notice: scene.hint,
+    scenes,
+    chosen,
+  }
 }
+
+pub fn App.open_chosen(edit self) { self = App.new(@scenes, @chosen) }
 
 pub fn App.advance_frame(edit self) {
   for _ in 0..steps_per_frame {

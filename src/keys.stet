@@ -39,6 +39,7 @@ pub fn handle(edit app: App) {
   if is_typed('e') { app.shows_exposure = not app.shows_exposure }
   if is_typed('p') { app.is_paused = not app.is_paused }
   if app.is_paused and is_typed('.') { app.advance_frame() }
+  if is_typed('o') { app.dialog = :menu }
   if is_typed('q') { ui.quit() }
 }
 

@@ -7,6 +7,7 @@ import screen_io { ScreenIo }
 import terminal
 import extra/term_ui as ui
 import ./app { App }
+import ./gallery
 import ./view
 
 // A ripple tank for the classroom.
@@ -31,7 +32,7 @@ fn run_on_screen(edit app: App) -> ui.Ending {
 
 fn main() -> u8 {
   _ = cli.read<Options>("ripple-pond") catch e { return cli.report(e) }
-  var app = App.new()
+  var app = App.new(gallery.scenes())
   ending = run_on_screen(edit app) catch e {
     return io.report(1, "ripple-pond: can't use the terminal: {e}")
   }

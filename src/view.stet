@@ -2,6 +2,7 @@
 import extra/term_ui as ui
 import extra/tui { Run, Style }
 import ./app { App, frames_per_second }
+import ./dialogs
 import ./keys
 import ./layout { Tile }
 import ./panel
@@ -44,18 +45,20 @@ pub fn show(edit app: App) {
       ("m", "motor"),
       ("e", "exposure"),
       ("p", "pause"),
+      ("o", "open"),
       ("q", "quit"),
     ])
     if not app.is_paused and ui.every("frame", 1s / frames_per_second) { app.advance_frame() }
   })
 
   keys.handle(edit app)
+  dialogs.show(edit app)
 }
 
 fn heading(app: App) {
   motor = app.tank.motor
   ui.row(gap: 2, padding: (1, 0), () => {
-    ui.label("Ripple Pond", style: Style { bold: true }, width: :fill)
+    ui.label("Ripple Pond: {app.title}", style: Style { bold: true }, width: :fill)
     if app.shows_exposure { ui.label("Long exposure: dark is calm") }
     if app.is_paused { ui.label("Paused", style: warning) }
     if not motor.is_running { ui.label("Motor off", style: warning) }

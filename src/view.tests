@@ -1,11 +1,16 @@
 // A Session runs the view with no terminal.
-import ./layout { Spot }
+import ./gallery
+import ./layout { Layout, Spot }
+import ./scene { Scene }
 import ./water
 
 type Screen { app: App, session: ui.Session }
 
 fn Screen.new(size: (Int, Int) = (80, 24)) -> Screen {
-  Screen { app: App.new(), session: ui.Session.new(size) }
+  var pond = Layout.new()
+  pond.lay(:dipper, [Spot { x: 12, y: 20 }])
+  plain = Scene { name: "One dipper", hint: "Watch it.", rhythm: 15, layout: pond }
+  Screen { app: App.new([plain] + gallery.scenes()), session: ui.Session.new(size) }
 }
 
 // Types the keys, and returns the text that's then on the screen.
@@ -129,4 +134,20 @@ test "e switches to the long exposure, which is already developed" {
   expect screen.press("e").contains("Long exposure")
   expect screen.app.exposure.roughness(30, 40) > 0
   expect not screen.press("e").contains("Long exposure")
+}
+
+test "the menu opens a pond with its corks and its hint" {
+  var screen = Screen.new()
+  expect screen.press("wo").contains("A lens")
+  text = screen.press("\x1b[B\r")
+  expect text.contains("Ripple Pond: Two dippers")
+    and text.contains("Cork 3")
+    and text.contains("2.0 Hz")
+  expect text.contains("Press e to see the calm bands") and not text.contains("A lens")
+}
+
+test "keys don't reach the pond through the menu, and Esc leaves the pond as it was" {
+  var screen = Screen.new()
+  screen.press("wox\x1b[B\x1b")
+  expect screen.press("").contains("30,20: wall")
 }

@@ -29,7 +29,7 @@ fn main() {
   :started(child) = exec.start(program, options) else panic("it didn't start")
   terminal = Exec.stream(child, :input) else panic("it has no terminal")
   var screen = tui.Pane.new(80, 24, 0)
-  wait_for(terminal, edit screen, "30,20: deep water")
+  wait_for(terminal, edit screen, "Two dippers")
   terminal.add("w".bytes)
   wait_for(terminal, edit screen, "30,20: wall")
   terminal.add("q".bytes)

@@ -1,0 +1,5 @@
+// A pond that's ready to be opened.
+import ./layout { Layout, Spot }
+import ./motor { Rhythm }
+
+pub data Scene { name: Text, hint: Text, rhythm: Rhythm, layout: Layout, corks: List<Spot> = [] }
