@@ -1,4 +1,5 @@
 // The state of the interface, and what the user can do to it. It knows nothing about the screen.
+import ./bench { Bench }
 import ./cork { Cork }
 import ./exposure { Exposure }
 import ./layout { Piece, Spot }
@@ -6,7 +7,6 @@ import ./motor { Rhythm }
 import ./scene { Scene }
 import ./stroke { Shape, Stroke }
 import ./tank { Tank }
-import ./water { Water }
 
 pub const frames_per_second = 20
 const steps_per_frame = motor.steps_per_second / frames_per_second
@@ -17,9 +17,12 @@ pub data App {
   // What the menu lists, and the position of the one that it has selected.
   scenes: List<Scene>,
   chosen: Size = 0,
+  // The names of the challenges that have been passed since the program started.
+  passed: Set<Text> = Set(),
   dialog: Dialog? = none,
   title: Text,
-  tank: Tank,
+  bench: Bench,
+  lily: Cork? = none,
   corks: List<Cork> = [],
   // This is kept up while it's hidden, so that it's ready to be shown.
   exposure: Exposure = Exposure.blank(),
@@ -40,7 +43,8 @@ pub fn App.new(take scenes: List<Scene>, chosen: Size = 0) -> App {
   scene = scenes[chosen]
   App {
     title: scene.name,
-    tank: Tank.new(scene.layout, scene.rhythm),
+    bench: Bench.new(scene),
+    lily: scene.challenge.map(challenge => Cork.new(challenge.lily)),
     corks: scene.corks.map(spot => Cork.new(spot)),
     notice: scene.hint,
     scenes,
@@ -48,15 +52,20 @@ pub fn App.new(take scenes: List<Scene>, chosen: Size = 0) -> App {
   }
 }
 
-pub fn App.open_chosen(edit self) { self = App.new(@scenes, @chosen) }
+pub fn App.open_chosen(edit self) { self = App { ..App.new(@scenes, @chosen), passed: @passed } }
+
+pub fn App.tank(self) -> read Tank { @bench.tank() }
 
 pub fn App.advance_frame(edit self) {
   for _ in 0..steps_per_frame {
-    @tank.step()
-    for edit cork in @corks { cork.ride(@tank.water) }
+    @bench.step()
+    surface = @bench.tank().water
+    for edit cork in @corks { cork.ride(surface) }
+    if edit @lily is some(lily) { lily.ride(surface) }
   }
 
-  @exposure.add_frame(@tank.water)
+  @exposure.add_frame(@bench.tank().water)
+  if @bench is :challenge(attempt) and attempt.is_passed() { @passed.add(@title) }
 }
 
 pub fn App.move_cursor(edit self, right: Int, down: Int) { @cursor = @cursor.moved(right, down) }
@@ -72,7 +81,11 @@ pub fn App.selection(self) -> List<Spot> {
 
 pub fn App.lay(edit self, piece: Piece) {
   spots = @selection()
-  @tank.layout.lay(piece, spots)
+  @bench.lay(piece, spots) catch refusal {
+    @notice = refusal.message
+    return
+  }
+
   if piece is :wall | :nothing { @corks.retain(cork => not spots.has(cork.spot)) }
   @mark = none
 }
@@ -80,7 +93,7 @@ pub fn App.lay(edit self, piece: Piece) {
 pub fn App.toggle_cork(edit self) {
   if @corks.find_where(cork => cork.spot == @cursor) is some(index) {
     @corks.remove(index)
-  } else if @tank.layout.at(@cursor).floor is :wall {
+  } else if @tank().layout.at(@cursor).floor is :wall {
     @notice = "A cork can't float on a wall."
   } else {
     @corks.push(Cork.new(@cursor))
@@ -99,12 +112,14 @@ pub fn App.nearest_corks(self, count: Size) -> List<Int> {
 
 // The rhythm stays as it is at either end of its range.
 pub fn App.change_rhythm(edit self, change: Int) {
-  if Rhythm.of(@tank.motor.rhythm + change) is some(rhythm) { @tank.motor.rhythm = rhythm }
+  if edit @bench is :free(tank) {
+    if Rhythm.of(tank.motor.rhythm + change) is some(rhythm) { tank.motor.rhythm = rhythm }
+  } else {
+    @notice = "The challenge sets the rhythm."
+  }
 }
 
-pub fn App.switch_motor(edit self) { @tank.motor.is_running = not @tank.motor.is_running }
-
 pub fn App.still_the_water(edit self) {
-  @tank.water = Water.still()
+  @bench.still_the_water()
   @exposure = Exposure.blank()
 }

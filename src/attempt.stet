@@ -13,7 +13,12 @@ pub data Kit { walls: Size, shelves: Size, dippers: Size }
 // `kit` is what a student may add to the pond.
 pub data Challenge { lily: Spot, goal: Goal, kit: Kit }
 
-pub type Refusal = only_fixed_tiles | too_many_walls | too_many_shelves | too_many_dippers
+pub table Refusal  | message: Str {
+  only_fixed_tiles | "That's part of the challenge, so it can't be changed."
+  too_many_walls   | "You don't have that much wall left."
+  too_many_shelves | "You don't have that much shelf left."
+  too_many_dippers | "You don't have that many dippers left."
+}
 
 // `setup` and `rhythm` are as the teacher left them.
 pub type Attempt {

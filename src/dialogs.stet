@@ -13,7 +13,13 @@ pub fn show(edit app: App) {
 fn menu(edit app: App) {
   ui.dialog("menu", "Open a pond in place of this one", width: :fixed(56), gap: 1, () => {
     app.chosen = ui.list("ponds", app.scenes.size, app.chosen, height: :fixed(12), index => {
-      ui.label(app.scenes[index].name)
+      scene = app.scenes[index]
+      ui.row(() => {
+        ui.label(scene.name, width: :fill)
+        if scene.challenge is not none {
+          ui.label(if app.passed.has(scene.name) { "passed ✓" } else { "challenge" })
+        }
+      })
     })
 
     ui.column(height: :fixed(2), () => ui.text(app.scenes[app.chosen].hint, style: Style {

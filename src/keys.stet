@@ -34,7 +34,7 @@ pub fn handle(edit app: App) {
   if is_typed('c') { app.toggle_cork() }
   if is_typed('+') or is_typed('=') { app.change_rhythm(1) }
   if is_typed('-') { app.change_rhythm(-1) }
-  if is_typed('m') { app.switch_motor() }
+  if is_typed('m') { app.bench.switch_motor() }
   if is_typed('r') { app.still_the_water() }
   if is_typed('e') { app.shows_exposure = not app.shows_exposure }
   if is_typed('p') { app.is_paused = not app.is_paused }

@@ -1,17 +1,52 @@
 // The panel beside the pond.
 import extra/term_ui as ui
-import extra/tui { Style }
+import extra/tui { Color, Style }
 import ./app { App }
+import ./attempt { Attempt }
 import ./cork { Cork }
 import ./graph
+import ./motor { steps_per_second }
+import ./trial { per_hundredth }
 import ./water { per_millimeter }
 
 const muted = Style { dim: true }
+const strong = Style { bold: true }
 
 pub fn show(app: App) {
-  ui.column(width: :fill, padding: (1, 0), () => {
+  ui.column(width: :fill, gap: 1, padding: (1, 0), () => {
+    if app.lily is some(lily) {
+      ui.with_size(height: :fit, (columns, _) => {
+        motion_graph("Lily", lily, scale_for(lily.motion()), columns, 3, :green)
+        if app.bench is :challenge(attempt) { progress(attempt, lily) }
+      })
+    }
+
     ui.with_size((columns, rows) => cork_graphs(app, columns, rows))
   })
+}
+
+fn progress(attempt: Attempt, lily: Cork) {
+  (goal, kit, left) = (attempt.challenge.goal, attempt.challenge.kit, attempt.pieces_left())
+  cycles = if attempt.trial is some(trial) { trial.calm_cycles() } else { 0 }
+  entry("Limit", "±{hundredths_as_mm(goal.limit)}")
+  entry("Calm cycles", "{cycles}/{goal.cycles}")
+  (words, color) = verdict(attempt, lily)
+  ui.label(words, style: Style { color, bold: true, reverse: true }, align: :center)
+  if kit.walls > 0 { entry("Wall left", "{left.walls}") }
+  if kit.shelves > 0 { entry("Shelf left", "{left.shelves}") }
+  if kit.dippers > 0 { entry("Dippers left", "{left.dippers}") }
+}
+
+fn verdict(attempt: Attempt, lily: Cork) -> (Text, Color) {
+  if attempt.is_passed() { return ("Passed!", :green) }
+  trial = attempt.trial else return ("Fenced in", :red)
+  if not attempt.tank.motor.is_running { return ("Start the motor", :red) }
+  if trial.steps_to_wait() > 0 {
+    return ("Counting in {trial.steps_to_wait().ceil_div(steps_per_second)} s", :cyan)
+  }
+
+  is_rough = trial.calm_cycles() == 0 and lily.motion() / per_hundredth >= trial.goal.limit
+  if is_rough { ("Too rough", :red) } else { ("Calm so far", :yellow) }
 }
 
 // Each cork takes a row for its title and two to four for its graph. If they don't all fit, those
@@ -25,29 +60,36 @@ fn cork_graphs(app: App, columns: Size, rows: Size) {
   shown = app.nearest_corks(rows / (graph_rows + 1))
 
   // The graphs share a scale, so that they can be compared by eye.
-  notch = per_millimeter / 4
-  roughest = shown.map(index => app.corks[index].motion()).max() else return
-  scale = max(roughest.round_up(notch), 2 * notch)
+  scale = scale_for(shown.map(index => app.corks[index].motion()).max() else return)
   for index in shown {
-    cork_graph(index + 1, app.corks[index], scale, columns, graph_rows)
+    motion_graph("Cork {index + 1}", app.corks[index], scale, columns, graph_rows, :yellow)
   }
 }
 
-fn cork_graph(number: Int, cork: Cork, scale: Int, columns: Size, rows: Size) {
-  ui.row(() => {
-    ui.label("Cork {number}", style: Style { bold: true }, width: :fill)
-    ui.label("±{millimeters(cork.motion())}")
-  })
+// The scale grows in notches so that it doesn't jitter, and stops shrinking so that calm looks
+// calm.
+fn scale_for(motion: Int) -> Int {
+  notch = per_millimeter / 4
+  max(motion.round_up(notch), 2 * notch)
+}
 
+fn motion_graph(title: Str, cork: Cork, scale: Int, columns: Size, rows: Size, color: Color) {
+  // This rounds down, so a motion that's shown as below a limit really is.
+  entry(title, "±{hundredths_as_mm(cork.motion() / per_hundredth)}", strong)
   for row in graph.rows_of(cork.levels, scale, columns, rows) {
-    ui.label(row, style: Style { color: :yellow })
+    ui.label(row, style: Style { color })
   }
 }
 
-// This rounds down, so a motion that's shown as below a limit really is.
-fn millimeters(level: Int) -> Text {
-  hundredths = level / (per_millimeter / 100)
+fn entry(title: Str, value: Str, style: Style = Style {}) {
+  ui.row(() => {
+    ui.label(title, style: style, width: :fill)
+    ui.label(value)
+  })
+}
+
+fn hundredths_as_mm(hundredths: Int) -> Text {
   "{hundredths / 100}.{(hundredths % 100).zero_pad(2)} mm"
 }
 
-expect millimeters(1_059_999) == "1.05 mm"
+expect hundredths_as_mm(105) == "1.05 mm"

@@ -55,8 +55,13 @@ pub fn draw(edit frame: Frame, app: App, zoom: Zoom) {
       cork_color,
     )
   }
+
+  if app.lily is some(lily) {
+    draw_float(edit frame, app, zoom, lily.spot, "✿", lily_color)
+  }
 }
 
+const lily_color = Color.rgb(110, 255, 110)
 const cork_color = Color.rgb(240, 205, 140)
 
 // Something that floats takes up a whole character, which has the cursor's color while it hides it.
@@ -69,7 +74,7 @@ fn draw_float(edit frame: Frame, app: App, zoom: Zoom, spot: Spot, symbol: Str, 
 
 fn pixel_at(app: App, selection: Set<Spot>, zoom: Zoom, x: Int, y: Int) -> Pixel {
   spot = zoom.spot_at(x, y)
-  tile = app.tank.layout.at(spot)
+  tile = app.tank().layout.at(spot)
   if spot == app.cursor { return :cursor }
   if selection.has(spot) { return :selected }
   if tile.dipper is some(dipper) { return :dipper(dipper) }
@@ -80,7 +85,7 @@ fn pixel_at(app: App, selection: Set<Spot>, zoom: Zoom, x: Int, y: Int) -> Pixel
   shade = if app.shows_exposure {
     exposed_shade(app.exposure.roughness(cell_x, cell_y))
   } else {
-    shade_of(app.tank.water.cell_level(cell_x, cell_y))
+    shade_of(app.tank().water.cell_level(cell_x, cell_y))
   }
 
   :water(tile.floor, shade)

@@ -61,7 +61,7 @@ pub fn Trial.record(edit self, reading: Reading) {
   @readings = proof_only(@readings + [reading])
 }
 
-pub fn Trial.is_waiting(self) -> Bool { @running_steps < @wait }
+pub fn Trial.steps_to_wait(self) -> Size { max(@wait - @running_steps, 0) }
 
 // Returns how many whole cycles in a row have counted so far.
 pub fn Trial.calm_cycles(self) -> Int {

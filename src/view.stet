@@ -56,7 +56,7 @@ pub fn show(edit app: App) {
 }
 
 fn heading(app: App) {
-  motor = app.tank.motor
+  motor = app.tank().motor
   ui.row(gap: 2, padding: (1, 0), () => {
     ui.label("Ripple Pond: {app.title}", style: Style { bold: true }, width: :fill)
     if app.shows_exposure { ui.label("Long exposure: dark is calm") }
@@ -75,7 +75,7 @@ fn status_line(app: App) {
     )
   }
 
-  ui.label(" {app.cursor.x},{app.cursor.y}: {describe(app.tank.layout.at(app.cursor))}")
+  ui.label(" {app.cursor.x},{app.cursor.y}: {describe(app.tank().layout.at(app.cursor))}")
 }
 
 fn describe(tile: Tile) -> Text {

@@ -1,7 +1,9 @@
 // A Session runs the view with no terminal.
+import ./attempt { Challenge, Kit }
 import ./gallery
 import ./layout { Layout, Spot }
 import ./scene { Scene }
+import ./trial { Goal }
 import ./water
 
 type Screen { app: App, session: ui.Session }
@@ -30,7 +32,7 @@ fn Screen.wait(edit self, time: Duration) -> ignorable Text {
   text
 }
 
-fn Screen.level(self, x: Int, y: Int) -> Int { @app.tank.water.level_at(Spot { x, y }) }
+fn Screen.level(self, x: Int, y: Int) -> Int { @app.tank().water.level_at(Spot { x, y }) }
 
 test "the cursor moves by arrows or letters, and further with Shift" {
   var screen = Screen.new()
@@ -44,7 +46,7 @@ test "walls and shelves are laid and erased at the cursor" {
   expect screen.press("ls").contains("31,20: shelf, 9 mm")
   expect screen.press("a").contains("31,20: shallows, 4 mm")
   expect screen.press("x").contains("31,20: deep water")
-  expect screen.app.tank.layout.at(Spot { x: 30, y: 20 }).floor == :wall
+  expect screen.app.tank().layout.at(Spot { x: 30, y: 20 }).floor == :wall
 }
 
 test "a terminal that's too small says so, and can still quit" {
@@ -71,7 +73,7 @@ test "stilled water stays still while the motor is off" {
   screen.wait(500ms)
   expect screen.press("mr").contains("Motor off")
   screen.wait(500ms)
-  expect screen.app.tank.water == water.Water.still()
+  expect screen.app.tank().water == water.Water.still()
 }
 
 test "the rhythm changes by tenths, within its range" {
@@ -92,7 +94,7 @@ test "a wall is laid from the mark to the cursor, and a gap is cut in it" {
   expect screen.press(" JJ").contains("Marked line, 11 tiles")
   screen.press("wKx")
   for y in 0..40 {
-    is_wall = screen.app.tank.layout.at(Spot { x: 30, y }).floor is :wall
+    is_wall = screen.app.tank().layout.at(Spot { x: 30, y }).floor is :wall
     expect is_wall == (20 <= y <= 30 and y != 25)
   }
 }
@@ -150,4 +152,45 @@ test "keys don't reach the pond through the menu, and Esc leaves the pond as it 
   var screen = Screen.new()
   screen.press("wox\x1b[B\x1b")
   expect screen.press("").contains("30,20: wall")
+}
+
+// The lily is at 18,20, with the cursor on it, and moves by about 0.6 mm in the open.
+fn Screen.with_challenge(limit: Int) -> Screen {
+  var screen = Screen.new()
+  screen.app.scenes[0].challenge = Challenge {
+    lily: Spot { x: 18, y: 20 },
+    goal: Goal { limit, cycles: 2 },
+    kit: Kit { walls: 4, shelves: 0, dippers: 0 },
+  }
+
+  screen.press("o\rHHhh")
+  screen
+}
+
+test "a challenge counts down, counts cycles, and is then marked as passed" {
+  var screen = Screen.with_challenge(limit: 100)
+  expect screen.press("").contains("Counting in 3 s") and screen.press("").contains("✿")
+  text = screen.wait(3500ms)
+  expect text.contains("Calm so far") and text.contains("1/2")
+  expect screen.wait(700ms).contains("Passed!")
+  expect screen.press("o").contains("passed ✓")
+  expect screen.press("\ro").contains("passed ✓")
+}
+
+test "a challenge says why it isn't being passed" {
+  var screen = Screen.with_challenge(limit: 10)
+  expect screen.wait(3s).contains("Too rough")
+  expect screen.press("m").contains("Start the motor")
+  expect screen.press("mhwlkwljwhjw").contains("Fenced in")
+  expect not screen.press("o").contains("passed")
+}
+
+test "a challenge says why it refuses a key" {
+  var screen = Screen.with_challenge(limit: 10)
+  expect screen.press("w").contains("part of the challenge")
+  expect screen.press("+").contains("sets the rhythm") and screen.app.tank().motor.rhythm == 15
+  expect screen.press("l Jw").contains("don't have that much wall")
+  expect screen.press("kkw")
+    .lines()
+    .any(line => line.contains("Wall left") and line.trim().ends_with(" 0"))
 }
