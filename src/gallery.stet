@@ -1,10 +1,14 @@
 // The ponds that come with the program.
+import ./attempt { Challenge, Kit }
 import ./layout { Layout, Piece, Spot }
 import ./scene { Scene }
 import ./stroke { Shape, Stroke }
+import ./trial { Goal }
 
 // The program starts with the first of these.
-pub fn scenes() -> List<Scene> {
+pub fn scenes() -> List<Scene> { demonstrations() + challenges() }
+
+fn demonstrations() -> List<Scene> {
   [
     Scene {
       name: "Two dippers",
@@ -62,6 +66,71 @@ pub fn scenes() -> List<Scene> {
       hint: "Press d to place a dipper.",
       rhythm: 20,
       layout: Layout.new(),
+    },
+  ]
+}
+
+fn challenges() -> List<Scene> {
+  [
+    Scene {
+      name: "Breakwater",
+      hint: "Shelter the lily with a short wall. Ripples curl around both of its ends.",
+      rhythm: 20,
+      layout: pond_of([bar]),
+      challenge: Challenge {
+        lily: at(34, 20),
+        goal: Goal { limit: 16, cycles: 8 },
+        kit: Kit { walls: 16, shelves: 0, dippers: 0 },
+      },
+    },
+    Scene {
+      name: "Ripple against ripple",
+      hint: "Cancel the ripples with a dipper of your own. Press d on it to make it lag.",
+      rhythm: 16,
+      layout: pond_of([dot(:dipper, 14, 12)]),
+      challenge: Challenge {
+        lily: at(38, 20),
+        goal: Goal { limit: 5, cycles: 8 },
+        kit: Kit { walls: 0, shelves: 0, dippers: 1 },
+      },
+    },
+    Scene {
+      name: "Move the calm band",
+      hint: "Slow one dipper's ripples with shelves, until they arrive half a cycle late.",
+      rhythm: 20,
+      layout: pond_of([dot(:dipper, 10, 10), dot(:dipper, 10, 30)]),
+      challenge: Challenge {
+        lily: at(40, 20),
+        goal: Goal { limit: 20, cycles: 10 },
+        kit: Kit { walls: 0, shelves: 60, dippers: 0 },
+      },
+    },
+    Scene {
+      name: "Out of focus",
+      hint: "The lens aims the ripples at the lily. Turn them aside with shelves alone.",
+      rhythm: 22,
+      layout: pond_of([bar, shape(:oval, :shelf, 12, 6, 30, 34)]),
+      challenge: Challenge {
+        lily: at(42, 20),
+        goal: Goal { limit: 25, cycles: 10 },
+        kit: Kit { walls: 0, shelves: 80, dippers: 0 },
+      },
+    },
+    Scene {
+      name: "The harbor",
+      hint: "You can't close the harbor. But a ripple and its echo cancel in places.",
+      rhythm: 15,
+      layout: pond_of([
+        bar,
+        line(:wall, 30, 0, 30, 13),
+        line(:wall, 30, 27, 30, 39),
+        line(:wall, 52, 0, 52, 39),
+      ]),
+      challenge: Challenge {
+        lily: at(46, 20),
+        goal: Goal { limit: 23, cycles: 10 },
+        kit: Kit { walls: 8, shelves: 0, dippers: 0 },
+      },
     },
   ]
 }
