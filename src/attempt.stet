@@ -1,7 +1,7 @@
 // A student's attempt at a challenge. Only this module can change its tank, so it's here that the
 // rules of a challenge are kept.
 import ./fence { farthest_dipper, is_fenced }
-import ./layout { Layout, Piece, Spot, Tile, all_spots }
+import ./layout { Floor, Layout, Piece, Spot, Tile, all_spots }
 import ./motor { Rhythm, steps_per_second }
 import ./tank { Tank }
 import ./trial { Goal, Reading, Trial }
@@ -56,10 +56,16 @@ spec fn Attempt.is_starting(self) -> Bool {
 }
 
 // The trial waits for as long as a ripple could take to come from the farthest dipper, were it over
-// shallows all the way, and then a little longer for its echoes.
+// the pond's slowest floor all the way, and then a little longer for its echoes.
 fn new_trial(challenge: Challenge, tank: Tank) -> Trial? {
   distance = try farthest_dipper(tank.layout, challenge.lily)
-  wait = distance * water.steps_to_cross(:shallows) + 2 * steps_per_second
+  var slowest = Floor.deep
+  for spot in all_spots() {
+    floor = tank.layout.at(spot).floor
+    if floor is not :wall and floor.speed < slowest.speed { slowest = floor }
+  }
+
+  wait = distance * water.steps_to_cross(slowest) + 2 * steps_per_second
   Trial.new(challenge.goal, tank.motor.rhythm, wait)
 }
 

@@ -22,12 +22,19 @@ fn Attempt.passes_within(edit self, steps: Int) -> Bool {
   @is_passed()
 }
 
-// The wait is 8 steps for each of 15 tiles and 120 for echoes, and two cycles are 60.
-const steps_to_pass = 300
+// The wait is 4 steps for each of 15 tiles and 120 for echoes, and two cycles are 60.
+const steps_to_pass = 240
 
 test "a calm lily passes after the wait and the cycles, and no sooner" {
   var attempt = attempt_with(limit: 100)
   expect not attempt.passes_within(steps_to_pass - 1)
+  expect attempt.passes_within(1)
+}
+
+test "the wait is longer if there are shallows, which could hold the ripples back" {
+  var attempt = attempt_with(limit: 100)
+  attempt.lay(:shallows, line(15, 20, 18, 20))
+  expect not attempt.passes_within(steps_to_pass + 4 * 15 - 1)
   expect attempt.passes_within(1)
 }
 
@@ -55,7 +62,7 @@ test "a fenced lily is still but doesn't pass, and opening the fence starts from
 test "a change to the pond, or stilling it, starts the trial again" {
   var attempt = attempt_with(limit: 100)
   expect not attempt.passes_within(steps_to_pass - 1)
-  if each(true, false) { attempt.still_the_water() } else { attempt.lay(:shelf, line(0, 0, 1, 0)) }
+  if each(true, false) { attempt.still_the_water() } else { attempt.lay(:wall, line(0, 0, 1, 0)) }
   expect not attempt.passes_within(steps_to_pass - 1)
   expect attempt.passes_within(1)
 }

@@ -170,7 +170,7 @@ fn Screen.with_challenge(limit: Int) -> Screen {
 test "a challenge counts down, counts cycles, and is then marked as passed" {
   var screen = Screen.with_challenge(limit: 100)
   expect screen.press("").contains("Counting in 3 s") and screen.press("").contains("✿")
-  text = screen.wait(3500ms)
+  text = screen.wait(3200ms)
   expect text.contains("Calm so far") and text.contains("1/2")
   expect screen.wait(700ms).contains("Passed!")
   expect screen.press("o").contains("passed ✓")
