@@ -35,6 +35,8 @@ pub type Attempt {
       @tank.layout.at(spot) == @setup.at(spot)
     }
   }
+  // There's always a dipper for the motor to run.
+  claim any spot: Spot { @setup.at(spot).dipper is not none }
   // The student never has more pieces in the pond than were given.
   claim pieces_added(@setup, @tank.layout).walls <= @challenge.kit.walls
   claim pieces_added(@setup, @tank.layout).shelves <= @challenge.kit.shelves
@@ -44,6 +46,8 @@ pub type Attempt {
   claim if @trial is some(trial) { trial.goal == @challenge.goal and trial.rhythm == @rhythm }
 
 pub fn Attempt.new(challenge: Challenge, setup: Layout, rhythm: Rhythm) -> Attempt {
+  require not setup.dippers().is_empty()
+
   claim result.challenge == challenge and result.setup == setup and result.rhythm == rhythm
   claim result.is_starting()
 

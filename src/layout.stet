@@ -1,5 +1,6 @@
 // What stands in the pond, tile by tile. The pond is the same size on every terminal, so that a
 // challenge is the same for every student.
+part sketch
 
 pub const width = 60
 pub const height = 40
@@ -38,11 +39,11 @@ pub fn all_spots() -> List<Spot> {
   spots
 }
 
-pub table Floor | depth_mm: Int | speed: Int | title: Str {
-  deep          | 16            | 4          | "deep water"
-  shelf         | 9             | 3          | "shelf"
-  shallows      | 4             | 2          | "shallows"
-  wall          | 0             | 0          | "wall"
+pub table Floor | depth_mm: Int | speed: Int | symbol: u8 | title: Str {
+  deep          | 16            | 4          | '.'        | "deep water"
+  shelf         | 9             | 3          | '-'        | "shelf"
+  shallows      | 4             | 2          | '='        | "shallows"
+  wall          | 0             | 0          | '#'        | "wall"
 }
 
 // The speed of a ripple in shallow water goes as the square root of the depth.

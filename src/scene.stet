@@ -1,5 +1,6 @@
 // A pond that's ready to be opened, which may be a challenge.
 import ./attempt { Challenge }
+import ./fence
 import ./layout { Layout, Spot }
 import ./motor { Rhythm }
 
@@ -10,4 +11,23 @@ pub data Scene {
   layout: Layout,
   corks: List<Spot> = [],
   challenge: Challenge? = none,
+}
+
+pub table Flaw | message: Str {
+  no_name      | "it has no name"
+  cork_aground | "a cork is on a wall"
+  lily_aground | "the lily is on a wall or a dipper"
+  no_dipper    | "a challenge needs a dipper"
+  fenced       | "a wall already parts the lily from a dipper"
+}
+
+// Returns what would keep this scene from being played, if anything.
+pub fn Scene.flaw(self) -> Flaw? {
+  if @name.is_blank() { return :no_name }
+  if @corks.any(spot => @layout.at(spot).floor is :wall) { return :cork_aground }
+  lily = (try @challenge).lily
+  if @layout.at(lily).floor is :wall or @layout.at(lily).dipper is not none { return :lily_aground }
+  if @layout.dippers().is_empty() { return :no_dipper }
+  if fence.farthest_dipper(@layout, lily) is none { return :fenced }
+  none
 }

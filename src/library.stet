@@ -1,0 +1,61 @@
+// The file of saved ponds and challenges. Several copies of the program may share it.
+import io
+import json { Json }
+import ./scene { Flaw, Scene }
+
+data Library { ponds: List<Scene> }
+Library is Json { is_saved = true }
+
+pub type Problem = unreadable(Text) | flawed(name: Text, Flaw) | name_taken
+
+// The screen is frozen while a save waits for another copy to finish its own.
+const longest_wait = 2s
+
+// Returns the saved ponds, of which there are none until the file has been made.
+pub fn load(file: Path) -> List<Scene> {
+  contents = io.read(file) catch io.Error { reason: :missing, .. } { return [] }
+  parse(contents)
+}
+
+// Adds the scene to what the file holds by now, and returns all of that. A file that can't be read
+// is left as it is.
+pub fn save(file: Path, scene: Scene, may_replace: Bool) -> List<Scene> {
+  check(scene)
+  var ponds = List<Scene>()
+  io.update(file, wait: longest_wait, contents => {
+    ponds = if contents is some(saved) { parse(saved) } else { [] }
+    if not may_replace and ponds.any(pond => pond.name == scene.name) { fail Problem.name_taken }
+    put(edit ponds, scene)
+    (json.pretty(json.encode(Library { ponds })) + "\n").into_bytes()
+  })
+
+  ponds
+}
+
+// Puts the scene in place of the one that has its name, or else at the end.
+pub fn put(edit scenes: List<Scene>, scene: Scene) {
+  claim scenes.has(scene)
+  claim every other in old scenes { other.name == scene.name or scenes.has(other) }
+
+  if scenes.find_where(other => other.name == scene.name) is some(index) {
+    scenes[index] = scene
+  } else {
+    scenes.push(scene)
+  }
+}
+
+fn parse(contents: [u8]) -> List<Scene> {
+  library = json.decode_saved<Library>(contents) catch e { fail Problem.unreadable("{e}") }
+  var names = Set<Text>()
+  for scene in library.ponds {
+    check(scene)
+    if names.has(scene.name) { fail Problem.unreadable("two ponds are named {scene.name}") }
+    names.add(scene.name)
+  }
+
+  library.ponds
+}
+
+fn check(scene: Scene) {
+  if scene.flaw() is some(flaw) { fail Problem.flawed(scene.name, flaw) }
+}
