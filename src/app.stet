@@ -2,7 +2,9 @@
 import ./bench { Bench }
 import ./cork { Cork }
 import ./exposure { Exposure }
+import ./form { Form }
 import ./layout { Piece, Spot }
+import ./library
 import ./motor { Rhythm }
 import ./scene { Scene }
 import ./stroke { Shape, Stroke }
@@ -11,7 +13,7 @@ import ./tank { Tank }
 pub const frames_per_second = 20
 const steps_per_frame = motor.steps_per_second / frames_per_second
 
-pub type Dialog = menu
+pub type Dialog = menu | save
 
 pub data App {
   // What the menu lists, and the position of the one that it has selected.
@@ -20,6 +22,7 @@ pub data App {
   // The names of the challenges that have been passed since the program started.
   passed: Set<Text> = Set(),
   dialog: Dialog? = none,
+  form: Form,
   title: Text,
   bench: Bench,
   lily: Cork? = none,
@@ -42,6 +45,7 @@ pub fn App.new(take scenes: List<Scene>, chosen: Size = 0) -> App {
 
   scene = scenes[chosen]
   App {
+    form: Form.new(scene),
     title: scene.name,
     bench: Bench.new(scene),
     lily: scene.challenge.map(challenge => Cork.new(challenge.lily)),
@@ -53,6 +57,13 @@ pub fn App.new(take scenes: List<Scene>, chosen: Size = 0) -> App {
 }
 
 pub fn App.open_chosen(edit self) { self = App { ..App.new(@scenes, @chosen), passed: @passed } }
+
+// Opens the chosen scene with none of a challenge's rules, so that the teacher can change it.
+pub fn App.edit_chosen(edit self) {
+  @open_chosen()
+  @bench = :free(@bench.tank())
+  @notice = "Change what you like, and then press v to save it."
+}
 
 pub fn App.tank(self) -> read Tank { @bench.tank() }
 
@@ -87,6 +98,13 @@ pub fn App.lay(edit self, piece: Piece) {
   }
 
   if piece is :wall | :nothing { @corks.retain(cork => not spots.has(cork.spot)) }
+  if @bench is :free(_)
+      and piece is not :shelf | :shallows
+      and @lily is some(lily)
+      and spots.has(lily.spot) {
+    @lily = none
+  }
+
   @mark = none
 }
 
@@ -97,6 +115,21 @@ pub fn App.toggle_cork(edit self) {
     @notice = "A cork can't float on a wall."
   } else {
     @corks.push(Cork.new(@cursor))
+  }
+}
+
+// There's one lily, so this moves it to the cursor, or takes it away if it's already there.
+pub fn App.toggle_lily(edit self) {
+  tile = @tank().layout.at(@cursor)
+  if @bench is :challenge(_) {
+    @notice = "The challenge sets where the lily is."
+  } else if @lily?.spot == @cursor {
+    @lily = none
+  } else if tile.floor is :wall or tile.dipper is not none {
+    @notice = "The lily needs open water."
+  } else {
+    @lily = Cork.new(@cursor)
+    @notice = "A pond with a lily is saved as a challenge. Press v to set its terms."
   }
 }
 
@@ -122,4 +155,35 @@ pub fn App.change_rhythm(edit self, change: Int) {
 pub fn App.still_the_water(edit self) {
   @bench.still_the_water()
   @exposure = Exposure.blank()
+}
+
+pub fn App.begin_saving(edit self) {
+  if @bench is :challenge(_) {
+    @notice = "An attempt isn't saved. To change the challenge itself, press o and then e."
+    return
+  }
+
+  (@form.problem, @form.warned_of) = (none, none)
+  @dialog = :save
+}
+
+// Returns the pond as it would be saved, or fails with a mistake in the form.
+pub fn App.to_scene(self) -> Scene {
+  Scene {
+    name: @form.trimmed_name(),
+    hint: @form.hint,
+    rhythm: @tank().motor.rhythm,
+    layout: @tank().layout,
+    corks: @corks.map(cork => cork.spot),
+    challenge: if @lily is some(lily) { @form.challenge(lily.spot) } else { none },
+  }
+}
+
+// `saved` is all that the file holds, now that it has the pond with this name.
+pub fn App.finish_saving(edit self, name: Str, saved: [Scene]) {
+  for scene in saved { library.put(edit @scenes, scene) }
+  @chosen = @scenes.find_where(scene => scene.name == name) else panic("it was just saved")
+  _ = @passed.swap_remove(name)
+  (@title, @dialog) = (name, none)
+  @notice = "Saved. Press o to open it."
 }

@@ -1,12 +1,16 @@
 // The boxes that open over the pond. While one is open, it takes every key.
+import io
 import extra/term_ui as ui
 import extra/tui { Style }
 import ./app { App }
+import ./form
+import ./library
 
-pub fn show(edit app: App) {
+pub fn show(edit app: App, file: Path) {
   match app.dialog {
     none => {}
     some(:menu) => menu(edit app)
+    some(:save) => save_form(edit app, file)
   }
 }
 
@@ -27,7 +31,58 @@ fn menu(edit app: App) {
     }))
 
     if ui.is_pressed(:enter, help: "open") { app.open_chosen() }
+    if ui.is_pressed(:char('e'), help: "edit") { app.edit_chosen() }
     if ui.is_pressed(:escape, help: "back") { app.dialog = none }
     ui.key_help()
   })
+}
+
+fn save_form(edit app: App, file: Path) {
+  title = if app.lily is none { "Save this pond" } else { "Save this challenge" }
+  ui.dialog("save", title, width: :fixed(70), gap: 1, () => {
+    var is_entered = false
+    ui.column(() => {
+      field("Name", edit app.form.name, edit is_entered)
+      field("Hint", edit app.form.hint, edit is_entered)
+      if app.lily is none { return }
+      field("Motion limit, mm", edit app.form.limit, edit is_entered)
+      field("Calm cycles", edit app.form.cycles, edit is_entered)
+      field("Wall tiles given", edit app.form.walls, edit is_entered)
+      field("Shelf tiles given", edit app.form.shelves, edit is_entered)
+      field("Dippers given", edit app.form.dippers, edit is_entered)
+    })
+
+    if is_entered { save(edit app, file) }
+    if app.form.problem is some(problem) { ui.text(problem, style: Style { color: :yellow }) }
+    if ui.is_pressed(:escape) { app.dialog = none }
+    ui.label("enter save  tab next  ctrl-u clear  escape back", style: Style { dim: true })
+  })
+}
+
+fn field(title: Str, edit value: Text, edit is_entered: Bool) {
+  ui.row(() => {
+    ui.label(title, style: Style { bold: true }, width: :fixed(19))
+    if ui.text_input(title, edit value) { is_entered = true }
+  })
+}
+
+// If it can't be saved, the form stays open and says why.
+fn save(edit app: App, file: Path) {
+  name = app.form.trimmed_name()
+  saved = library.save(file, app.to_scene(), may_replace: app.form.warned_of == name) catch e {
+    app.form.warned_of = none
+    app.form.problem = match e {
+      library.Problem(:name_taken) => {
+        app.form.warned_of = name
+        "{name} is already saved. Press Enter again to replace it."
+      }
+      library.Problem(problem) => "Not saved: {problem.message()}."
+      form.Mistake(mistake) => "Not saved: {mistake.message}."
+      io.Error(reason) => "Not saved: {reason}."
+    }
+
+    return
+  }
+
+  app.finish_saving(name, saved)
 }

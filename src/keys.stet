@@ -32,6 +32,7 @@ pub fn handle(edit app: App) {
   if is_typed('b') { app.lay(:bar) }
   if is_typed('x') { app.lay(:nothing) }
   if is_typed('c') { app.toggle_cork() }
+  if is_typed('y') { app.toggle_lily() }
   if is_typed('+') or is_typed('=') { app.change_rhythm(1) }
   if is_typed('-') { app.change_rhythm(-1) }
   if is_typed('m') { app.bench.switch_motor() }
@@ -39,6 +40,7 @@ pub fn handle(edit app: App) {
   if is_typed('e') { app.shows_exposure = not app.shows_exposure }
   if is_typed('p') { app.is_paused = not app.is_paused }
   if app.is_paused and is_typed('.') { app.advance_frame() }
+  if is_typed('v') { app.begin_saving() }
   if is_typed('o') { app.dialog = :menu }
   if is_typed('q') { ui.quit() }
 }

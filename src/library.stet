@@ -8,6 +8,14 @@ Library is Json { is_saved = true }
 
 pub type Problem = unreadable(Text) | flawed(name: Text, Flaw) | name_taken
 
+pub fn Problem.message(self) -> Text {
+  match self {
+    :unreadable(reason) => "the file isn't a list of ponds: {reason}"
+    :flawed(name, flaw) => if name.is_blank() { flaw.message } else { "in {name}, {flaw.message}" }
+    :name_taken => "another pond has that name"
+  }
+}
+
 // The screen is frozen while a save waits for another copy to finish its own.
 const longest_wait = 2s
 

@@ -1,27 +1,31 @@
-// ripple-pond
+// ripple-pond [FILE]
 //
 // A ripple tank for the classroom, which fills the terminal.
 import cli
 import io
 import screen_io { ScreenIo }
+import system
 import terminal
 import extra/term_ui as ui
 import ./app { App }
 import ./gallery
+import ./library
 import ./view
 
-// A ripple tank for the classroom.
-data Options is cli.Cli {}
+// A ripple tank for the classroom. Ponds and challenges are saved in FILE, or else in ponds.json.
+data Options { file: cli.File? }
+
+Options is cli.Cli { file as "FILE" }
 
 // How long the program has to finish after a signal such as SIGTERM.
 const time_to_stop = 5s
 
 // Takes over the terminal, runs the view until it ends, and then puts the terminal back.
-fn run_on_screen(edit app: App) -> ui.Ending {
+fn run_on_screen(edit app: App, file: Path) -> ui.Ending {
   (ending, received) = terminal.full_screen(time_to_stop, screen => with ScreenIo = screen.io() {
     options = ui.Options { uses_mouse: false, uses_alt: false }
     ui.run(edit app, options, (edit draft, edit provider) => with ui.View = edit provider {
-      view.show(edit draft)
+      view.show(edit draft, file)
     })
   })
 
@@ -31,9 +35,21 @@ fn run_on_screen(edit app: App) -> ui.Ending {
 }
 
 fn main() -> u8 {
-  _ = cli.read<Options>("ripple-pond") catch e { return cli.report(e) }
-  var app = App.new(gallery.scenes())
-  ending = run_on_screen(edit app) catch e {
+  options = cli.read<Options>("ripple-pond") catch e { return cli.report(e) }
+  file = options.file?.path() else "ponds.json"
+  saved = library.load(file) catch e {
+    reason: LogLine = match e {
+      library.Problem(problem) => "{file}: {system.unquoted_line(problem.message())}"
+      io.Error(error) => "{error}"
+    }
+
+    return io.report(1, "ripple-pond: can't read the saved ponds: {reason}")
+  }
+
+  var scenes = gallery.scenes()
+  for scene in saved { library.put(edit scenes, scene) }
+  var app = App.new(scenes)
+  ending = run_on_screen(edit app, file) catch e {
     return io.report(1, "ripple-pond: can't use the terminal: {e}")
   }
 

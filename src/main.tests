@@ -1,9 +1,10 @@
 // These tests run the real main on a fake terminal. Time is simulated, so waiting takes no time.
 import sockets { FakeSignals }
-import system { FakeEnv, FakeLog, FakeStdin, FakeStdout }
+import system { FakeDisk, FakeEnv, FakeLog, FakeStdin, FakeStdout }
 import unix { FakeTerminal }
 
 with Env = FakeEnv.new(),
+  Fs, Disk, FileInfo, FileControl = FakeDisk.new(),
   Log = FakeLog.new(),
   Signals = FakeSignals.new(),
   Stdin = FakeStdin { input: [], stays_open: true },
@@ -35,4 +36,22 @@ test "the terminal is put back after SIGTERM" {
 test "it says so if there's no terminal" {
   Terminal.attached = false
   expect main() == 1 and Log.lines.any(line => line.contains("can't use the terminal"))
+}
+
+test "a pond that's saved is in the menu the next time" {
+  run_as_written()
+  Stdin.after(100ms, "v\x15Mill pond\rq")
+  expect main() == 0 and Fs.files.has("ponds.json")
+  Stdout.out.clear()
+  Stdin.after(100ms, "o\x1b[F\r")
+  Stdin.after(300ms, "q")
+  expect main() == 0 and Stdout.out.contains("Mill pond")
+}
+
+test "it doesn't start on a file that isn't a list of ponds" {
+  Env.arguments = ["shopping.txt"]
+  Fs.files["shopping.txt"] = copy "milk".bytes
+  Stdin.after(100ms, "q")
+  expect main() == 1 and Fs.files["shopping.txt"] == "milk"
+  expect Log.lines.any(line => line.contains("can't read the saved ponds"))
 }

@@ -14,7 +14,7 @@ pub data Scene {
 }
 
 pub table Flaw | message: Str {
-  no_name      | "it has no name"
+  no_name      | "a pond needs a name"
   cork_aground | "a cork is on a wall"
   lily_aground | "the lily is on a wall or a dipper"
   no_dipper    | "a challenge needs a dipper"

@@ -17,7 +17,7 @@ const warning = Style { color: :yellow, bold: true }
 
 // This runs again after every key or timer, so change the state only inside a handler, such as
 // `if ui.is_pressed(…)` or `if ui.every(…)`.
-pub fn show(edit app: App) {
+pub fn show(edit app: App, file: Path) {
   ui.with_size((columns, rows) => {
     zoom = Zoom.fitting(columns - min_panel_columns, rows - text_rows)
       else return ui.text("The pond needs a terminal of at least 80 by 24. Enlarge it, or press q.")
@@ -46,13 +46,14 @@ pub fn show(edit app: App) {
       ("e", "exposure"),
       ("p", "pause"),
       ("o", "open"),
+      ("v", "save"),
       ("q", "quit"),
     ])
     if not app.is_paused and ui.every("frame", 1s / frames_per_second) { app.advance_frame() }
   })
 
   keys.handle(edit app)
-  dialogs.show(edit app)
+  dialogs.show(edit app, file)
 }
 
 fn heading(app: App) {

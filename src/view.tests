@@ -1,10 +1,14 @@
 // A Session runs the view with no terminal.
+import system { FakeDisk }
 import ./attempt { Challenge, Kit }
 import ./gallery
 import ./layout { Layout, Spot }
+import ./library
 import ./scene { Scene }
 import ./trial { Goal }
 import ./water
+
+with Fs, Disk, FileInfo, FileControl = FakeDisk.new()
 
 type Screen { app: App, session: ui.Session }
 
@@ -18,7 +22,9 @@ fn Screen.new(size: (Int, Int) = (80, 24)) -> Screen {
 // Types the keys, and returns the text that's then on the screen.
 fn Screen.press(edit self, typed: Str) -> ignorable Text {
   @session.send_keys(typed)
-  @session.render((edit provider) => with ui.View = edit provider { show(edit @app) }).text()
+  @session
+    .render((edit provider) => with ui.View = edit provider { show(edit @app, "ponds.json") })
+    .text()
 }
 
 // Lets this much time pass, a frame at a time.
@@ -193,4 +199,60 @@ test "a challenge says why it refuses a key" {
   expect screen.press("kkw")
     .lines()
     .any(line => line.contains("Wall left") and line.trim().ends_with(" 0"))
+}
+
+// In a form, Ctrl-U clears a field.
+const clear = "\x15"
+
+test "a pond with a lily is saved as a challenge, which can then be played" {
+  var screen = Screen.new()
+  expect screen.press("+kcjyv").contains("Save this challenge")
+  expect screen.press("{clear}Mine\t\t{clear}0.2\t{clear}3\t{clear}7\r").contains("Saved.")
+  [saved] = library.load("ponds.json") else panic("one was saved")
+  expect saved.name == "Mine" and saved.rhythm == 16 and saved.corks == [Spot { x: 30, y: 19 }]
+  expect saved.layout == screen.app.tank().layout
+  expect saved.challenge == Challenge {
+    lily: Spot { x: 30, y: 20 },
+    goal: Goal { limit: 20, cycles: 3 },
+    kit: Kit { walls: 7, shelves: 0, dippers: 0 },
+  }
+
+  text = screen.press("o\r")
+  expect text.contains("Ripple Pond: Mine") and text.contains("±0.20 mm") and text.contains("0/3")
+}
+
+test "replacing a saved pond takes a second Enter, for that name" {
+  var screen = Screen.new()
+  screen.press("v{clear}a\rv{clear}b\r")
+  expect screen.press("wv\r").contains("b is already saved")
+  expect screen.press("{clear}a\r").contains("a is already saved")
+  expect screen.press("\r").contains("Saved.")
+  floors = library.load("ponds.json").map(scene => scene.layout.at(screen.app.cursor).floor)
+  expect floors == [:wall, :deep]
+}
+
+test "the form says why it didn't save" {
+  var screen = Screen.new()
+  expect screen.press("yv\t\t\t.5\r").contains("the cycles must be a whole number")
+  screen.press("{clear}5\x1b")
+  expect screen.press("hwlkwljwhjwv\r").contains("a wall already parts the lily")
+  screen.press("\x1b")
+  Fs.free_bytes = 0
+  expect screen.press("xv\r").contains("Not saved") and not Fs.files.has("ponds.json")
+}
+
+test "a challenge can be changed from the menu, but isn't passed or saved from there by accident" {
+  var screen = Screen.with_challenge(limit: 100)
+  expect screen.press("v").contains("An attempt isn't saved")
+  expect screen.press("y").contains("sets where the lily is")
+  expect screen.press("oe+").contains("1.6 Hz")
+  expect not screen.wait(4s).contains("Passed") and screen.app.passed.is_empty()
+  expect screen.press("v").contains("1.00")
+}
+
+test "the lily only floats on open water" {
+  var screen = Screen.new()
+  expect screen.press("ys").contains("✿")
+  expect not screen.press(each("w", "d")).contains("✿")
+  expect screen.press("y").contains("needs open water")
 }
