@@ -13,7 +13,7 @@ import ./tank { Tank }
 pub const frames_per_second = 20
 const steps_per_frame = motor.steps_per_second / frames_per_second
 
-pub type Dialog = menu | save
+pub type Dialog = menu | save | help
 
 pub data App {
   // What the menu lists, and the position of the one that it has selected.

@@ -4,6 +4,7 @@ import extra/term_ui as ui
 import extra/tui { Style }
 import ./app { App }
 import ./form
+import ./keys
 import ./library
 
 pub fn show(edit app: App, file: Path) {
@@ -11,7 +12,29 @@ pub fn show(edit app: App, file: Path) {
     none => {}
     some(:menu) => menu(edit app)
     some(:save) => save_form(edit app, file)
+    some(:help) => help(edit app)
   }
+}
+
+fn help(edit app: App) {
+  ui.dialog("help", "Help (Esc to close)", width: :fixed(74), gap: 1, () => {
+    ui.column(() => {
+      for (key, meaning) in keys.explanations {
+        ui.row(() => {
+          ui.label(key, style: Style { color: :cyan, bold: true }, width: :fixed(13))
+          ui.label(meaning)
+        })
+      }
+    })
+
+    ui.text(
+      "To pass a challenge, keep the lily below its limit for enough cycles in a row, with the motor on and open water between it and every dipper."
+    )
+    if not app.form.hint.is_empty() { ui.text(app.form.hint, style: Style { color: :yellow }) }
+    if ui.is_pressed(:escape) or ui.is_pressed(:char('?')) or ui.is_pressed(:char('q')) {
+      app.dialog = none
+    }
+  })
 }
 
 fn menu(edit app: App) {

@@ -15,6 +15,46 @@ const directions = [
   Direction { arrow: :right, letter: 'l', capital: 'L', right: 1, down: 0 },
 ]
 
+// The keys that are always shown below the pond.
+pub const reminders: List<List<(Text, Text)>> = [
+  [
+    ("arrows", "move"),
+    ("space", "mark"),
+    ("w", "wall"),
+    ("s", "shelf"),
+    ("a", "shallows"),
+    ("d", "dipper"),
+    ("b", "bar"),
+    ("x", "erase"),
+  ],
+  [
+    ("c", "cork"),
+    ("+-", "rhythm"),
+    ("m", "motor"),
+    ("e", "exposure"),
+    ("o", "open"),
+    ("v", "save"),
+    ("?", "help"),
+    ("q", "quit"),
+  ],
+]
+
+pub const explanations: List<(Text, Text)> = [
+  ("arrows hjkl", "move the pink cursor, five tiles at a time with Shift"),
+  ("space", "mark a spot, so that the next piece reaches from there"),
+  ("tab  esc", "make the mark a line, box, wedge or oval; drop it"),
+  ("w", "wall, which no ripple crosses"),
+  ("s  a", "shelf, at 3/4 speed; shallows, at 1/2 speed"),
+  ("d", "dipper; again to make it lag by a quarter of a cycle"),
+  ("b", "bar, a line of which makes straight ripples"),
+  ("x", "erase"),
+  ("c  y", "float or pick up a cork; the lily, for a new challenge"),
+  ("+  -  m", "quicken or slow the dippers; stop or start their motor"),
+  ("e", "long exposure, in which calm water is dark"),
+  ("p  .  r", "pause; go on by one frame; still the water"),
+  ("o  v", "open a pond or a challenge; save this one"),
+]
+
 pub fn handle(edit app: App) {
   ui.intercept_keys(_ => {
     app.notice = none
@@ -42,6 +82,7 @@ pub fn handle(edit app: App) {
   if app.is_paused and is_typed('.') { app.advance_frame() }
   if is_typed('v') { app.begin_saving() }
   if is_typed('o') { app.dialog = :menu }
+  if is_typed('?') { app.dialog = :help }
   if is_typed('q') { ui.quit() }
 }
 

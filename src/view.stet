@@ -29,26 +29,7 @@ pub fn show(edit app: App, file: Path) {
     })
 
     status_line(app)
-    key_row([
-      ("arrows", "move"),
-      ("w", "wall"),
-      ("s", "shelf"),
-      ("a", "shallows"),
-      ("d", "dipper"),
-      ("b", "bar"),
-      ("x", "erase"),
-    ])
-    key_row([
-      ("space", "mark"),
-      ("c", "cork"),
-      ("+-", "rhythm"),
-      ("m", "motor"),
-      ("e", "exposure"),
-      ("p", "pause"),
-      ("o", "open"),
-      ("v", "save"),
-      ("q", "quit"),
-    ])
+    for entries in keys.reminders { key_row(entries) }
     if not app.is_paused and ui.every("frame", 1s / frames_per_second) { app.advance_frame() }
   })
 
@@ -90,7 +71,7 @@ fn describe(tile: Tile) -> Text {
   }
 }
 
-fn key_row(entries: [(Str, Str)]) {
+fn key_row(entries: [(Text, Text)]) {
   var runs = List<Run>()
   for (key, meaning) in entries {
     runs.push(Run { text: " {key} ", style: Style { color: :cyan, bold: true } })

@@ -256,3 +256,13 @@ test "the lily only floats on open water" {
   expect not screen.press(each("w", "d")).contains("✿")
   expect screen.press("y").contains("needs open water")
 }
+
+test "the reminders and the help fit on the smallest screen, and the help repeats the hint" {
+  var screen = Screen.new()
+  text = screen.press("l")
+  expect text.contains("x erase") and text.contains("q quit")
+  help = screen.press("?")
+  expect help.contains("Watch it.") and not help.contains("…")
+  expect keys.explanations.all(((_, meaning)) => help.contains(meaning))
+  expect not screen.press("\x1b").contains("Watch it.")
+}
