@@ -1,5 +1,6 @@
 // Paints the pond from above. Each character holds two pixels, one above the other, which makes
 // them about square.
+import colors { ColorSupport }
 import extra/tui { Color, Frame, Style }
 import ./app { App }
 import ./layout { Dipper, Floor, Spot }
@@ -35,13 +36,18 @@ type Shade = Int where -max_shade <= it <= max_shade
 
 type Pixel = water(Floor, Shade) | wall | dipper(Dipper) | selected | cursor
 
-pub fn draw(edit frame: Frame, app: App, zoom: Zoom) {
+pub fn draw(edit frame: Frame, app: App, zoom: Zoom, palette: ColorSupport) {
   selection = Set.of(app.selection())
   for row in 0..zoom.rows() {
     for x in 0..zoom.width {
       upper = pixel_at(app, selection, zoom, x, row * 2)
       lower = pixel_at(app, selection, zoom, x, row * 2 + 1)
-      frame.put(x, row, "▀", Style { color: color_of(upper), background: color_of(lower) })
+      if palette is :ansi256 | :true_color {
+        frame.put(x, row, "▀", Style { color: color_of(upper), background: color_of(lower) })
+      } else {
+        is_shelf = upper is :water(floor, _) and floor is not :deep
+        frame.put(x, row, plain_symbol(upper, lower), Style { underline: is_shelf })
+      }
     }
   }
 
@@ -60,6 +66,24 @@ pub fn draw(edit frame: Frame, app: App, zoom: Zoom) {
     draw_float(edit frame, app, zoom, lily.spot, "✿", lily_color)
   }
 }
+
+// A terminal with too few colors for shading gets symbols, and its shelves are underlined.
+fn plain_symbol(upper: Pixel, lower: Pixel) -> Str {
+  match (upper, lower) {
+    (:cursor, _) | (_, :cursor) => "X"
+    (:selected, _) | (_, :selected) => "+"
+    (:dipper(:bar), _) | (_, :dipper(:bar)) => "|"
+    (:dipper(_), _) | (_, :dipper(_)) => "@"
+    (:wall, :wall) => "█"
+    (:wall, _) => "▀"
+    (_, :wall) => "▄"
+    (:water(_, above), :water(_, below)) => {
+      plain_shades[(above + below + 2 * max_shade) * plain_shades.size / (4 * max_shade + 1)]
+    }
+  }
+}
+
+const plain_shades = [" ", " ", ".", "·", ":", "░", "▒"]
 
 const lily_color = Color.rgb(110, 255, 110)
 const cork_color = Color.rgb(240, 205, 140)

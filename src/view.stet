@@ -1,4 +1,5 @@
 // The screen: a heading, the pond with a panel beside it, a status line and a reminder of the keys.
+import colors { ColorSupport }
 import extra/term_ui as ui
 import extra/tui { Run, Style }
 import ./app { App, frames_per_second }
@@ -17,14 +18,17 @@ const warning = Style { color: :yellow, bold: true }
 
 // This runs again after every key or timer, so change the state only inside a handler, such as
 // `if ui.is_pressed(…)` or `if ui.every(…)`.
-pub fn show(edit app: App, file: Path) {
+pub fn show(edit app: App, file: Path, palette: ColorSupport) {
   ui.with_size((columns, rows) => {
     zoom = Zoom.fitting(columns - min_panel_columns, rows - text_rows)
       else return ui.text("The pond needs a terminal of at least 80 by 24. Enlarge it, or press q.")
 
     heading(app)
     ui.row(height: :fixed(zoom.rows()), () => {
-      ui.canvas(width: :fixed(zoom.width), (edit frame) => picture.draw(edit frame, app, zoom))
+      ui.canvas(
+        width: :fixed(zoom.width),
+        (edit frame) => picture.draw(edit frame, app, zoom, palette),
+      )
       panel.show(app)
     })
 

@@ -10,7 +10,7 @@ import ./water
 
 with Fs, Disk, FileInfo, FileControl = FakeDisk.new()
 
-type Screen { app: App, session: ui.Session }
+type Screen { app: App, session: ui.Session, palette: ColorSupport = :true_color }
 
 fn Screen.new(size: (Int, Int) = (80, 24)) -> Screen {
   var pond = Layout.new()
@@ -23,7 +23,9 @@ fn Screen.new(size: (Int, Int) = (80, 24)) -> Screen {
 fn Screen.press(edit self, typed: Str) -> ignorable Text {
   @session.send_keys(typed)
   @session
-    .render((edit provider) => with ui.View = edit provider { show(edit @app, "ponds.json") })
+    .render((edit provider) => with ui.View = edit provider {
+      show(edit @app, "ponds.json", @palette)
+    })
     .text()
 }
 
@@ -265,4 +267,12 @@ test "the reminders and the help fit on the smallest screen, and the help repeat
   expect help.contains("Watch it.") and not help.contains("…")
   expect keys.explanations.all(((_, meaning)) => help.contains(meaning))
   expect not screen.press("\x1b").contains("Watch it.")
+}
+
+test "without colors, the pond is drawn in symbols" {
+  var screen = Screen.new()
+  screen.palette = each(:no_color, :ansi16)
+  screen.press("wjwl")
+  row = screen.wait(500ms).lines()[11]
+  expect row.contains("@") and row.contains("░") and row.contains("█X")
 }
