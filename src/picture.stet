@@ -43,7 +43,8 @@ pub fn draw(edit frame: Frame, app: App, zoom: Zoom, palette: ColorSupport) {
       upper = pixel_at(app, selection, zoom, x, row * 2)
       lower = pixel_at(app, selection, zoom, x, row * 2 + 1)
       if palette is :ansi256 | :true_color {
-        frame.put(x, row, "▀", Style { color: color_of(upper), background: color_of(lower) })
+        style = Style { color: color_of(upper, palette), background: color_of(lower, palette) }
+        frame.put(x, row, "▀", style)
       } else {
         is_shelf = upper is :water(floor, _) and floor is not :deep
         frame.put(x, row, plain_symbol(upper, lower), Style { underline: is_shelf })
@@ -85,6 +86,7 @@ fn plain_symbol(upper: Pixel, lower: Pixel) -> Str {
 
 const plain_shades = [" ", " ", ".", "·", ":", "░", "▒"]
 
+const cursor_color = Color.rgb(255, 60, 200)
 const lily_color = Color.rgb(110, 255, 110)
 const cork_color = Color.rgb(240, 205, 140)
 
@@ -92,7 +94,7 @@ const cork_color = Color.rgb(240, 205, 140)
 fn draw_float(edit frame: Frame, app: App, zoom: Zoom, spot: Spot, symbol: Str, color: Color) {
   (x, row) = zoom.character_at(spot)
   hides_cursor = zoom.character_at(app.cursor) == (x, row)
-  background = if hides_cursor { color_of(:cursor) } else { color }
+  background = if hides_cursor { cursor_color } else { color }
   frame.put(x, row, symbol, Style { color: :rgb(0, 0, 0), background, bold: true })
 }
 
@@ -127,14 +129,15 @@ fn exposed_shade(roughness: Int) -> Shade {
   (2 * max_shade + 1) * roughness / (roughness + half_bright) - max_shade
 }
 
-fn color_of(pixel: Pixel) -> Color {
+fn color_of(pixel: Pixel, palette: ColorSupport) -> Color {
   match pixel {
+    :water(floor, shade) if palette is :ansi256 => numbered_shade(floor, shade)
     :water(floor, shade) => shaded(hue_of(floor), shade)
     :wall => :rgb(185, 105, 65)
     :dipper(:point(lag)) => lag_colors[lag]
     :dipper(:bar) => lag_colors[0]
     :selected => :rgb(165, 85, 170)
-    :cursor => :rgb(255, 60, 200)
+    :cursor => cursor_color
   }
 }
 
@@ -154,6 +157,18 @@ table hue_of(floor: Floor) -> Hue {
   :deep or :wall => Hue { trough: (2, 10, 50), still: (25, 95, 180), crest: (215, 240, 255) }
   :shelf         => Hue { trough: (0, 45, 45), still: (15, 145, 140), crest: (190, 255, 230) }
   :shallows      => Hue { trough: (30, 50, 5), still: (120, 160, 70), crest: (250, 255, 175) }
+}
+
+// The nearest of 256 colors to each shade wanders from teal to purple, so these are picked by hand.
+table numbered_ramp(floor: Floor) -> [u8; 11] {
+  :deep or :wall => [16, 17, 17, 18, 19, 26, 33, 75, 117, 153, 195]
+  :shelf         => [16, 23, 23, 29, 30, 37, 43, 80, 122, 159, 195]
+  :shallows      => [16, 22, 22, 58, 64, 106, 148, 149, 192, 229, 230]
+}
+
+fn numbered_shade(floor: Floor, shade: Shade) -> Color {
+  ramp = numbered_ramp(floor)
+  :numbered(ramp[(shade + max_shade) * ramp.size / (2 * max_shade + 1)])
 }
 
 fn shaded(hue: Hue, shade: Shade) -> Color {
@@ -179,4 +194,10 @@ test Zoom.fitting {
   90, 100 => Zoom { width: 90, height: 60 }
   59, 100 => none
   100, 19 => none
+}
+
+test "every shade has a color, and a crest differs from a trough" (floor: Floor, shade: Shade) {
+  palette = each(ColorSupport.ansi256, :true_color)
+  is_same = color_of(:water(floor, shade), palette) == color_of(:water(floor, -shade), palette)
+  expect shade.abs() < 2 or not is_same
 }
