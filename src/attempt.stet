@@ -28,7 +28,10 @@ pub type Attempt {
   pub readonly tank: Tank,
   pub readonly trial: Trial?,
 }
-  // The teacher's rhythm, her pieces and the lily's own tile never change.
+  // The terms, the teacher's rhythm, her pieces and the lily's own tile never change.
+  claim every method {
+    @challenge == old @challenge and @setup == old @setup and @rhythm == old @rhythm
+  }
   claim @tank.motor.rhythm == @rhythm
   claim every spot: Spot {
     if @setup.at(spot) != Tile {} or spot == @challenge.lily {
