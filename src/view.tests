@@ -276,3 +276,28 @@ test "without colors, the pond is drawn in symbols" {
   row = screen.wait(500ms).lines()[11]
   expect row.contains("@") and row.contains("░") and row.contains("█X")
 }
+
+const all_keys: List<Text> = [
+  "h", "j", "k", "l", "H", "J", "K", "L", " ", "\t", "\r", "\x1b", "\x1b[A", "\x1b[B", "\x1b[F",
+  "\x15", "w", "s", "a", "d", "b", "x", "c", "y", "+", "-", "m", "e", "p", ".", "r", "o", "v", "?",
+  "7",
+]
+
+type Presses = List<u8> where it.size <= 40
+
+test "whatever is typed, corks stay afloat and what's saved can be read" (
+  presses: Presses,
+  is_large: Bool,
+  is_challenge: Bool,
+) {
+  set_time_limit(120s)
+  var screen = if is_challenge { Screen.with_challenge(limit: 10) } else { Screen.new() }
+  if is_large { screen.session.resize((107, 31)) }
+  for press in presses {
+    screen.session.advance(1s / frames_per_second)
+    screen.press(all_keys[press % all_keys.size])
+    expect screen.app.corks.all(cork => screen.app.tank().layout.at(cork.spot).floor is not :wall)
+  }
+
+  expect library.load("ponds.json") succeeds
+}

@@ -1,21 +1,30 @@
 // Types into the built program, PROGRAM, on a terminal of its own, and checks what it draws.
 //
-// Keep this to starting, a key or two and quitting. Test whole screens with a ui.Session.
+// A teacher saves a challenge, a student passes it in a second run, and then she fills the pond.
 import exec
 import net
 import settings
 import tasks
 import extra/tui
 
+// A key sequence to type, and the text that the screen should then come to show.
+type Step = (Text, Text)
+
 // Plays the program's output on `screen`, which is a terminal emulator, until that shows `text`.
+// The pond never stops drawing, so a pause in the output isn't enough to give up on.
 fn wait_for(terminal: net.Conn, edit screen: tui.Pane, text: Str) {
+  deadline = Clock.monotonic() + 40s
   while not screen.frame(0).text().contains(text) {
     output = tasks.limit_waits(10s, () => terminal.next()) catch _ { none }
-    _ = screen.push(output else panic("it didn't show {text}, but {screen.frame(0).text()}"))
+    if output is some(bytes) and Clock.monotonic() < deadline {
+      _ = screen.push(bytes)
+    } else {
+      panic("it didn't show {text}, but {screen.frame(0).text()}")
+    }
   }
 }
 
-fn main() {
+fn play(steps: [Step]) {
   program = settings.program("PROGRAM") else panic("PROGRAM isn't set")
   options = exec.Start {
     input: :terminal,
@@ -25,16 +34,44 @@ fn main() {
     input_permit: exec.any_input(),
   }
 
-  // To pass arguments, write "{program} ARG" in place of `program`.
   :started(child) = exec.start(program, options) else panic("it didn't start")
   terminal = Exec.stream(child, :input) else panic("it has no terminal")
   var screen = tui.Pane.new(80, 24, 0)
   wait_for(terminal, edit screen, "Two dippers")
-  terminal.add("w".bytes)
-  wait_for(terminal, edit screen, "30,20: wall")
+  for (keys, expected) in steps {
+    terminal.add(keys.bytes)
+    wait_for(terminal, edit screen, expected)
+  }
+
   terminal.add("q".bytes)
 
   // Read to the end, since it can't end while the terminal's buffer is full.
   while tasks.limit_waits(10s, () => terminal.next()) is not none {}
   if not exec.wait_for_end(child) is :exited(0) { panic("it didn't end cleanly") }
+}
+
+fn main() {
+  // The lily goes on the rough line between the two dippers. Ctrl-U clears a field.
+  play([("yv", "Save this challenge"), ("\x15Midway\t\t\t\x152\t\t\t\x152\r", "Saved.")])
+
+  // The student tries a fence, and then opposed dippers as far from the lily as the teacher's.
+  play([
+    ("o\x1b[F\r", "Ripple Pond: Midway"),
+    ("", "Too rough"),
+    ("hwlkwljwhjw", "Fenced in"),
+    ("xkkxljxhhxl", "Counting in"),
+    ("KKjHHHHldddJJJJkkddd", "Passed!"),
+  ])
+
+  // The fullest pond has a dipper on every tile, and a cork on all but three. Nothing is drawn
+  // while keys are waiting, so they're typed a row at a time.
+  to_right_edge = "L".repeat(12)
+  var steps: List<Step> = [("HHHHHHKKKK {to_right_edge}JJJJJJJJ\td", "59,39: dipper")]
+  for y in reverse 0..40 {
+    steps.push(("ch".repeat(60), " 0,{y}: dipper"))
+    steps.push(("k{to_right_edge}", " 59,{max(y - 1, 0)}: dipper"))
+  }
+
+  play(steps + [("v\x15Full\r", "Saved.")])
+  play([("o\x1b[F\r", "Ripple Pond: Full"), ("HHHHHHKKKK", "Cork 2397")])
 }
