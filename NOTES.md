@@ -12,3 +12,16 @@
 4. I can't pass by fencing the lily in, by changing the teacher's pieces or rhythm, or by using more pieces than I was given.
 5. The pond can't spill: whatever I build, the water stays bounded, and it settles when the dippers stop.
 6. A challenge that I saved comes back as I left it, and saving one never loses another.
+
+## Other rules
+- The pond is 60 by 40 tiles on every terminal. Ripples leave at its edges without an echo, and nothing gets around a wall that touches an edge.
+- Wall tiles that meet only at a corner are still unbroken.
+- The lily's motion is its distance from the level of still water. Reaching the limit exactly breaks the run of calm cycles.
+- The wait before cycles count is the time that a ripple would take from the farthest dipper over the pond's slowest floor, and two seconds more. Stopping the motor or stilling the water starts it again. Pausing stops time, and loses nothing.
+- In a challenge, a stroke skips the teacher's tiles and the lily's. One that needs more pieces than are left is refused whole. Erasing gives pieces back, and corks are free.
+- A pass is marked in the menu until the program ends. Neither passes nor attempts are saved, since students share machines.
+- Nothing is saved until `v`. Opening a pond or quitting drops the one on the screen without asking.
+- Replacing a saved pond takes a second Enter. A saved pond with a built-in one's name takes its place in the menu.
+- A challenge with no dipper, or whose lily is already fenced in, isn't saved. Nothing checks that a teacher's challenge can be passed.
+- The program won't start on a file that it can't read in full, and never saves over one.
+- Corks and the lily bob in place, and don't disturb the water. If the corks' graphs don't all fit, those nearest the cursor are shown.
