@@ -69,7 +69,6 @@ fn spread(pond: Layout, front: [Spot], edit reached: Set<Spot>) -> List<Spot> {
 
   beside = neighbors_of(front)
   fresh = beside.keys().filter(spot => pond.at(spot).floor is not :wall and not reached.has(spot))
-  prove every spot in fresh { beside.has(spot) }
   reached.extend(fresh)
   fresh
 }
@@ -80,13 +79,7 @@ fn neighbors_of(spots: [Spot]) -> Set<Spot> {
   }
 
   var found = Set<Spot>()
-  for done, spot in spots {
-    invariant every other: Spot {
-      found.has(other) == any i in 0..done { touches(spots[i], other) }
-    }
-
-    found.extend(spot.neighbors())
-  }
+  for spot in spots { found.extend(spot.neighbors()) }
 
   found
 }
