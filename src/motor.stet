@@ -1,6 +1,6 @@
 // The one motor that drives every dipper, and so sets the length of a cycle.
 import math { tau }
-import ./layout { Dipper }
+import ./layout { Dipper, Lag }
 
 pub const steps_per_second = 60
 
@@ -32,6 +32,8 @@ pub fn Motor.turn(edit self) {
 
 // Returns how far this dipper raises the water beneath it in this step, in nanometers.
 pub fn Motor.push(self, dipper: Dipper) -> Int {
+  claim @is_running or result == 0
+
   if not @is_running { return 0 }
   (strength, lag) = match dipper {
     :point(quarters) => (point_strength, quarters * full_turn / 4)
@@ -39,6 +41,15 @@ pub fn Motor.push(self, dipper: Dipper) -> Int {
   }
 
   strength * sines[(@angle - lag).floor_mod(full_turn)] / sine_scale
+}
+
+// A dipper that's late does what one that's on time did, once the motor has turned by that many
+// more quarters.
+pub proof fn a_lag_is_a_delay(earlier: Motor, later: Motor, quarters: Lag) {
+  require earlier.is_running, later.is_running
+  require 4 * (later.angle - earlier.angle).floor_mod(full_turn) == quarters * full_turn
+
+  claim later.push(:point(quarters)) == earlier.push(:point(0))
 }
 
 test "at a rhythm of 15, the motor makes three turns in two seconds" {
@@ -53,4 +64,12 @@ test "at a rhythm of 15, the motor makes three turns in two seconds" {
 
 test "a dipper that lags by half a cycle does the opposite" (motor: Motor) {
   expect motor.push(:point(2)) == -motor.push(:point(0))
+}
+
+test "a dipper and a bar push up and then down, once in each turn of the motor" {
+  (dipper, strength) = each((Dipper.point(0), 3_000_000), (Dipper.bar, 300_000))
+  for angle in 0..full_turn {
+    share = F64(Motor { angle }.push(dipper)) / F64(strength)
+    expect (share - (tau * F64(angle) / F64(full_turn)).sin()).abs() < 0.001
+  }
 }

@@ -65,8 +65,8 @@ pub proof fn nothing_crosses_a_wall(
   }
 }
 
-// Still water that's walled off from every dipper stays perfectly still, and so does what floats on
-// it.
+// Still water that's walled off from every running dipper stays perfectly still, and so does what
+// floats on it. With the motor off, that can be the whole pond.
 pub proof fn walled_off_water_stays_still(
   water: Water,
   pond: Layout,
@@ -74,7 +74,7 @@ pub proof fn walled_off_water_stays_still(
   region: Set<Spot>,
 ) {
   require pond.walls_off(region)
-  require every spot in region { pond.at(spot).dipper is none }
+  require not motor.is_running or every spot in region { pond.at(spot).dipper is none }
   require water.is_still_in(region)
 
   claim water.stepped(pond, motor).is_still_in(region)

@@ -92,6 +92,28 @@ test "two dippers cancel halfway between them if they're opposed, and add if the
   expect if lag == 0 { height > per_millimeter / 2 } else { height < per_millimeter / 100 }
 }
 
+// Returns the level five tiles from a dipper in each step of a cycle of 40, once it's steady.
+fn levels_near(dipper: Dipper) -> List<Int> {
+  pond = pond_of((x, y) => Tile { dipper: dipper_if(x == 30 and y == 20, dipper) })
+  var trough = Trough { pond, motor: Motor { rhythm: 15 } }, levels = List<Int>()
+  trough.run(200)
+  for _ in 0..40 {
+    trough.run(1)
+    levels.push(trough.level(35, 20))
+  }
+
+  levels
+}
+
+test "the ripples of a dipper that lags come late, by as many quarters of a cycle" {
+  quarters = each(1, 2, 3)
+  (on_time, late) = (levels_near(:point(0)), levels_near(:point(quarters)))
+  expect on_time.any(level => level > per_millimeter / 2)
+  for step, level in on_time {
+    expect (late[(step + 10 * quarters) % 40] - level).abs() < per_millimeter / 50
+  }
+}
+
 test "a wall reflects ripples, and makes a calm line a quarter of a wavelength from it" {
   pond = pond_of((x, _) => {
     Tile { floor: if x == 30 { :wall } else { :deep }, dipper: dipper_if(x == 5, :bar) }
