@@ -64,6 +64,98 @@ test "a crest's speed goes as the square root of the depth that it's over" {
   expect (F64(over_the_floor) / 60.0 / (16.0 / F64(floor.depth_mm)).sqrt() - 1.0).abs() < 0.04
 }
 
+type Heading = right | left | down | up
+
+// Returns how far a tile is from the edge that ripples with this heading start at.
+fn Heading.distance_to(self, x: Int, y: Int) -> Int {
+  match self {
+    :right => x
+    :left => layout.width - 1 - x
+    :down => y
+    :up => layout.height - 1 - y
+  }
+}
+
+// Returns the tile that's this far along the middle of the pond.
+fn Heading.spot_at(self, distance: Int) -> Spot {
+  match self {
+    :right => Spot { x: distance, y: 20 }
+    :left => Spot { x: layout.width - 1 - distance, y: 20 }
+    :down => Spot { x: 30, y: distance }
+    :up => Spot { x: 30, y: layout.height - 1 - distance }
+  }
+}
+
+// Runs until the first crest has passed both tiles, and returns the steps from one to the other.
+fn Trough.time_crest(edit self, from: Spot, to: Spot) -> Int {
+  _ = @steps_to_crest(from.x, from.y)
+  @steps_to_crest(to.x, to.y)
+}
+
+// In 16 mm of water, a crest covers 15 tiles in a second.
+fn textbook_steps(tiles: F64, floor: Floor) -> F64 {
+  4.0 * tiles * (16.0 / F64(floor.depth_mm)).sqrt()
+}
+
+test "a crest has its floor's speed, whichever way it goes" {
+  (floor, heading) = (each(Floor.deep, :shelf, :shallows), each(Heading.all))
+  pond = pond_of((x, y) => {
+    distance = heading.distance_to(x, y)
+    Tile {
+      floor: if distance < 10 { :deep } else { floor },
+      dipper: dipper_if(distance == 1, :bar),
+    }
+  })
+
+  var trough = Trough { pond, motor: Motor { rhythm: 10 } }
+  steps = trough.time_crest(heading.spot_at(15), heading.spot_at(35))
+  expect (F64(steps) / textbook_steps(20.0, floor) - 1.0).abs() < 0.04
+}
+
+test "a ring goes at the same speed on a slant" {
+  floor = each(Floor.deep, :shelf, :shallows)
+  pond = pond_of((x, y) => Tile { floor, dipper: dipper_if(x == 10 and y == 10, :point(0)) })
+  var trough = Trough { pond, motor: Motor { rhythm: 10 } }
+  steps = trough.time_crest(Spot { x: 14, y: 13 }, Spot { x: 26, y: 22 })
+  expect (F64(steps) / textbook_steps(15.0, floor) - 1.0).abs() < 0.04
+}
+
+// These fill a square of tiles row by row, over and over.
+type Pattern = List<Tile> where 1 <= it.size <= 30
+
+test "a pond that's mirrored or turned on its side has ripples that are too" (
+  pattern: Pattern,
+  motor: Motor,
+) {
+  side = 11
+  square = pond_of((x, y) => {
+    if x >= side or y >= side { return Tile { floor: :wall } }
+    if x == 2 and y == 7 { return Tile { dipper: :point(0) } }
+    pattern[(y * side + x) % pattern.size]
+  })
+
+  var trough = Trough { pond: square, motor: Motor { ..motor, is_running: true } }
+  var mirrored = Trough {
+    ..trough,
+    pond: pond_of((x, y) => square.at(Spot { x: layout.width - 1 - x, y })),
+  }
+
+  var turned = Trough {
+    ..trough,
+    pond: pond_of((x, y) => square.at(Spot { x: y, y: min(x, side) })),
+  }
+
+  trough.run(50)
+  mirrored.run(50)
+  turned.run(50)
+  for y in 0..side {
+    for x in 0..side {
+      expect mirrored.level(layout.width - 1 - x, y) == trough.level(x, y)
+      expect turned.level(y, x) == trough.level(x, y)
+    }
+  }
+}
+
 test "rings thin out as the square root of the distance, with no echo from the pond's edge" {
   pond = pond_of((x, y) => Tile { dipper: dipper_if(x == 10 and y == 20, :point(0)) })
   var trough = Trough { pond, motor: Motor { rhythm: each(8, 20) } }
