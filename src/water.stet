@@ -46,12 +46,23 @@ fn keep_table(cells: Int) -> List<Int> {
   })
 }
 
+// Changing the floor at a steady pace pumps a ripple as one pumps a swing, faster than friction
+// drains it, so levels and flows are capped. Ordinary ripples are a thousandth of this.
+const cap = 5000 * per_millimeter
+
+type Capped = Int where -cap <= it <= cap
+
 // The level is kept in two parts, by which way the water came, so that the beach can damp just the
 // motion toward it. That's a "perfectly matched layer", which reflects next to nothing.
 //
 // A flow is divided by the wave speed, which makes the water's energy the sum of the squares of the
-// levels and flows whatever the depth. So laying a shelf under a ripple doesn't add any.
-data Cell { level_across: Int = 0, level_down: Int = 0, flow_right: Int = 0, flow_down: Int = 0 }
+// levels and flows whatever the depth. So laying a shelf under a ripple adds little.
+data Cell {
+  level_across: Capped = 0,
+  level_down: Capped = 0,
+  flow_right: Capped = 0,
+  flow_down: Capped = 0,
+}
 
 fn Cell.level(self) -> Int { @level_across + @level_down }
 
@@ -66,6 +77,8 @@ pub fn Water.still() -> Water {
 pub fn Water.cell_level(self, x: Int, y: Int) -> Int {
   require 0 <= x < layout.width * detail, 0 <= y < layout.height * detail
 
+  claim result.abs() <= 10_000 * per_millimeter
+
   @cells[y + beach][x + beach].level()
 }
 
@@ -79,6 +92,9 @@ pub fn Water.level_at(self, spot: Spot) -> Int {
 
 // Returns the water one step later.
 pub fn Water.stepped(self, pond: Layout, motor: Motor) -> Water {
+  claim never panics
+  claim terminates
+
   @with_new_flows(pond).with_new_levels(pond, motor)
 }
 
@@ -156,8 +172,8 @@ fn Water.carried_down(self, pond: Layout, x: Int, y: Int) -> Int {
 }
 
 // Rounding toward zero lets the last of a ripple die away completely.
-fn advanced(value: Int, change: Int, keep: Int) -> Int {
-  (value * speed_scale + change) * keep / (speed_scale * keep_scale)
+fn advanced(value: Int, change: Int, keep: Int) -> Capped {
+  ((value * speed_scale + change) * keep / (speed_scale * keep_scale)).clamp(-cap, cap)
 }
 
 // Returns the wave speed across the side between a cell and the next one to its right or below it.

@@ -257,3 +257,23 @@ test "a closed tank that's full of dippers stays bounded as its floor changes, a
   trough.run(2000)
   expect trough.water.largest_level() * 10 < stirred
 }
+
+// This once grew until its numbers overflowed.
+test "a pen whose floor is changed five times a second stays bounded, and then settles" {
+  set_time_limit(120s)
+  ponds = [Floor.deep, :shallows].map(floor => pond_of((x, y) => {
+    if x < 28 or y < 18 or x > 31 or y > 21 { return Tile { floor: :wall } }
+    Tile { floor, dipper: dipper_if(x == 28 and y == 19, :point(0)) }
+  }))
+
+  var trough = Trough { pond: ponds[0] }
+  for round in 0..160 {
+    trough.pond = ponds[round % 2]
+    trough.run(12)
+    expect trough.water.largest_level() <= 10_000 * per_millimeter
+  }
+
+  trough.motor.is_running = false
+  trough.run(240 * motor.steps_per_second)
+  expect trough.water == Water.still()
+}
