@@ -1,10 +1,11 @@
 // A student's attempt at a challenge. Only this module can change its tank, so it's here that the
 // rules of a challenge are kept.
-import ./fence { farthest_dipper, is_fenced }
-import ./layout { Floor, Layout, Piece, Spot, Tile, all_spots }
-import ./motor { Rhythm, steps_per_second }
+import ./fence { is_fenced }
+import ./layout { Layout, Piece, Spot, Tile, all_spots }
+import ./motor { Rhythm }
 import ./tank { Tank }
 import ./trial { Goal, Reading, Trial }
+import ./wait { is_the_wait, steps_to_wait }
 import ./water { Water }
 
 // Numbers of tiles. Shallows count as shelves, and bars as dippers.
@@ -47,6 +48,8 @@ pub type Attempt {
   // The lily is on trial whenever it isn't fenced in, and on the challenge's terms.
   claim (@trial is none) == is_fenced(@tank.layout, @challenge.lily)
   claim if @trial is some(trial) { trial.goal == @challenge.goal and trial.rhythm == @rhythm }
+  // Its wait is the one for the pond as it is now.
+  claim if @trial is some(trial) { is_the_wait(@tank.layout, @challenge.lily, trial.wait) }
 
 pub fn Attempt.new(challenge: Challenge, setup: Layout, rhythm: Rhythm) -> Attempt {
   require not setup.dippers().is_empty()
@@ -62,18 +65,8 @@ spec fn Attempt.is_starting(self) -> Bool {
   if @trial is some(trial) { trial.readings.size == 0 } else { true }
 }
 
-// The trial waits for as long as a ripple could take to come from the farthest dipper, were it over
-// the pond's slowest floor all the way, and then a little longer for its echoes.
 fn new_trial(challenge: Challenge, tank: Tank) -> Trial? {
-  distance = try farthest_dipper(tank.layout, challenge.lily)
-  var slowest = Floor.deep
-  for spot in all_spots() {
-    floor = tank.layout.at(spot).floor
-    if floor is not :wall and floor.speed < slowest.speed { slowest = floor }
-  }
-
-  wait = distance * water.steps_to_cross(slowest) + 2 * steps_per_second
-  Trial.new(challenge.goal, tank.motor.rhythm, wait)
+  Trial.new(challenge.goal, tank.motor.rhythm, try steps_to_wait(tank.layout, challenge.lily))
 }
 
 pub fn Attempt.is_passed(self) -> Bool {

@@ -38,6 +38,36 @@ test "the wait is longer if there are shallows, which could hold the ripples bac
   expect attempt.passes_within(1)
 }
 
+test "the wait is a little longer if there's a shelf" {
+  var attempt = attempt_with(limit: 100)
+  attempt.lay(:shelf, line(15, 20, 18, 20))
+  expect not attempt.passes_within(steps_to_pass + 2 * 15 - 1)
+  expect attempt.passes_within(1)
+}
+
+test "the ripples have come down a long, winding channel by the time that cycles count" {
+  set_time_limit(120s)
+  var setup = Layout.new()
+  setup.lay(each(Piece.nothing, :shelf, :shallows), all_spots())
+  setup.lay(:wall, line(0, 0, 59, 0) + line(0, 0, 0, 6) + line(59, 0, 59, 6) + line(0, 6, 59, 6))
+  setup.lay(:wall, line(1, 2, 57, 2) + line(2, 4, 58, 4))
+  setup.lay(:bar, [Spot { x: 1, y: 1 }])
+
+  // Nothing is easier to earn from a lily that the ripples haven't reached than one cycle.
+  far_end = Spot { x: 58, y: 5 }
+  kit = Kit { walls: 0, shelves: 0, dippers: 0 }
+  challenge = Challenge { lily: far_end, goal: Goal { limit: 1, cycles: 1 }, kit }
+  var attempt = Attempt.new(challenge, setup, each(8, 15)), highest = 0
+  wait = attempt.trial?.wait else panic("it isn't fenced in")
+  for _ in 0..wait {
+    attempt.step()
+    highest = max(highest, attempt.tank.water.level_at(far_end).abs())
+  }
+
+  expect highest > water.per_millimeter / 20
+  expect not attempt.passes_within(300)
+}
+
 test "a rough lily doesn't pass, though it's still until the ripples come" {
   var attempt = attempt_with(limit: 10)
   expect not attempt.passes_within(2 * steps_to_pass)
