@@ -50,18 +50,47 @@ pub type Attempt {
   claim if @trial is some(trial) { trial.goal == @challenge.goal and trial.rhythm == @rhythm }
   // Its wait is the one for the pond as it is now.
   claim if @trial is some(trial) { is_the_wait(@tank.layout, @challenge.lily, trial.wait) }
+  // Unless the trial starts again, the water and the motor only move by a step that it's told of,
+  // and it's told of nothing else.
+  claim every method {
+    @follows(old self) or @is_same_moment(old self) or @is_starting()
+  }
 
 pub fn Attempt.new(challenge: Challenge, setup: Layout, rhythm: Rhythm) -> Attempt {
   require not setup.dippers().is_empty()
 
   claim result.challenge == challenge and result.setup == setup and result.rhythm == rhythm
-  claim result.is_starting()
+  claim result.is_starting() and result.tank == Tank.new(setup, rhythm)
 
   tank = Tank.new(setup, rhythm)
   Attempt { challenge, setup, rhythm, trial: new_trial(challenge, tank), tank }
 }
 
-spec fn Attempt.is_starting(self) -> Bool {
+// Whether this is that attempt one step later. Until the trial is passed, it's told of the lily's
+// real level and the motor's real state.
+pub spec fn Attempt.follows(self, before: Attempt) -> Bool {
+  reading = Reading {
+    level: @tank.water.level_at(@challenge.lily),
+    is_running: before.tank.motor.is_running,
+  }
+
+  if not @tank.follows(before.tank) { return false }
+  earlier = before.trial else return @trial is none
+  @trial is some(later)
+    and later.wait == earlier.wait
+    and later.readings
+      == if earlier.is_passed() { earlier.readings } else { earlier.readings + [reading] }
+}
+
+// Whether nothing differs but the motor's switch.
+pub spec fn Attempt.is_same_moment(self, other: Attempt) -> Bool {
+  @tank.layout == other.tank.layout
+    and @tank.water == other.tank.water
+    and @tank.motor.angle == other.tank.motor.angle
+    and identical(@trial, other.trial)
+}
+
+pub spec fn Attempt.is_starting(self) -> Bool {
   if @trial is some(trial) { trial.readings.size == 0 } else { true }
 }
 
@@ -77,17 +106,7 @@ pub fn Attempt.is_passed(self) -> Bool {
 }
 
 pub fn Attempt.step(edit self) {
-  // The trial is told of every step, with the lily's real level and the motor's real state.
-  claim if old @trial is some(before) and not before.is_passed() {
-    @trial is some(after)
-      and after.readings
-        == before.readings + [
-          Reading {
-            level: @tank.water.level_at(@challenge.lily),
-            is_running: old @tank.motor.is_running,
-          },
-        ]
-  }
+  claim @follows(old self)
 
   @tank.step()
   reading = Reading {
@@ -98,10 +117,14 @@ pub fn Attempt.step(edit self) {
   if edit @trial is some(trial) { trial.record(reading) }
 }
 
-pub fn Attempt.switch_motor(edit self) { @tank.motor.is_running = not @tank.motor.is_running }
+pub fn Attempt.switch_motor(edit self) {
+  claim @is_same_moment(old self) and @tank.motor.is_running != old @tank.motor.is_running
+
+  @tank.motor.is_running = not @tank.motor.is_running
+}
 
 pub fn Attempt.still_the_water(edit self) {
-  claim @is_starting()
+  claim @is_starting() and @tank == Tank { ..old @tank, water: Water.still() }
 
   @tank.water = Water.still()
   @trial = new_trial(@challenge, @tank)
@@ -111,7 +134,8 @@ pub fn Attempt.still_the_water(edit self) {
 pub fn Attempt.lay(edit self, piece: Piece, spots: [Spot]) {
   // Calm that was earned in one pond never counts toward another.
   claim if @tank.layout != old @tank.layout { @is_starting() }
-  claim if fails { identical(self, old self) }
+  claim if fails or @tank.layout == old @tank.layout { identical(self, old self) }
+  claim @tank.water == old @tank.water and @tank.motor == old @tank.motor
 
   clear = spots.filter(spot => @setup.at(spot) == Tile {} and spot != @challenge.lily)
   if clear.is_empty() { fail Refusal.only_fixed_tiles }

@@ -30,6 +30,38 @@ pub fn Motor.turn(edit self) {
   if @is_running { @angle = (@angle + @rhythm) % full_turn }
 }
 
+// The motor after so many calls of `turn`.
+pub spec fn Motor.after(self, steps: Int) -> Motor {
+  decreases max(steps, 0)
+
+  if steps <= 0 { return self }
+  var next = @after(steps - 1)
+  next.turn()
+  next
+}
+
+spec fn Motor.angle_gained(self, steps: Int) -> Int {
+  (@after(steps).angle - @angle).floor_mod(full_turn)
+}
+
+// How many times in so many steps the motor comes round to where it is now, or past it.
+pub spec fn Motor.turns_in(self, steps: Int) -> Int {
+  decreases max(steps, 0)
+
+  if steps <= 0 { return 0 }
+  @turns_in(steps - 1) + if @angle_gained(steps) < @angle_gained(steps - 1) { 1 } else { 0 }
+}
+
+pub proof fn turns_at_its_rhythm(motor: Motor, steps: Int) {
+  require motor.is_running, steps >= 0
+  decreases steps
+
+  claim motor.after(steps).is_running and motor.after(steps).rhythm == motor.rhythm
+  claim motor.turns_in(steps) * full_turn + motor.angle_gained(steps) == steps * motor.rhythm
+
+  if steps > 0 { turns_at_its_rhythm(motor, steps - 1) }
+}
+
 // Returns how far this dipper raises the water beneath it in this step, in nanometers.
 pub fn Motor.push(self, dipper: Dipper) -> Int {
   claim @is_running or result == 0

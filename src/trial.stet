@@ -1,5 +1,5 @@
 // Watches the lily step by step, and decides when it has been calm for long enough.
-import ./motor { Rhythm, full_turn }
+import ./motor { Motor, Rhythm, full_turn }
 import ./water
 
 // A motion limit is in hundredths of a millimeter.
@@ -42,6 +42,18 @@ pub spec fn was_calm(readings: [Reading], steps: Int, goal: Goal) -> Bool {
 
 // The fewest steps in which the motor makes all of the required turns.
 pub spec fn Trial.required_steps(self) -> Int { (@goal.cycles * full_turn).ceil_div(@rhythm) }
+
+// Wherever a running motor starts from, it makes all of the required turns in the required steps,
+// and wouldn't in one fewer.
+pub proof fn cycles_are_real_turns(trial: Trial, start: Motor) {
+  require start.is_running, start.rhythm == trial.rhythm
+
+  claim start.turns_in(trial.required_steps()) == trial.goal.cycles
+  claim start.turns_in(trial.required_steps() - 1) < trial.goal.cycles
+
+  motor.turns_at_its_rhythm(start, trial.required_steps())
+  motor.turns_at_its_rhythm(start, trial.required_steps() - 1)
+}
 
 pub fn Trial.new(goal: Goal, rhythm: Rhythm, wait: Size) -> Trial {
   claim result.goal == goal and result.rhythm == rhythm and result.wait == wait

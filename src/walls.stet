@@ -52,16 +52,19 @@ pub proof fn nothing_crosses_a_wall(
           if region.has(spot_of(x, y)) { next_a.cells[y][x] == next_b.cells[y][x] }
         }
       } by {
-        neighbors_are_inside(pond_a, region, x, y)
-        neighbors_are_inside(pond_b, region, x, y)
-        prove pond_a.at(spot_of(x, y)) == pond_b.at(spot_of(x, y))
-        prove flowing_a.cells[y][x] == flowing_b.cells[y][x]
-        prove flowing_a.carried_right(pond_a, x - 1, y) == flowing_b.carried_right(pond_b, x - 1, y)
-        prove flowing_a.carried_right(pond_a, x, y) == flowing_b.carried_right(pond_b, x, y)
-        prove flowing_a.carried_down(pond_a, x, y - 1) == flowing_b.carried_down(pond_b, x, y - 1)
-        prove flowing_a.carried_down(pond_a, x, y) == flowing_b.carried_down(pond_b, x, y)
+        is_filled_alike(flowing_a, pond_a, flowing_b, pond_b, motor, region, x, y)
       }
     }
+  }
+}
+
+// Waters that match in a tile float a cork there at the same level, and are drawn the same.
+pub proof fn matching_waters_look_alike(a: Water, b: Water, region: Set<Spot>, spot: Spot) {
+  require a.matches(b, region), region.has(spot)
+
+  claim a.level_at(spot) == b.level_at(spot)
+  claim every y in spot.y * detail..(spot.y + 1) * detail {
+    every x in spot.x * detail..(spot.x + 1) * detail { a.cell_level(x, y) == b.cell_level(x, y) }
   }
 }
 
@@ -114,4 +117,31 @@ proof fn neighbors_are_inside(pond: Layout, region: Set<Spot>, x: Int, y: Int) {
   claim is_inside_or_wall(pond, region, spot_of(x + 1, y))
   claim is_inside_or_wall(pond, region, spot_of(x, y - 1))
   claim is_inside_or_wall(pond, region, spot_of(x, y + 1))
+}
+
+proof fn is_filled_alike(
+  a: Water,
+  pond_a: Layout,
+  b: Water,
+  pond_b: Layout,
+  motor: Motor,
+  region: Set<Spot>,
+  x: Int,
+  y: Int,
+) {
+  require 0 <= x < columns, 0 <= y < rows, region.has(spot_of(x, y))
+  require pond_a.walls_off(region), pond_b.walls_off(region)
+  require every spot in region { pond_a.at(spot) == pond_b.at(spot) }
+  require a.matches(b, region)
+
+  claim a.filled(pond_a, motor, x, y) == b.filled(pond_b, motor, x, y)
+
+  neighbors_are_inside(pond_a, region, x, y)
+  neighbors_are_inside(pond_b, region, x, y)
+  prove pond_a.at(spot_of(x, y)) == pond_b.at(spot_of(x, y))
+  prove a.cells[y][x] == b.cells[y][x]
+  prove a.carried_right(pond_a, x - 1, y) == b.carried_right(pond_b, x - 1, y)
+  prove a.carried_right(pond_a, x, y) == b.carried_right(pond_b, x, y)
+  prove a.carried_down(pond_a, x, y - 1) == b.carried_down(pond_b, x, y - 1)
+  prove a.carried_down(pond_a, x, y) == b.carried_down(pond_b, x, y)
 }
