@@ -42,9 +42,7 @@ pub type Attempt {
   // There's always a dipper for the motor to run.
   claim any spot: Spot { @setup.at(spot).dipper is not none }
   // The student never has more pieces in the pond than were given.
-  claim pieces_added(@setup, @tank.layout).walls <= @challenge.kit.walls
-  claim pieces_added(@setup, @tank.layout).shelves <= @challenge.kit.shelves
-  claim pieces_added(@setup, @tank.layout).dippers <= @challenge.kit.dippers
+  claim is_within_kit(@setup, @tank.layout, @challenge.kit)
   // The lily is on trial whenever it isn't fenced in, and on the challenge's terms.
   claim (@trial is none) == is_fenced(@tank.layout, @challenge.lily)
   claim if @trial is some(trial) { trial.goal == @challenge.goal and trial.rhythm == @rhythm }
@@ -55,6 +53,13 @@ pub type Attempt {
   claim every method {
     @follows(old self) or @is_same_moment(old self) or @is_starting()
   }
+
+// This compares the totals of two ponds, where the code counts the tiles that differ.
+spec fn is_within_kit(setup: Layout, pond: Layout, kit: Kit) -> Bool {
+  pond.wall_count() <= setup.wall_count() + kit.walls
+    and pond.shelf_count() <= setup.shelf_count() + kit.shelves
+    and pond.dipper_count() <= setup.dipper_count() + kit.dippers
+}
 
 pub fn Attempt.new(challenge: Challenge, setup: Layout, rhythm: Rhythm) -> Attempt {
   require not setup.dippers().is_empty()
@@ -130,12 +135,29 @@ pub fn Attempt.still_the_water(edit self) {
   @trial = new_trial(@challenge, @tank)
 }
 
+spec fn Attempt.is_clear(self, spot: Spot) -> Bool {
+  @setup.at(spot) == Tile {} and spot != @challenge.lily
+}
+
+// The pond as a stroke would leave it, if there were no limit on pieces.
+spec fn Attempt.asked_for(self, piece: Piece, spots: [Spot]) -> Layout {
+  var pond = @tank.layout
+  pond.lay(piece, spots.filter(spot => @is_clear(spot)))
+  pond
+}
+
 // Lays the piece on those of the spots that the teacher left clear, or fails with a Refusal.
 pub fn Attempt.lay(edit self, piece: Piece, spots: [Spot]) {
   // Calm that was earned in one pond never counts toward another.
   claim if @tank.layout != old @tank.layout { @is_starting() }
   claim if fails or @tank.layout == old @tank.layout { identical(self, old self) }
   claim @tank.water == old @tank.water and @tank.motor == old @tank.motor
+
+  // A stroke is laid whenever it has a clear tile and the kit is enough for it.
+  claim succeeds
+    == (spots.any(spot => @is_clear(spot))
+      and is_within_kit(@setup, (old self).asked_for(piece, spots), @challenge.kit))
+  claim if succeeds { @tank.layout == (old self).asked_for(piece, spots) }
 
   clear = spots.filter(spot => @setup.at(spot) == Tile {} and spot != @challenge.lily)
   if clear.is_empty() { fail Refusal.only_fixed_tiles }
@@ -154,6 +176,11 @@ pub fn Attempt.lay(edit self, piece: Piece, spots: [Spot]) {
 }
 
 pub fn Attempt.pieces_left(self) -> Kit {
+  claim result.walls + @tank.layout.wall_count() == @challenge.kit.walls + @setup.wall_count()
+  claim result.shelves + @tank.layout.shelf_count() == @challenge.kit.shelves + @setup.shelf_count()
+  claim result.dippers + @tank.layout.dipper_count()
+    == @challenge.kit.dippers + @setup.dipper_count()
+
   (kit, added) = (@challenge.kit, pieces_added(@setup, @tank.layout))
   Kit {
     walls: kit.walls - added.walls,
@@ -163,10 +190,42 @@ pub fn Attempt.pieces_left(self) -> Kit {
 }
 
 fn pieces_added(setup: Layout, pond: Layout) -> Kit {
-  added = all_spots().filter(spot => pond.at(spot) != setup.at(spot)).map(spot => pond.at(spot))
+  proved require every spot: Spot { setup.at(spot) == Tile {} or pond.at(spot) == setup.at(spot) }
+
+  claim result.walls == pond.wall_count() - setup.wall_count()
+  claim result.shelves == pond.shelf_count() - setup.shelf_count()
+  claim result.dippers == pond.dipper_count() - setup.dipper_count()
+
+  spots = all_spots()
+  proof layout.counted_by_spot(setup, spots)
+  proof layout.counted_by_spot(pond, spots)
+  proof changes_add_up(setup, pond, spots)
+  added = spots.filter(spot => pond.at(spot) != setup.at(spot)).map(spot => pond.at(spot))
   Kit {
     walls: added.count(tile => tile.floor is :wall),
     shelves: added.count(tile => tile.floor is :shelf | :shallows),
     dippers: added.count(tile => tile.dipper is not none),
   }
+}
+
+spec fn changed_tiles(setup: Layout, pond: Layout, spots: [Spot]) -> [Tile] {
+  spots.filter(spot => pond.at(spot) != setup.at(spot)).map(spot => pond.at(spot))
+}
+
+// A tile that differs from the setup was empty in it, so whatever it holds is extra.
+proof fn changes_add_up(setup: Layout, pond: Layout, spots: [Spot]) {
+  require every spot: Spot { setup.at(spot) == Tile {} or pond.at(spot) == setup.at(spot) }
+  decreases spots.size
+
+  claim changed_tiles(setup, pond, spots).count(tile => tile.floor is :wall)
+    == spots.count(spot => pond.at(spot).floor is :wall)
+      - spots.count(spot => setup.at(spot).floor is :wall)
+  claim changed_tiles(setup, pond, spots).count(tile => tile.floor is :shelf | :shallows)
+    == spots.count(spot => pond.at(spot).floor is :shelf | :shallows)
+      - spots.count(spot => setup.at(spot).floor is :shelf | :shallows)
+  claim changed_tiles(setup, pond, spots).count(tile => tile.dipper is not none)
+    == spots.count(spot => pond.at(spot).dipper is not none)
+      - spots.count(spot => setup.at(spot).dipper is not none)
+
+  if spots.size > 0 { changes_add_up(setup, pond, spots[..spots.size - 1]) }
 }

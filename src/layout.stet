@@ -33,6 +33,8 @@ pub fn Spot.neighbors(self) -> List<Spot> {
 // Returns every spot in the pond, row by row.
 pub fn all_spots() -> List<Spot> {
   claim every spot: Spot { result.has(spot) }
+  claim result.size == width * height
+  claim every i, spot in result { spot.y * width + spot.x == i }
 
   spots = List.filled_by(width * height, i => Spot { x: i % width, y: i / width })
   prove every spot: Spot { spots[spot.y * width + spot.x] == spot }
@@ -105,6 +107,24 @@ pub fn Layout.dippers(self) -> List<Spot> {
   claim every spot: Spot { result.has(spot) == (@at(spot).dipper is not none) }
 
   all_spots().filter(spot => @at(spot).dipper is not none)
+}
+
+// These count every tile in the pond, whoever laid it.
+pub spec fn Layout.wall_count(self) -> Int { @tiles.count(tile => tile.floor.depth_mm == 0) }
+
+pub spec fn Layout.shelf_count(self) -> Int { @tiles.count(tile => 0 < tile.floor.depth_mm < 16) }
+
+pub spec fn Layout.dipper_count(self) -> Int { @tiles.count(tile => tile.dipper != none) }
+
+pub proof fn counted_by_spot(pond: Layout, spots: [Spot]) {
+  require spots.size == width * height
+  require every i, spot in spots { spot.y * width + spot.x == i }
+
+  claim pond.wall_count() == spots.count(spot => pond.at(spot).floor is :wall)
+  claim pond.shelf_count() == spots.count(spot => pond.at(spot).floor is :shelf | :shallows)
+  claim pond.dipper_count() == spots.count(spot => pond.at(spot).dipper is not none)
+
+  prove pond.tiles == spots.map(spot => pond.at(spot))
 }
 
 // Whether an unbroken wall parts these tiles from the rest of the pond. It may end at the pond's
