@@ -37,13 +37,24 @@ const keep_scale = 4096
 const keep_across = keep_table(columns)
 const keep_down = keep_table(rows)
 
+// A flow along the beach loses this much more, by its row or its column. Otherwise the beach can
+// feed a ripple that's trapped beside it, as fast as friction drains it.
+const drag_in_row = drag_table(rows)
+const drag_in_column = drag_table(columns)
+
 fn keep_table(cells: Int) -> List<Int> {
   friction = 6
+  List.filled_by(cells * 2, half => keep_scale - friction - beach_loss(cells, half))
+}
+
+fn drag_table(cells: Int) -> List<Int> {
+  List.filled_by(cells, cell => beach_loss(cells, cell * 2) / 64)
+}
+
+fn beach_loss(cells: Int, half: Int) -> Int {
   loss_at_rim = 2000
-  List.filled_by(cells * 2, half => {
-    ashore = max(max(beach * 2 - 1 - half, half + 1 - (cells - beach) * 2), 0)
-    keep_scale - friction - loss_at_rim * ashore * ashore / (4 * beach * beach)
-  })
+  ashore = max(max(beach * 2 - 1 - half, half + 1 - (cells - beach) * 2), 0)
+  loss_at_rim * ashore * ashore / (4 * beach * beach)
 }
 
 // Changing the floor at a steady pace pumps a ripple as one pumps a swing, faster than friction
@@ -127,14 +138,18 @@ fn Water.flowed(self, pond: Layout, x: Int, y: Int) -> Cell {
     advanced(
       cell.flow_right,
       right * (cell.level() - @cells[y][x + 1].level()),
-      keep_across[x * 2 + 1],
+      keep_across[x * 2 + 1] - drag_in_row[y],
     )
   }
 
   flow_down = if down == 0 {
     0
   } else {
-    advanced(cell.flow_down, down * (cell.level() - @cells[y + 1][x].level()), keep_down[y * 2 + 1])
+    advanced(
+      cell.flow_down,
+      down * (cell.level() - @cells[y + 1][x].level()),
+      keep_down[y * 2 + 1] - drag_in_column[x],
+    )
   }
 
   Cell { ..cell, flow_right, flow_down }

@@ -277,3 +277,33 @@ test "a pen whose floor is changed five times a second stays bounded, and then s
   trough.run(240 * motor.steps_per_second)
   expect trough.water == Water.still()
 }
+
+// Runs the dippers for five seconds, and then lets friction work for two and a half minutes.
+fn settles(take pond: Layout) -> Bool {
+  var trough = Trough { pond }
+  trough.run(5 * motor.steps_per_second)
+  expect trough.water.largest_level() > per_millimeter
+  trough.motor.is_running = false
+  trough.run(150 * motor.steps_per_second)
+  trough.water == Water.still()
+}
+
+test "dippers and bars leave the water perfectly still, some time after they stop" {
+  set_time_limit(120s)
+  expect settles(pond_of((x, y) => {
+    if x == 20 or (x < 20 and y == 20) { return Tile { floor: :wall } }
+    floor = [Floor.deep, :shelf, :shallows][(x + y) / 15 % 3]
+    Tile { floor, dipper: dipper_if(x == 5, :bar) else dipper_if(x == 40, :point(y % 4)) }
+  }))
+}
+
+// A search found this pond, which rang for hours while the beach fed what its notch traps.
+test "a ripple that's trapped in a notch at the pond's edge dies away too" {
+  set_time_limit(120s)
+  corner = ["#.#..#=##...-..#", "...##...#.####.#", ".=.#-.#.=#----##", "#.####..###...-="]
+  expect settles(pond_of((x, y) => {
+    symbol = corner.get(y)?.get(x) else '.'
+    floor = Floor.all.first_where(floor => floor.symbol == symbol) else panic("it's a floor")
+    Tile { floor, dipper: dipper_if(x == 13 and y == 0, :point(1)) }
+  }))
+}
