@@ -43,6 +43,9 @@ pub data App {
 pub fn App.new(take scenes: List<Scene>, chosen: Size = 0) -> App {
   require chosen < scenes.size
 
+  claim result.title == scenes[chosen].name and result.bench.is_start_of(scenes[chosen])
+  claim result.passed.is_empty()
+
   scene = scenes[chosen]
   App {
     form: Form.new(scene),
@@ -56,10 +59,17 @@ pub fn App.new(take scenes: List<Scene>, chosen: Size = 0) -> App {
   }
 }
 
-pub fn App.open_chosen(edit self) { self = App { ..App.new(@scenes, @chosen), passed: @passed } }
+pub fn App.open_chosen(edit self) {
+  claim @title == (old @scenes)[old @chosen].name and @bench.is_start_of((old @scenes)[old @chosen])
+  claim @scenes == old @scenes and @passed == old @passed
+
+  self = App { ..App.new(@scenes, @chosen), passed: @passed }
+}
 
 // Opens the chosen scene with none of a challenge's rules, so that the teacher can change it.
 pub fn App.edit_chosen(edit self) {
+  claim @bench is :free(_) and @passed == old @passed
+
   @open_chosen()
   @bench = :free(@bench.tank())
   @notice = "Change what you like, and then press v to save it."
@@ -68,6 +78,15 @@ pub fn App.edit_chosen(edit self) {
 pub fn App.tank(self) -> read Tank { @bench.tank() }
 
 pub fn App.advance_frame(edit self) {
+  claim @bench.has_rules_of(old @bench)
+
+  // The open challenge gets a mark if it's passed, and nothing else gains or loses one.
+  claim every name: Text {
+    @passed.has(name)
+      == ((old @passed).has(name)
+        or (name == @title and @bench is :challenge(attempt) and attempt.is_passed()))
+  }
+
   for _ in 0..steps_per_frame {
     @bench.step()
     surface = @bench.tank().water
@@ -91,6 +110,8 @@ pub fn App.selection(self) -> List<Spot> {
 }
 
 pub fn App.lay(edit self, piece: Piece) {
+  claim @bench.has_rules_of(old @bench)
+
   spots = @selection()
   @bench.lay(piece, spots) catch refusal {
     @notice = refusal.message
@@ -145,6 +166,8 @@ pub fn App.nearest_corks(self, count: Size) -> List<Int> {
 
 // The rhythm stays as it is at either end of its range.
 pub fn App.change_rhythm(edit self, change: Int) {
+  claim @bench.has_rules_of(old @bench)
+
   if edit @bench is :free(tank) {
     if Rhythm.of(tank.motor.rhythm + change) is some(rhythm) { tank.motor.rhythm = rhythm }
   } else {
@@ -153,6 +176,8 @@ pub fn App.change_rhythm(edit self, change: Int) {
 }
 
 pub fn App.still_the_water(edit self) {
+  claim @bench.is_stilled_from(old @bench) and identical(@exposure, Exposure.blank())
+
   @bench.still_the_water()
   @exposure = Exposure.blank()
 }

@@ -84,6 +84,26 @@ test "stilled water stays still while the motor is off" {
   expect screen.app.tank().water == water.Water.still()
 }
 
+test "stilling the water wipes the long exposure, and starts a challenge's wait again" {
+  var screen = Screen.with_challenge(limit: 100)
+  expect screen.wait(3s).contains("Calm so far") and screen.app.exposure.roughness(30, 40) > 0
+  expect screen.press("r").contains("Counting in 3 s")
+  expect screen.app.tank().water == water.Water.still()
+  expect screen.app.exposure.roughness(30, 40) == 0
+}
+
+test "a second on the clock is a second in the pond, for the lily too" {
+  var screen = Screen.with_challenge(limit: 100)
+  var tank = copy screen.app.tank(), levels = List<Int>()
+  screen.wait(2s)
+  for _ in 0..120 {
+    tank.step()
+    levels.push(tank.water.level_at(Spot { x: 18, y: 20 }))
+  }
+
+  expect screen.app.tank() == tank and screen.app.lily?.levels == levels
+}
+
 test "the rhythm changes by tenths, within its range" {
   var screen = Screen.new()
   expect screen.press("++-").contains("1.6 Hz")
