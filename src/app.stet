@@ -204,11 +204,24 @@ pub fn App.to_scene(self) -> Scene {
   }
 }
 
-// `saved` is all that the file holds, now that it has the pond with this name.
+// `saved` is all that the file holds, now that it has the pond with this name. Another copy of the
+// program may have replaced others there.
 pub fn App.finish_saving(edit self, name: Str, saved: [Scene]) {
-  for scene in saved { library.put(edit @scenes, scene) }
-  @chosen = @scenes.find_where(scene => scene.name == name) else panic("it was just saved")
+  claim not @passed.has(name)
+  claim every marked in @passed { (old @passed).has(marked) }
+
+  // A mark never moves to a challenge other than the one that earned it.
+  claim every scene in @scenes {
+    if @passed.has(scene.name) { (old @scenes).has(scene) }
+  }
+
   _ = @passed.swap_remove(name)
+  for scene in saved {
+    if not @scenes.has(scene) { _ = @passed.swap_remove(scene.name) }
+    library.put(edit @scenes, scene)
+  }
+
+  @chosen = @scenes.find_where(scene => scene.name == name) else panic("it was just saved")
   (@title, @dialog) = (name, none)
   @notice = "Saved. Press o to open it."
 }

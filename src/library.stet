@@ -44,6 +44,7 @@ pub fn save(file: Path, scene: Scene, may_replace: Bool) -> List<Scene> {
 pub fn put(edit scenes: List<Scene>, scene: Scene) {
   claim scenes.has(scene)
   claim every other in old scenes { other.name == scene.name or scenes.has(other) }
+  claim every other in scenes { other == scene or (old scenes).has(other) }
 
   if scenes.find_where(other => other.name == scene.name) is some(index) {
     scenes[index] = scene

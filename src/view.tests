@@ -272,6 +272,31 @@ test "a challenge can be changed from the menu, but isn't passed or saved from t
   expect screen.press("v").contains("1.00")
 }
 
+// Passes a challenge named One dipper, and then opens an ordinary pond.
+fn Screen.after_a_pass() -> Screen {
+  var screen = Screen.with_challenge(limit: 100)
+  expect screen.wait(4s).contains("Passed!")
+  expect screen.press("o\x1b[B\ro").contains("passed ✓")
+  screen.press("\x1b")
+  screen
+}
+
+test "a challenge that's saved again loses its mark" {
+  var screen = Screen.after_a_pass()
+  expect screen.press("o\x1b[Aev\t\t{clear}0.01\r").contains("Saved.")
+  expect not screen.press("o").contains("passed")
+}
+
+test "a mark outlasts the saving of another pond, unless that brings in new terms from the file" {
+  var screen = Screen.after_a_pass()
+  is_changed = each(false, true)
+  var in_file = copy screen.app.scenes[0]
+  if is_changed and edit in_file.challenge is some(challenge) { challenge.goal.limit = 1 }
+  _ = library.save("ponds.json", in_file, may_replace: false)
+  expect screen.press("v\r").contains("Saved.") and screen.app.scenes[0] == in_file
+  expect screen.press("o").contains("passed ✓") == not is_changed
+}
+
 test "the lily only floats on open water" {
   var screen = Screen.new()
   expect screen.press("ys").contains("✿")
