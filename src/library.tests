@@ -1,8 +1,10 @@
 import sim
 import system { FakeDisk, FakeLog }
 import tasks
+import ./attempt { Challenge }
 import ./gallery
-import ./layout { Layout, Spot }
+import ./layout { Layout, Spot, Tile }
+import ./motor
 
 with Fs, Disk, FileInfo, FileControl = FakeDisk.new(), Log = FakeLog.new()
 
@@ -20,6 +22,53 @@ test "every built-in pond is sound, and comes back as it was saved" {
   expect load(file) == []
   for scene in gallery.scenes() { _ = save(file, scene, may_replace: false) }
   expect load(file) == gallery.scenes()
+}
+
+type Slot = first | second | third
+
+// Its tiles are laid along the top row, where they can't fence the lily in.
+data Save {
+  slot: Slot,
+  may_replace: Bool,
+  hint: Text,
+  rhythm: motor.Rhythm,
+  tiles: List<(layout.Column, Tile)>,
+  corks: List<Spot>,
+  challenge: Challenge?,
+}
+
+fn Save.scene(self, suffix: Str) -> Scene {
+  var pond = Layout.new(), challenge = @challenge
+  for (x, tile) in @tiles { pond.set(Spot { x, y: 0 }, tile) }
+  pond.lay(:dipper, [Spot { x: 0, y: 1 }])
+  if edit challenge is some(terms) { terms.lily.y = max(terms.lily.y, 2) }
+  corks = @corks.filter(spot => pond.at(spot).floor is not :wall)
+  Scene {
+    name: "{@slot.name}{suffix}",
+    hint: @hint,
+    rhythm: @rhythm,
+    layout: pond,
+    corks,
+    challenge,
+  }
+}
+
+type Saves = List<Save> where it.size <= 6
+
+test "the file agrees with a plain map of ponds, whatever is saved" (saves: Saves, suffix: Text) {
+  set_time_limit(120s)
+  var model = Map<Slot, Scene>()
+  for step in saves {
+    scene = step.scene(suffix)
+    if model.has(step.slot) and not step.may_replace {
+      expect save(file, scene, step.may_replace) fails Problem.name_taken
+    } else {
+      model[step.slot] = scene
+      expect save(file, scene, step.may_replace) == model.values()
+    }
+
+    expect load(file) == model.values()
+  }
 }
 
 test "a pond is replaced only if that's asked for" {
