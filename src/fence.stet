@@ -51,6 +51,8 @@ pub fn farthest_dipper(pond: Layout, lily: Spot) -> Size? {
 
   (reached, farthest) = flood(pond, lily)
   if pond.dippers().all(spot => reached.has(spot)) { return farthest }
+
+  // The flooded tiles are the region that a wall parts from a dipper.
   prove is_fence(pond, lily, reached)
   none
 }

@@ -123,8 +123,6 @@ pub proof fn counted_by_spot(pond: Layout, spots: [Spot]) {
   claim pond.wall_count() == spots.count(spot => pond.at(spot).floor is :wall)
   claim pond.shelf_count() == spots.count(spot => pond.at(spot).floor is :shelf | :shallows)
   claim pond.dipper_count() == spots.count(spot => pond.at(spot).dipper is not none)
-
-  prove pond.tiles == spots.map(spot => pond.at(spot))
 }
 
 // Whether an unbroken wall parts these tiles from the rest of the pond. It may end at the pond's

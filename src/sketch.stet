@@ -20,14 +20,8 @@ pub Layout is StandIn {
     var tiles = List<Tile>()
     for y, row in rows {
       invariant tiles.size == y * width
-      invariant every pond: Layout {
-        if is_sketch_of(rows, pond) {
-          every i in 0..tiles.size { tiles[i] == pond.tiles[i] }
-        }
-      }
 
       for x in 0..width {
-        invariant tiles.size == y * width + x
         invariant every pond: Layout {
           if is_sketch_of(rows, pond) {
             every i in 0..tiles.size { tiles[i] == pond.tiles[i] }

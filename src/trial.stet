@@ -52,7 +52,6 @@ pub proof fn cycles_are_real_turns(trial: Trial, start: Motor) {
   claim start.turns_in(trial.required_steps() - 1) < trial.goal.cycles
 
   motor.turns_at_its_rhythm(start, trial.required_steps())
-  motor.turns_at_its_rhythm(start, trial.required_steps() - 1)
 }
 
 pub fn Trial.new(goal: Goal, rhythm: Rhythm, wait: Size) -> Trial {
