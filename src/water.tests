@@ -278,11 +278,12 @@ test "a pen whose floor is changed five times a second stays bounded, and then s
   expect trough.water == Water.still()
 }
 
-// Runs the dippers for five seconds, and then lets friction work for two and a half minutes.
+// Runs the dippers for five seconds and a bit, so that they stop at the height of a push, and then
+// lets friction work for two and a half minutes.
 fn settles(take pond: Layout) -> Bool {
   var trough = Trough { pond }
-  trough.run(5 * motor.steps_per_second)
-  expect trough.water.largest_level() > per_millimeter
+  trough.run(5 * motor.steps_per_second + 10)
+  expect trough.water.largest_level() > per_millimeter and trough.motor.push(:bar) != 0
   trough.motor.is_running = false
   trough.run(150 * motor.steps_per_second)
   trough.water == Water.still()
