@@ -1,6 +1,7 @@
 # Notes
 
 ## Open questions about the spec
+- **Who may change a challenge?** For now anyone can, as the owner has asked. So a student can edit one from the menu, save easier terms under its name, and get its "passed" mark. That gets around rule 4, which is only kept within an attempt.
 - **What is "fencing it in"?** Here the lily is fenced in when some dipper has no path of water to it. So boxing in a dipper counts too, and a pen with one gap doesn't. Each challenge rations its walls to keep such pens from being the easy answer.
 - **When do the cycles start to count?** A lily is still before the first ripple arrives, which shouldn't earn a pass. So counting starts once the dippers have run long enough for their ripples to reach it.
 - **Does each dipper have its own rhythm?** Here one motor drives them all, so that "a cycle" has one meaning. A dipper can lag the motor by quarters of a cycle.
@@ -17,9 +18,9 @@
 - The pond is 60 by 40 tiles on every terminal. Ripples leave at its edges without an echo, and nothing gets around a wall that touches an edge.
 - Wall tiles that meet only at a corner are still unbroken.
 - The lily's motion is its distance from the level of still water. Reaching the limit exactly breaks the run of calm cycles.
-- The wait before cycles count is the time that a ripple would take from the farthest dipper over the pond's slowest floor, and two seconds more. Stopping the motor or stilling the water starts it again. Pausing stops time, and loses nothing.
+- The wait before cycles count is the time that a ripple would take from the farthest dipper over the pond's slowest floor, with each tile rounded up to whole steps, and two seconds more. Stopping the motor for a step or more, or stilling the water, starts it again. Pausing stops time, and loses nothing.
 - In a challenge, a stroke skips the teacher's tiles and the lily's. One that needs more pieces than are left is refused whole. Erasing gives pieces back, and corks are free.
-- A pass is marked in the menu until the program ends. Neither passes nor attempts are saved, since students share machines.
+- A pass is marked in the menu until the program ends, or until a save replaces that challenge, even with a version that another copy of the program put in the file. Neither passes nor attempts are saved, since students share machines.
 - Nothing is saved until `v`. Opening a pond or quitting drops the one on the screen without asking.
 - Replacing a saved pond takes a second Enter. A saved pond with a built-in one's name takes its place in the menu.
 - A challenge with no dipper, or whose lily is already fenced in, isn't saved. Nothing checks that a teacher's challenge can be passed.
