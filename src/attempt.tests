@@ -45,19 +45,33 @@ test "the wait is a little longer if there's a shelf" {
   expect attempt.passes_within(1)
 }
 
-test "the ripples have come down a long, winding channel by the time that cycles count" {
-  set_time_limit(120s)
+const far_end = Spot { x: 58, y: 5 }
+
+// A bar is at one end of a winding channel, over 170 tiles long, and the lily is at the other.
+fn attempt_in_channel(floor: Piece, rhythm: Rhythm, goal: Goal) -> Attempt {
   var setup = Layout.new()
-  setup.lay(each(Piece.nothing, :shelf, :shallows), all_spots())
+  setup.lay(floor, all_spots())
   setup.lay(:wall, line(0, 0, 59, 0) + line(0, 0, 0, 6) + line(59, 0, 59, 6) + line(0, 6, 59, 6))
   setup.lay(:wall, line(1, 2, 57, 2) + line(2, 4, 58, 4))
   setup.lay(:bar, [Spot { x: 1, y: 1 }])
+  kit = Kit { walls: 0, shelves: 0, dippers: 0 }
+  Attempt.new(Challenge { lily: far_end, goal, kit }, setup, rhythm)
+}
+
+// These ripples are 0.06 mm high once they've come.
+test "a lily that quick ripples are slow to reach over shallows isn't passed by doing nothing" {
+  set_time_limit(120s)
+  var attempt = attempt_in_channel(:shallows, 25, Goal { limit: 5, cycles: 8 })
+  expect not attempt.passes_within(2400)
+}
+
+test "the ripples have come down a long, winding channel by the time that cycles count" {
+  set_time_limit(120s)
 
   // Nothing is easier to earn from a lily that the ripples haven't reached than one cycle.
-  far_end = Spot { x: 58, y: 5 }
-  kit = Kit { walls: 0, shelves: 0, dippers: 0 }
-  challenge = Challenge { lily: far_end, goal: Goal { limit: 1, cycles: 1 }, kit }
-  var attempt = Attempt.new(challenge, setup, each(8, 15)), highest = 0
+  goal = Goal { limit: 1, cycles: 1 }
+  var attempt = attempt_in_channel(each(Piece.nothing, :shelf, :shallows), each(8, 15), goal)
+  var highest = 0
   wait = attempt.trial?.wait else panic("it isn't fenced in")
   for _ in 0..wait {
     attempt.step()
