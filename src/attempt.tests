@@ -65,21 +65,31 @@ test "a lily that quick ripples are slow to reach over shallows isn't passed by 
   expect not attempt.passes_within(2400)
 }
 
-test "the ripples have come down a long, winding channel by the time that cycles count" {
-  set_time_limit(120s)
-
-  // Nothing is easier to earn from a lily that the ripples haven't reached than one cycle.
-  goal = Goal { limit: 1, cycles: 1 }
-  var attempt = attempt_in_channel(each(Piece.nothing, :shelf, :shallows), each(8, 15), goal)
+// Runs for so many steps, and returns the farthest that the lily went from the still level.
+fn Attempt.motion_in(edit self, steps: Int) -> Int {
   var highest = 0
-  wait = attempt.trial?.wait else panic("it isn't fenced in")
-  for _ in 0..wait {
-    attempt.step()
-    highest = max(highest, attempt.tank.water.level_at(far_end).abs())
+  for _ in 0..steps {
+    @step()
+    highest = max(highest, @tank.water.level_at(@challenge.lily).abs())
   }
 
-  expect highest > water.per_millimeter / 20
-  expect not attempt.passes_within(300)
+  highest
+}
+
+test "the ripples have come down a long, winding channel by the time that cycles count" {
+  set_time_limit(120s)
+  (floor, rhythm) = (each(Piece.nothing, :shelf, :shallows), each(8, 15, 22, 25))
+
+  // Nothing is easier to earn from a lily that the ripples haven't reached than one cycle.
+  var attempt = attempt_in_channel(floor, rhythm, Goal { limit: 1, cycles: 1 })
+  wait = attempt.trial?.wait else panic("it isn't fenced in")
+  expect attempt.motion_in(wait) > water.per_millimeter / 20
+
+  // A long swell runs ahead of the ripples, so some motion isn't enough. The first cycle that
+  // counts has to be about as rough as those that follow it.
+  first = attempt.motion_in(motor.full_turn.ceil_div(rhythm))
+  expect first * 10 > attempt.motion_in(300) * 9
+  expect not attempt.is_passed()
 }
 
 test "a rough lily doesn't pass, though it's still until the ripples come" {
