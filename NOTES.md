@@ -16,9 +16,10 @@
 
 ## Other rules
 - The pond is 60 by 40 tiles on every terminal. Ripples leave at its edges without an echo, and nothing gets around a wall that touches an edge.
+- The grid slows quick ripples a little. That's worst in the shallows at 2.5 Hz, where a crest is about 5% slower than the depth gives, and a train of ripples about 14%.
 - Wall tiles that meet only at a corner are still unbroken.
 - The lily's motion is its distance from the level of still water. Reaching the limit exactly breaks the run of calm cycles.
-- The wait before cycles count is the time that a ripple would take from the farthest dipper over the pond's slowest floor, with each tile rounded up to whole steps, and two seconds more. Stopping the motor for a step or more, or stilling the water, starts it again. Pausing stops time, and loses nothing.
+- The wait before cycles count is the time that ripples would take from the farthest dipper over the pond's slowest floor, and two seconds more. README.md has the steps for each tile. Stopping the motor for a step or more, or stilling the water, starts it again. Pausing stops time, and loses nothing.
 - In a challenge, a stroke skips the teacher's tiles and the lily's. One that needs more pieces than are left is refused whole. Erasing gives pieces back, and corks are free.
 - A pass is marked in the menu until the program ends, or until a save replaces that challenge, even with a version that another copy of the program put in the file. Neither passes nor attempts are saved, since students share machines.
 - Nothing is saved until `v`. Opening a pond or quitting drops the one on the screen without asking.

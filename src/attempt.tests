@@ -34,7 +34,7 @@ test "a calm lily passes after the wait and the cycles, and no sooner" {
 test "the wait is longer if there are shallows, which could hold the ripples back" {
   var attempt = attempt_with(limit: 100)
   attempt.lay(:shallows, line(15, 20, 18, 20))
-  expect not attempt.passes_within(steps_to_pass + 4 * 15 - 1)
+  expect not attempt.passes_within(steps_to_pass + 6 * 15 - 1)
   expect attempt.passes_within(1)
 }
 

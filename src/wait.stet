@@ -5,12 +5,12 @@ import ./motor { steps_per_second }
 import ./water
 
 // A ripple crosses a tile of deep water in 4 steps. It has 3/4 of that speed over a shelf, which
-// rounds up to 6, and half of it over shallows.
+// rounds up to 6. Over shallows it has half, and a quick one a little less, which rounds up to 10.
 spec fn steps_per_tile(floor: Floor) -> Int {
   match floor {
     :deep | :wall => 4
     :shelf => 6
-    :shallows => 8
+    :shallows => 10
   }
 }
 
@@ -56,8 +56,8 @@ fn slowest_floor(pond: Layout) -> Floor {
   slowest
 }
 
-// Counting never starts with a dipper's first ripple still on its way, even if it has to cross
-// the floor that's at `sample` for the whole distance.
+// The wait is enough to go from any dipper to the lily at `steps_per_tile`, even over the floor
+// that's at `sample` for the whole distance. That the water keeps that pace is only tested.
 pub proof fn every_ripple_has_time(
   pond: Layout,
   lily: Spot,

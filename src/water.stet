@@ -24,10 +24,13 @@ const rows = layout.height * detail + 2 * beach
 // A floor's speed is in eighths of a cell for each step.
 const speed_scale = 8
 
-// Returns how many steps a ripple takes to cross one tile.
+// Returns how many steps to allow for a train of ripples to cross one tile.
 pub fn steps_to_cross(floor: Floor) -> Int {
   require floor is not :wall
 
+  // In the shallows the quickest ripples are only six cells long, and the grid holds them back. A
+  // train of them takes 9.3 steps, where the floor's speed gives 8.
+  if floor is :shallows { return 10 }
   (detail * speed_scale).ceil_div(floor.speed)
 }
 
