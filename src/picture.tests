@@ -1,0 +1,32 @@
+import ./layout { Layout }
+import ./scene { Scene }
+
+// Returns still, empty water, with the cursor in the top left corner.
+fn empty_pond() -> App {
+  var app = App.new([Scene { name: "Empty", hint: "", rhythm: 20, layout: Layout.new() }])
+  app.cursor = Spot { x: 0, y: 0 }
+  app
+}
+
+// Returns each character's text and style as the terminal shows them, row by row.
+fn seen(app: App, zoom: Zoom, palette: ColorSupport) -> List<(Char, Style)> {
+  var frame = Frame.new((zoom.width, zoom.rows())), characters = List<(Char, Style)>()
+  draw(edit frame, app, zoom, palette)
+  for row in frame.runs() {
+    for run in row {
+      colorless = Style { ..run.style, color: :usual, background: :usual }
+      style = if palette is :no_color { colorless } else { run.style }
+      for char in run.text.chars { characters.push((char, style)) }
+    }
+  }
+
+  characters
+}
+
+const smallest = Zoom { width: 60, height: 40 }
+
+test "without colors, a shelf on an odd row is underlined too" {
+  var app = empty_pond()
+  app.bench.lay(:shelf, [Spot { x: 30, y: 21 }])
+  expect seen(app, smallest, :no_color)[10 * 60 + 30].1.underline
+}
