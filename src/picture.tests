@@ -30,3 +30,23 @@ test "without colors, a shelf on an odd row is underlined too" {
   app.bench.lay(:shelf, [Spot { x: 30, y: 21 }])
   expect seen(app, smallest, :no_color)[10 * 60 + 30].1.underline
 }
+
+// The picture's height in characters. From 40 on, every tile has at least one to itself.
+type Rows = Int where 20 <= it <= 45
+
+fn zoom_with(rows: Rows) -> Zoom { Zoom.fitting(3 * rows, rows) else panic("the pond fits") }
+
+// A terminal that's :plain has no styles to draw with.
+type Palette = ColorSupport where it is not :plain
+
+test "every piece can be seen, wherever it's laid and on whatever terminal" (
+  spot: Spot,
+  rows: Rows,
+  palette: Palette,
+) {
+  var app = empty_pond()
+  app.cursor = Spot { x: (spot.x + 30) % layout.width, y: spot.y }
+  before = seen(app, zoom_with(rows), palette)
+  app.bench.lay(each(:wall, :shelf, :shallows, :dipper, :bar), [spot])
+  expect seen(app, zoom_with(rows), palette) != before
+}
