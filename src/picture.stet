@@ -36,6 +36,8 @@ type Shade = Int where -max_shade <= it <= max_shade
 
 type Pixel = water(Floor, Shade) | wall | dipper(Dipper) | selected | cursor
 
+fn Pixel.is_shelf(self) -> Bool { self is :water(:shelf | :shallows, _) }
+
 pub fn draw(edit frame: Frame, app: App, zoom: Zoom, palette: ColorSupport) {
   selection = Set.of(app.selection())
   for row in 0..zoom.rows() {
@@ -46,8 +48,8 @@ pub fn draw(edit frame: Frame, app: App, zoom: Zoom, palette: ColorSupport) {
         style = Style { color: color_of(upper, palette), background: color_of(lower, palette) }
         frame.put(x, row, "▀", style)
       } else {
-        is_shelf = upper is :water(floor, _) and floor is not :deep
-        frame.put(x, row, plain_symbol(upper, lower), Style { underline: is_shelf })
+        style = Style { underline: upper.is_shelf() or lower.is_shelf() }
+        frame.put(x, row, plain_symbol(upper, lower), style)
       }
     }
   }
