@@ -50,3 +50,11 @@ test "every piece can be seen, wherever it's laid and on whatever terminal" (
   app.bench.lay(each(:wall, :shelf, :shallows, :dipper, :bar), [spot])
   expect seen(app, zoom_with(rows), palette) != before
 }
+
+test "without colors, the cursor shows on a cork that it has just floated" {
+  var app = empty_pond()
+  app.toggle_cork()
+  on_the_cork = seen(app, smallest, :no_color)[0]
+  app.move_cursor(5, 0)
+  expect seen(app, smallest, :no_color)[0] != on_the_cork
+}
