@@ -1,4 +1,5 @@
-import ./layout { Layout }
+import ./cork { Cork }
+import ./layout { Layout, Piece }
 import ./scene { Scene }
 
 // Returns still, empty water, with the cursor in the top left corner.
@@ -57,4 +58,24 @@ test "without colors, the cursor shows on a cork that it has just floated" {
   on_the_cork = seen(app, smallest, :no_color)[0]
   app.move_cursor(5, 0)
   expect seen(app, smallest, :no_color)[0] != on_the_cork
+}
+
+test "the cursor can be seen, whatever is on its tile or beside it" (
+  cursor: Spot,
+  piece: Piece,
+  rows: Rows,
+  palette: Palette,
+) {
+  var app = empty_pond()
+  app.bench.lay(piece, [cursor])
+  afloat = Cork.new(cursor.moved(0, each(-1, 0, 1)))
+  if each(true, false) { app.corks = [afloat] } else { app.lily = afloat }
+
+  // Some character differs from how it looks with the cursor in either of two other places.
+  views = [0, 20, 40].map(right => {
+    app.cursor = Spot { x: (cursor.x + right) % layout.width, y: cursor.y }
+    seen(app, zoom_with(rows), palette)
+  })
+
+  expect any i, here in views[0] { here != views[1][i] and here != views[2][i] }
 }
