@@ -91,13 +91,19 @@ const plain_shades = [" ", " ", ".", "·", ":", "░", "▒"]
 const cursor_color = Color.rgb(255, 60, 200)
 const lily_color = Color.rgb(110, 255, 110)
 const cork_color = Color.rgb(240, 205, 140)
+const ink = Color.rgb(0, 0, 0)
 
 // Something that floats takes up a whole character, which has the cursor's color while it hides it.
+// It's then reversed too, for a terminal that has no colors.
 fn draw_float(edit frame: Frame, app: App, zoom: Zoom, spot: Spot, symbol: Str, color: Color) {
   (x, row) = zoom.character_at(spot)
-  hides_cursor = zoom.character_at(app.cursor) == (x, row)
-  background = if hides_cursor { cursor_color } else { color }
-  frame.put(x, row, symbol, Style { color: :rgb(0, 0, 0), background, bold: true })
+  style = if zoom.character_at(app.cursor) == (x, row) {
+    Style { color: cursor_color, background: ink, bold: true, reverse: true }
+  } else {
+    Style { color: ink, background: color, bold: true }
+  }
+
+  frame.put(x, row, symbol, style)
 }
 
 fn pixel_at(app: App, selection: Set<Spot>, zoom: Zoom, x: Int, y: Int) -> Pixel {
