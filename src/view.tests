@@ -223,6 +223,11 @@ test "a challenge says why it refuses a key" {
     .any(line => line.contains("Wall left") and line.trim().ends_with(" 0"))
 }
 
+test "a wall that skips the lily's tile leaves the cork that's there" {
+  var screen = Screen.with_challenge(limit: 10)
+  expect screen.press("ck jjw").contains("Cork 1")
+}
+
 // In a form, Ctrl-U clears a field.
 const clear = "\x15"
 
