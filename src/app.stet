@@ -112,6 +112,11 @@ pub fn App.selection(self) -> List<Spot> {
 pub fn App.lay(edit self, piece: Piece) {
   claim @bench.has_rules_of(old @bench)
 
+  // A cork is safe on any tile that a student can't change.
+  claim if @bench is :challenge(attempt) {
+    every cork in old @corks { attempt.is_clear(cork.spot) or @corks.has(cork) }
+  }
+
   spots = @selection()
   @bench.lay(piece, spots) catch refusal {
     @notice = refusal.message

@@ -135,7 +135,7 @@ pub fn Attempt.still_the_water(edit self) {
   @trial = new_trial(@challenge, @tank)
 }
 
-spec fn Attempt.is_clear(self, spot: Spot) -> Bool {
+pub spec fn Attempt.is_clear(self, spot: Spot) -> Bool {
   @setup.at(spot) == Tile {} and spot != @challenge.lily
 }
 
