@@ -20,7 +20,7 @@
 - Wall tiles that meet only at a corner are still unbroken.
 - The lily's motion is its distance from the level of still water. Reaching the limit exactly breaks the run of calm cycles.
 - The wait before cycles count is the time that ripples would take from the farthest dipper over the pond's slowest floor, and two seconds more. README.md has the steps for each tile. Stopping the motor for a step or more, or stilling the water, starts it again. Pausing stops time, and loses nothing.
-- In a challenge, a stroke skips the teacher's tiles and the lily's. One that needs more pieces than are left is refused whole. Erasing gives pieces back, and corks are free.
+- In a challenge, a stroke skips the teacher's tiles and the lily's, and leaves any cork that's on them. One that needs more pieces than are left is refused whole. Erasing gives pieces back, and corks are free.
 - A pass is marked in the menu until the program ends, or until a save replaces that challenge, even with a version that another copy of the program put in the file. Neither passes nor attempts are saved, since students share machines.
 - Nothing is saved until `v`. Opening a pond or quitting drops the one on the screen without asking.
 - Replacing a saved pond takes a second Enter. A saved pond with a built-in one's name takes its place in the menu.

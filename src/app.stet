@@ -117,7 +117,7 @@ pub fn App.lay(edit self, piece: Piece) {
     every cork in old @corks { attempt.is_clear(cork.spot) or @corks.has(cork) }
   }
 
-  spots = @selection()
+  spots = @bench.changeable(@selection())
   @bench.lay(piece, spots) catch refusal {
     @notice = refusal.message
     return

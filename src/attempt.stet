@@ -139,6 +139,11 @@ pub spec fn Attempt.is_clear(self, spot: Spot) -> Bool {
   @setup.at(spot) == Tile {} and spot != @challenge.lily
 }
 
+// Returns those of the spots that the teacher left clear.
+pub fn Attempt.clear_spots(self, spots: [Spot]) -> List<Spot> {
+  spots.filter(spot => @setup.at(spot) == Tile {} and spot != @challenge.lily)
+}
+
 // The pond as a stroke would leave it, if there were no limit on pieces.
 spec fn Attempt.asked_for(self, piece: Piece, spots: [Spot]) -> Layout {
   var pond = @tank.layout
@@ -159,7 +164,7 @@ pub fn Attempt.lay(edit self, piece: Piece, spots: [Spot]) {
       and is_within_kit(@setup, (old self).asked_for(piece, spots), @challenge.kit))
   claim if succeeds { @tank.layout == (old self).asked_for(piece, spots) }
 
-  clear = spots.filter(spot => @setup.at(spot) == Tile {} and spot != @challenge.lily)
+  clear = @clear_spots(spots)
   if clear.is_empty() { fail Refusal.only_fixed_tiles }
 
   var changed = @tank.layout

@@ -64,6 +64,18 @@ pub fn Bench.step(edit self) {
   }
 }
 
+// Returns those of the spots that a stroke wouldn't skip.
+pub fn Bench.changeable(self, spots: [Spot]) -> List<Spot> {
+  claim if self is :challenge(attempt) {
+    every spot in result { attempt.is_clear(spot) }
+  }
+
+  match self {
+    :free(_) => copy spots
+    :challenge(attempt) => attempt.clear_spots(spots)
+  }
+}
+
 pub fn Bench.lay(edit self, piece: Piece, spots: [Spot]) {
   claim @has_rules_of(old self)
   claim @tank().water == (old self).tank().water and @tank().motor == (old self).tank().motor
