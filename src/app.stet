@@ -78,7 +78,7 @@ pub fn App.edit_chosen(edit self) {
 pub fn App.tank(self) -> read Tank { @bench.tank() }
 
 pub fn App.advance_frame(edit self) {
-  claim @bench.has_rules_of(old @bench)
+  claim @bench.has_rules_of(old @bench) and @title == old @title
 
   // The open challenge gets a mark if it's passed, and nothing else gains or loses one.
   claim every name: Text {
@@ -110,7 +110,7 @@ pub fn App.selection(self) -> List<Spot> {
 }
 
 pub fn App.lay(edit self, piece: Piece) {
-  claim @bench.has_rules_of(old @bench)
+  claim @bench.has_rules_of(old @bench) and @passed == old @passed
 
   // A cork is safe on any tile that a student can't change.
   claim if @bench is :challenge(attempt) {
@@ -171,7 +171,7 @@ pub fn App.nearest_corks(self, count: Size) -> List<Int> {
 
 // The rhythm stays as it is at either end of its range.
 pub fn App.change_rhythm(edit self, change: Int) {
-  claim @bench.has_rules_of(old @bench)
+  claim @bench.has_rules_of(old @bench) and @passed == old @passed
 
   if edit @bench is :free(tank) {
     if Rhythm.of(tank.motor.rhythm + change) is some(rhythm) { tank.motor.rhythm = rhythm }
@@ -182,6 +182,7 @@ pub fn App.change_rhythm(edit self, change: Int) {
 
 pub fn App.still_the_water(edit self) {
   claim @bench.is_stilled_from(old @bench) and identical(@exposure, Exposure.blank())
+  claim @passed == old @passed
 
   @bench.still_the_water()
   @exposure = Exposure.blank()

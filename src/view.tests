@@ -333,6 +333,16 @@ const all_keys: List<Text> = [
   "7",
 ]
 
+test "no key gives a mark, or takes one from another challenge" {
+  var screen = Screen.with_challenge(limit: 10)
+  screen.app.passed = Set.of(["Breakwater"])
+
+  // It's pressed in an attempt, the menu, the help, a challenge that's being changed, or its form.
+  screen.press(each("", "o", "?", "oe", "oev"))
+  screen.press(each(all_keys))
+  expect screen.app.passed == Set.of(["Breakwater"])
+}
+
 type Presses = List<u8> where it.size <= 40
 
 test "whatever is typed, corks stay afloat and what's saved can be read" (
