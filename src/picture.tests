@@ -79,3 +79,26 @@ test "the cursor can be seen, whatever is on its tile or beside it" (
 
   expect any i, here in views[0] { here != views[1][i] and here != views[2][i] }
 }
+
+test "no ripple is drawn outside the pen that it's in, at any size or in the long exposure" {
+  var calm = empty_pond()
+  calm.shows_exposure = each(false, true)
+  calm.bench.lay(:wall, layout.all_spots()
+    .filter(spot => { max((spot.x - 30).abs(), (spot.y - 20).abs()) == 5 }))
+
+  calm.bench.lay(:dipper, [Spot { x: 30, y: 20 }])
+  var stirred = copy calm
+  for _ in 0..20 { stirred.advance_frame() }
+  for rows in 20..=45 {
+    zoom = zoom_with(rows)
+    (before, after) = (seen(calm, zoom, :true_color), seen(stirred, zoom, :true_color))
+    expect before != after
+    for i, character in after {
+      // These are the tiles that the character's left edge, top and middle are in.
+      x = i % zoom.width * 60 / zoom.width
+      (top, middle) = (i / zoom.width * 40 / rows, (2 * (i / zoom.width) + 1) * 20 / rows)
+      is_in_pen = 25 < x < 35 and 15 < middle and top < 25
+      expect is_in_pen or character == before[i]
+    }
+  }
+}

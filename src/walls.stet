@@ -58,7 +58,7 @@ pub proof fn nothing_crosses_a_wall(
   }
 }
 
-// Waters that match in a tile float a cork there at the same level, and are drawn the same.
+// Waters that match in a tile have the same level there, for a cork and in each cell.
 pub proof fn matching_waters_look_alike(a: Water, b: Water, region: Set<Spot>, spot: Spot) {
   require a.matches(b, region), region.has(spot)
 
