@@ -117,6 +117,11 @@ test "a second d makes a dipper lag" {
   expect screen.press("dd").contains("dipper, 2/4 of a cycle late")
 }
 
+test "b lays a bar" {
+  var screen = Screen.new()
+  expect screen.press("b").contains("30,20: bar in deep water")
+}
+
 test "a wall is laid from the mark to the cursor, and a gap is cut in it" {
   var screen = Screen.new()
   expect screen.press(" JJ").contains("Marked line, 11 tiles")
@@ -149,6 +154,12 @@ test "a cork and a wall never share a tile" {
   expect not screen.press("cw").contains("Cork 1")
   expect screen.press("c").contains("can't float on a wall")
   expect screen.press("l").contains("31,20: deep water")
+}
+
+test "erasing picks up the corks that it reaches" {
+  var screen = Screen.new()
+  screen.press("clclcl hhx")
+  expect screen.app.corks.map(cork => cork.spot) == [Spot { x: 30, y: 20 }]
 }
 
 test "if there's no room for every graph, the corks near the cursor have one" {
@@ -223,6 +234,17 @@ test "a challenge says why it refuses a key" {
     .any(line => line.contains("Wall left") and line.trim().ends_with(" 0"))
 }
 
+test "the panel counts down each kind of piece" {
+  var screen = Screen.with_challenge(limit: 10)
+  if edit screen.app.scenes[0].challenge is some(challenge) {
+    challenge.kit = Kit { walls: 9, shelves: 8, dippers: 7 }
+  }
+
+  lines = screen.press("o\rwlslaldldlb").lines()
+  (title, left) = each(("Wall left", 8), ("Shelf left", 6), ("Dippers left", 4))
+  expect lines.any(line => line.contains(title) and line.trim().ends_with(" {left}"))
+}
+
 test "a wall that skips the lily's tile leaves the cork that's there" {
   var screen = Screen.with_challenge(limit: 10)
   expect screen.press("ck jjw").contains("Cork 1")
@@ -234,10 +256,10 @@ const clear = "\x15"
 test "a pond with a lily is saved as a challenge, which can then be played" {
   var screen = Screen.new()
   expect screen.press("+kcjyv").contains("Save this challenge")
-  expect screen.press("{clear}Mine\t\t{clear}0.2\t{clear}3\t{clear}7\r").contains("Saved.")
+  expect screen.press("{clear}Mine\t Now!\t{clear}0.2\t{clear}3\t{clear}7\r").contains("Saved.")
   [saved] = library.load("ponds.json") else panic("one was saved")
   expect saved.name == "Mine" and saved.rhythm == 16 and saved.corks == [Spot { x: 30, y: 19 }]
-  expect saved.layout == screen.app.tank().layout
+  expect saved.hint == "Watch it. Now!" and saved.layout == screen.app.tank().layout
   expect saved.challenge == Challenge {
     lily: Spot { x: 30, y: 20 },
     goal: Goal { limit: 20, cycles: 3 },
