@@ -1,10 +1,11 @@
 import sim
 import system { FakeDisk, FakeLog }
 import tasks
-import ./attempt { Challenge }
+import ./attempt { Challenge, Kit }
 import ./gallery
 import ./layout { Layout, Spot, Tile }
 import ./motor
+import ./trial { Goal }
 
 with Fs, Disk, FileInfo, FileControl = FakeDisk.new(), Log = FakeLog.new()
 
@@ -22,6 +23,44 @@ test "every built-in pond is sound, and comes back as it was saved" {
   expect load(file) == []
   for scene in gallery.scenes() { _ = save(file, scene, may_replace: false) }
   expect load(file) == gallery.scenes()
+}
+
+test "a file from an earlier lesson is read as it was meant" {
+  top_row = `"- = # .|.0-1=2.3` + ". ".repeat(52) + `"`
+  other_rows = (`, "` + ". ".repeat(60) + `"`).repeat(39)
+  sample = `{"ponds": [{"name": "Year 9", "hint": "Try a shelf.", "rhythm": 18, "layout": [`
+    + top_row
+    + other_rows
+    + `], "corks": [{"x": 3, "y": 7}], "challenge": {"lily": {"x": 34, "y": 20}, `
+    + `"goal": {"limit": 16, "cycles": 8}, "kit": {"walls": 1, "shelves": 2, "dippers": 3}}}]}`
+
+  var pond = Layout.new()
+  tiles = [
+    Tile { floor: :shelf },
+    Tile { floor: :shallows },
+    Tile { floor: :wall },
+    Tile { dipper: :bar },
+    Tile { dipper: :point(0) },
+    Tile { floor: :shelf, dipper: :point(1) },
+    Tile { floor: :shallows, dipper: :point(2) },
+    Tile { dipper: :point(3) },
+  ]
+
+  for x, tile in tiles { pond.set(Spot { x, y: 0 }, tile) }
+  expect parse(sample) == [
+    Scene {
+      name: "Year 9",
+      hint: "Try a shelf.",
+      rhythm: 18,
+      layout: pond,
+      corks: [Spot { x: 3, y: 7 }],
+      challenge: Challenge {
+        lily: Spot { x: 34, y: 20 },
+        goal: Goal { limit: 16, cycles: 8 },
+        kit: Kit { walls: 1, shelves: 2, dippers: 3 },
+      },
+    },
+  ]
 }
 
 type Slot = first | second | third
