@@ -2,8 +2,9 @@
 
 ## Open questions about the spec
 - **Who may change a challenge?** For now anyone can, as the owner has asked. So a student can edit one from the menu, save easier terms under its name, and get its "passed" mark. That gets around rule 4, which is only kept within an attempt.
-- **What is "fencing it in"?** Here the lily is fenced in when some dipper has no path of water to it. So boxing in a dipper counts too, and a pen with one gap doesn't. Each challenge rations its walls to keep such pens from being the easy answer.
-- **When do the cycles start to count?** A lily is still before the first ripple arrives, which shouldn't earn a pass. So counting starts once the dippers have run long enough for their ripples to reach it.
+- **What is "fencing it in"?** Here the lily is fenced in when some dipper has no path of water to it. So boxing in a dipper counts too, and a pen with one gap doesn't. Rationing the walls doesn't stop such pens: a diamond of seven walls around the lily, open at its right tip, passes both Breakwater and The harbor. If that should count as a fence, a challenge could ask for a wider gap, or keep walls some way from the lily.
+- **When do the cycles start to count?** A lily is still before the first ripple arrives, which shouldn't earn a pass. So counting starts once the dippers have run long enough for their ripples to reach it by the shortest way. But a pen or a channel with side pockets can take ten seconds more to fill, so a lily there can pass and then go over its limit. Waiting for any pond to become steady would take half a minute or more after each change.
+- **May a changing floor add to the ripples?** Here it does. Laying and erasing shallows in a small pen five or six times a second pumps them to meters high, even with the motor off, and they die away once that stops. Stilling the water under each stroke would probably end it, but laying a shelf would then leave a hole in the ripples.
 - **Does each dipper have its own rhythm?** Here one motor drives them all, so that "a cycle" has one meaning. A dipper can lag the motor by quarters of a cycle.
 
 ## Rules that must always hold
@@ -26,4 +27,4 @@
 - Replacing a saved pond takes a second Enter. A saved pond with a built-in one's name takes its place in the menu.
 - A challenge with no dipper, or whose lily is already fenced in, isn't saved. Nothing checks that a teacher's challenge can be passed.
 - The program won't start on a file that it can't read in full, and never saves over one.
-- Corks and the lily bob in place, and don't disturb the water. If the corks' graphs don't all fit, those nearest the cursor are shown.
+- Corks and the lily bob in place, and don't disturb the water. Each takes up a whole character, so on a small terminal it hides the tile above or below it too. If the corks' graphs don't all fit, those nearest the cursor are shown.
