@@ -1,17 +1,13 @@
 # Notes
 
 ## Open questions about the spec
-- **Who may change a challenge?** For now anyone can, as the owner has asked. So a student can edit one from the menu, save easier terms under its name, and get its "passed" mark. That gets around rule 4, which is only kept within an attempt.
-- **What is "fencing it in"?** Here the lily is fenced in when some dipper has no path of water to it. So boxing in a dipper counts too, and a pen with one gap doesn't. Rationing the walls doesn't stop such pens: a diamond of seven walls around the lily, open at its right tip, passes both Breakwater and The harbor. If that should count as a fence, a challenge could ask for a wider gap, or keep walls some way from the lily.
-- **When do the cycles start to count?** A lily is still before the first ripple arrives, which shouldn't earn a pass. So counting starts once the dippers have run long enough for their ripples to reach it by the shortest way. But a pen or a channel with side pockets can take ten seconds more to fill, so a lily there can pass and then go over its limit. Waiting for any pond to become steady would take half a minute or more after each change.
-- **May a changing floor add to the ripples?** Here it does. Laying and erasing shallows in a small pen five or six times a second pumps them to meters high, even with the motor off, and they die away once that stops. Stilling the water under each stroke would probably end it, but laying a shelf would then leave a hole in the ripples.
-- **Does each dipper have its own rhythm?** Here one motor drives them all, so that "a cycle" has one meaning. A dipper can lag the motor by quarters of a cycle.
+None.
 
 ## Rules that must always hold
 1. No ripple crosses an unbroken wall.
 2. Ripples travel at the speed that the depth beneath them gives, so shallower water is slower.
-3. I pass a challenge only after the lily has stayed below its limit for the required number of whole cycles in a row, with the dippers running. If it has, I do pass.
-4. I can't pass by fencing the lily in, by changing the teacher's pieces or rhythm, or by using more pieces than I was given.
+3. I pass a challenge only after the lily has stayed below its limit for the required number of whole cycles in a row, with the dippers running. If it has, and every dipper has a clear way, I do pass.
+4. I never pass while some dipper has no clear way to the lily. Nor can I pass by changing the teacher's pieces or rhythm within an attempt, or by using more pieces than I was given.
 5. The pond can't spill: whatever I build, the water stays bounded, and it settles when the dippers stop.
 6. A challenge that I saved comes back as I left it, and saving one never loses another.
 
@@ -19,8 +15,14 @@
 - The pond is 60 by 40 tiles on every terminal. Ripples leave at its edges without an echo, and nothing gets around a wall that touches an edge.
 - The grid slows quick ripples a little. That's worst in the shallows at 2.5 Hz, where a crest is about 5% slower than the depth gives, and a train of ripples about 14%.
 - Wall tiles that meet only at a corner are still unbroken.
+- A way is a path of water along rows and columns. It's clear if none of its tiles, other than the lily's and that dipper's own, touches a wall that the student laid, at a side or a corner. It may touch the teacher's walls. Each tile of a bar is a dipper, and the student's dippers need a way too. A free pond has no such rule.
+- While some dipper has no clear way, no cycles count, and the panel says "Gap too narrow" in red. If some dipper has no way at all, it says "Fenced in" instead. The stroke that did it is still laid, and ripples still go through a pinhole.
+- One motor drives all of the dippers, so that "a cycle" has one meaning. A dipper can lag it by quarters of a cycle.
+- A changing floor may add to the ripples, up to the cap. Laying and erasing shallows in a small pen five or six times a second pumps them to meters high, even with the motor off, and they die away once that stops.
 - The lily's motion is its distance from the level of still water. Reaching the limit exactly breaks the run of calm cycles.
-- The wait before cycles count is the time that ripples would take from the farthest dipper over the pond's slowest floor, and two seconds more. README.md has the steps for each tile. Stopping the motor for a step or more, or stilling the water, starts it again. Pausing stops time, and loses nothing.
+- The wait before cycles count is the time that ripples would take from the farthest dipper, by the shortest way whether it's clear or not, over the pond's slowest floor, and two seconds more. README.md has the steps for each tile. Stopping the motor for a step or more, or stilling the water, starts it again. Pausing stops time, and loses nothing.
+- Cycles count after the wait, steady or not. A pen or a channel with side pockets can take ten seconds more to fill, so a lily there can pass and then go over its limit.
+- Anyone may change a challenge. So a student can edit one from the menu, save easier terms under its name, and get its "passed" mark.
 - In a challenge, a stroke skips the teacher's tiles and the lily's, and leaves any cork that's on them. One that needs more pieces than are left is refused whole. Erasing gives pieces back, and corks are free.
 - A pass is marked in the menu until the program ends, or until a save replaces that challenge, even with a version that another copy of the program put in the file. Neither passes nor attempts are saved, since students share machines.
 - Nothing is saved until `v`. Opening a pond or quitting drops the one on the screen without asking.
