@@ -58,8 +58,12 @@ pub fn farthest_dipper(pond: Layout, lily: Spot) -> Size? {
 }
 
 // Returns the tiles that water joins to the lily, and the distance to the farthest dipper of those.
-fn flood(pond: Layout, lily: Spot) -> (Set<Spot>, Size) {
+pub fn flood(pond: Layout, lily: Spot) -> (Set<Spot>, Size) {
   claim result.0.has(lily) and pond.walls_off(result.0) and is_with_lily(pond, lily, result.0)
+  claim every spot in result.0 {
+    any moves: Int { is_within(pond, lily, spot, moves) }
+  }
+
   claim every spot in result.0 {
     pond.at(spot).dipper is none or is_within(pond, lily, spot, result.1)
   }

@@ -30,6 +30,16 @@ pub fn Spot.neighbors(self) -> List<Spot> {
   spots
 }
 
+// Two tiles meet if they share a side or a corner, or are the same.
+pub spec fn meets(a: Spot, b: Spot) -> Bool { (a.x - b.x).abs() <= 1 and (a.y - b.y).abs() <= 1 }
+
+// At the pond's edge, this lists some spots more than once.
+pub fn Spot.surroundings(self) -> List<Spot> {
+  claim every other: Spot { result.has(other) == meets(self, other) }
+
+  [@moved(0, -1), self, @moved(0, 1)].flat_map(spot => [spot.moved(-1, 0), spot, spot.moved(1, 0)])
+}
+
 // Returns every spot in the pond, row by row.
 pub fn all_spots() -> List<Spot> {
   claim every spot: Spot { result.has(spot) }
@@ -99,6 +109,9 @@ pub fn Layout.set(edit self, spot: Spot, tile: Tile) {
 
 pub fn Layout.lay(edit self, piece: Piece, spots: [Spot]) {
   claim every spot: Spot { spots.has(spot) or @at(spot) == (old self).at(spot) }
+  claim if piece is :wall {
+    every spot in spots { @at(spot).floor is :wall }
+  }
 
   for spot in spots { @set(spot, @at(spot).after(piece)) }
 }
