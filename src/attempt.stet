@@ -7,6 +7,7 @@ import ./tank { Tank }
 import ./trial { Goal, Reading, Trial }
 import ./wait { is_the_wait, steps_to_wait }
 import ./water { Water }
+import ./way { are_ways_clear, has_clear_ways, has_laid_wall }
 
 // Numbers of tiles. Shallows count as shelves, and bars as dippers.
 pub data Kit { walls: Size, shelves: Size, dippers: Size }
@@ -21,13 +22,16 @@ pub table Refusal  | message: Str {
   too_many_dippers | "You don't have that many dippers left."
 }
 
+// Cycles only count while the lily is on trial.
+pub type Standing = fenced_in | gap_too_narrow | on_trial(Trial)
+
 // `setup` and `rhythm` are as the teacher left them.
 pub type Attempt {
   pub readonly challenge: Challenge,
   pub readonly setup: Layout,
   pub readonly rhythm: Rhythm,
   pub readonly tank: Tank,
-  pub readonly trial: Trial?,
+  pub readonly standing: Standing,
 }
   // The terms, the teacher's rhythm, her pieces and the lily's own tile never change.
   claim every method {
@@ -43,11 +47,16 @@ pub type Attempt {
   claim any spot: Spot { @setup.at(spot).dipper is not none }
   // The student never has more pieces in the pond than were given.
   claim is_within_kit(@setup, @tank.layout, @challenge.kit)
-  // The lily is on trial whenever it isn't fenced in, and on the challenge's terms.
-  claim (@trial is none) == is_fenced(@tank.layout, @challenge.lily)
-  claim if @trial is some(trial) { trial.goal == @challenge.goal and trial.rhythm == @rhythm }
+  claim (@standing is :fenced_in) == is_fenced(@tank.layout, @challenge.lily)
+  // The lily is on trial whenever every dipper has a clear way to it, and on the challenge's terms.
+  claim (@standing is :on_trial(_)) == has_clear_ways(@setup, @tank.layout, @challenge.lily)
+  claim if @standing is :on_trial(trial) {
+    trial.goal == @challenge.goal and trial.rhythm == @rhythm
+  }
   // Its wait is the one for the pond as it is now.
-  claim if @trial is some(trial) { is_the_wait(@tank.layout, @challenge.lily, trial.wait) }
+  claim if @standing is :on_trial(trial) { is_the_wait(@tank.layout, @challenge.lily, trial.wait) }
+  // A student who has no wall in the pond is never blamed for one of the teacher's gaps.
+  claim if @standing is :gap_too_narrow { has_laid_wall(@setup, @tank.layout) }
   // Unless the trial starts again, the water and the motor only move by a step that it's told of,
   // and it's told of nothing else.
   claim every method {
@@ -67,8 +76,9 @@ pub fn Attempt.new(challenge: Challenge, setup: Layout, rhythm: Rhythm) -> Attem
   claim result.challenge == challenge and result.setup == setup and result.rhythm == rhythm
   claim result.is_starting() and result.tank == Tank.new(setup, rhythm)
 
+  prove setup.at(setup.dippers()[0]).dipper is not none
   tank = Tank.new(setup, rhythm)
-  Attempt { challenge, setup, rhythm, trial: new_trial(challenge, tank), tank }
+  Attempt { challenge, setup, rhythm, standing: new_standing(challenge, setup, tank), tank }
 }
 
 // Whether this is that attempt one step later. Until the trial is passed, it's told of the lily's
@@ -80,8 +90,8 @@ pub spec fn Attempt.follows(self, before: Attempt) -> Bool {
   }
 
   if not @tank.follows(before.tank) { return false }
-  earlier = before.trial else return @trial is none
-  @trial is some(later)
+  :on_trial(earlier) = before.standing else return identical(@standing, before.standing)
+  @standing is :on_trial(later)
     and later.wait == earlier.wait
     and later.readings
       == if earlier.is_passed() { earlier.readings } else { earlier.readings + [reading] }
@@ -92,22 +102,29 @@ pub spec fn Attempt.is_same_moment(self, other: Attempt) -> Bool {
   @tank.layout == other.tank.layout
     and @tank.water == other.tank.water
     and @tank.motor.angle == other.tank.motor.angle
-    and identical(@trial, other.trial)
+    and identical(@standing, other.standing)
 }
 
 pub spec fn Attempt.is_starting(self) -> Bool {
-  if @trial is some(trial) { trial.readings.size == 0 } else { true }
+  if @standing is :on_trial(trial) { trial.readings.size == 0 } else { true }
 }
 
-fn new_trial(challenge: Challenge, tank: Tank) -> Trial? {
-  Trial.new(challenge.goal, tank.motor.rhythm, try steps_to_wait(tank.layout, challenge.lily))
+fn new_standing(challenge: Challenge, setup: Layout, tank: Tank) -> Standing {
+  claim (result is :on_trial(_)) == has_clear_ways(setup, tank.layout, challenge.lily)
+  claim if result is :gap_too_narrow { has_laid_wall(setup, tank.layout) }
+
+  proof way.a_fence_leaves_no_way(setup, tank.layout, challenge.lily)
+  wait = steps_to_wait(tank.layout, challenge.lily) else return :fenced_in
+  if not are_ways_clear(setup, tank.layout, challenge.lily) { return :gap_too_narrow }
+  :on_trial(Trial.new(challenge.goal, tank.motor.rhythm, wait))
 }
 
 pub fn Attempt.is_passed(self) -> Bool {
-  claim result == (@trial is some(trial) and trial.is_passed())
+  claim result == (@standing is :on_trial(trial) and trial.is_passed())
   claim if result { not is_fenced(@tank.layout, @challenge.lily) }
+  claim if result { has_clear_ways(@setup, @tank.layout, @challenge.lily) }
 
-  @trial is some(trial) and trial.is_passed()
+  @standing is :on_trial(trial) and trial.is_passed()
 }
 
 pub fn Attempt.step(edit self) {
@@ -119,7 +136,7 @@ pub fn Attempt.step(edit self) {
     is_running: @tank.motor.is_running,
   }
 
-  if edit @trial is some(trial) { trial.record(reading) }
+  if edit @standing is :on_trial(trial) { trial.record(reading) }
 }
 
 pub fn Attempt.switch_motor(edit self) {
@@ -132,7 +149,7 @@ pub fn Attempt.still_the_water(edit self) {
   claim @is_starting() and @tank == Tank { ..old @tank, water: Water.still() }
 
   @tank.water = Water.still()
-  @trial = new_trial(@challenge, @tank)
+  @standing = new_standing(@challenge, @setup, @tank)
 }
 
 pub spec fn Attempt.is_clear(self, spot: Spot) -> Bool {
@@ -177,7 +194,7 @@ pub fn Attempt.lay(edit self, piece: Piece, spots: [Spot]) {
   if added.dippers > @challenge.kit.dippers { fail Refusal.too_many_dippers }
 
   @tank.layout = changed
-  @trial = new_trial(@challenge, @tank)
+  @standing = new_standing(@challenge, @setup, @tank)
 }
 
 pub fn Attempt.pieces_left(self) -> Kit {

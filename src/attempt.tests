@@ -22,6 +22,11 @@ fn Attempt.passes_within(edit self, steps: Int) -> Bool {
   @is_passed()
 }
 
+fn Attempt.wait(self) -> Size {
+  :on_trial(trial) = @standing else panic("its ways are clear")
+  trial.wait
+}
+
 // The wait is 4 steps for each of 15 tiles and 120 for echoes, and two cycles are 60.
 const steps_to_pass = 240
 
@@ -82,7 +87,7 @@ test "the ripples have come down a long, winding channel by the time that cycles
 
   // Nothing is easier to earn from a lily that the ripples haven't reached than one cycle.
   var attempt = attempt_in_channel(floor, rhythm, Goal { limit: 1, cycles: 1 })
-  wait = attempt.trial?.wait else panic("it isn't fenced in")
+  wait = attempt.wait()
   expect attempt.motion_in(wait) > water.per_millimeter / 20
 
   // A long swell runs ahead of the ripples, so some motion isn't enough. The first cycle that
@@ -111,6 +116,34 @@ test "a fenced lily is still but doesn't pass, and opening the fence starts from
   expect not attempt.passes_within(2 * steps_to_pass) and attempt.tank.water.level_at(lily) == 0
   attempt.lay(:nothing, line(0, 20, 59, 20))
   expect not attempt.passes_within(2 * steps_to_pass)
+}
+
+// The pen's only opening is behind the lily.
+fn pinhole_pen() -> List<Spot> { [lily.moved(0, -1), lily.moved(-1, 0), lily.moved(0, 1)] }
+
+test "ripples go through a pinhole but no cycles count, and widening it starts from nothing" {
+  var attempt = attempt_with(limit: 100)
+  attempt.lay(:wall, pinhole_pen())
+  expect attempt.motion_in(2 * steps_to_pass) > 0 and not attempt.is_passed()
+  if each(false, true) { attempt.still_the_water() }
+  expect attempt.standing is :gap_too_narrow
+  attempt.lay(:nothing, pinhole_pen())
+  expect not attempt.passes_within(steps_to_pass - 1)
+  expect attempt.passes_within(1)
+}
+
+test "the wait goes by the shortest way, even if that's through a pinhole" {
+  var attempt = attempt_with(limit: 100)
+  attempt.lay(:wall, line(18, 15, 18, 19) + line(18, 21, 18, 25))
+  expect attempt.wait() == 4 * 15 + 120
+}
+
+test "the student's own dipper needs a clear way too" {
+  var attempt = attempt_with(limit: 100)
+  attempt.lay(:wall, line(0, 1, 3, 1))
+  expect attempt.standing is :on_trial(_)
+  attempt.lay(:dipper, line(0, 0, 0, 0))
+  expect attempt.standing is :gap_too_narrow
 }
 
 test "a change to the pond, or stilling it, starts the trial again" {

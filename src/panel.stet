@@ -27,7 +27,7 @@ pub fn show(app: App) {
 
 fn progress(attempt: Attempt, lily: Cork) {
   (goal, kit, left) = (attempt.challenge.goal, attempt.challenge.kit, attempt.pieces_left())
-  cycles = if attempt.trial is some(trial) { trial.calm_cycles() } else { 0 }
+  cycles = if attempt.standing is :on_trial(trial) { trial.calm_cycles() } else { 0 }
   entry("Limit", "±{hundredths_as_mm(goal.limit)}")
   entry("Calm cycles", "{cycles}/{goal.cycles}")
   (words, color) = verdict(attempt, lily)
@@ -39,7 +39,12 @@ fn progress(attempt: Attempt, lily: Cork) {
 
 fn verdict(attempt: Attempt, lily: Cork) -> (Text, Color) {
   if attempt.is_passed() { return ("Passed!", :green) }
-  trial = attempt.trial else return ("Fenced in", :red)
+  trial = match attempt.standing {
+    :fenced_in => return ("Fenced in", :red)
+    :gap_too_narrow => return ("Gap too narrow", :red)
+    :on_trial(running) => running
+  }
+
   if not attempt.tank.motor.is_running { return ("Start the motor", :red) }
   if trial.steps_to_wait() > 0 {
     return ("Counting in {trial.steps_to_wait().ceil_div(steps_per_second)} s", :cyan)

@@ -1,7 +1,13 @@
 // Finds out whether every dipper has a clear way to the lily, since a pen with a pinhole is as good
 // as a fence. `setup` is the pond as the teacher left it, so any other wall is the student's.
-import ./fence { flood, is_within }
+import ./fence { flood, is_fenced, is_within }
 import ./layout { Layout, Spot, all_spots, meets, touches }
+
+pub spec fn has_laid_wall(setup: Layout, pond: Layout) -> Bool {
+  any wall: Spot {
+    pond.at(wall).floor is :wall and setup.at(wall).floor is not :wall
+  }
+}
 
 // Whether a wall that the student laid is on this tile, or meets it at a side or a corner.
 spec fn is_by_laid_wall(setup: Layout, pond: Layout, spot: Spot) -> Bool {
@@ -39,6 +45,7 @@ pub spec fn has_clear_ways(setup: Layout, pond: Layout, lily: Spot) -> Bool {
 // end at a dipper that's just outside the flood, but can't go on through it to another.
 pub fn are_ways_clear(setup: Layout, pond: Layout, lily: Spot) -> Bool {
   claim result == has_clear_ways(setup, pond, lily)
+  claim result or is_fenced(pond, lily) or has_laid_wall(setup, pond)
 
   thick = thickened(setup, pond)
   (reached, _) = flood(thick, lily)
@@ -50,6 +57,7 @@ pub fn are_ways_clear(setup: Layout, pond: Layout, lily: Spot) -> Bool {
     flood_finds_clear_ways(setup, pond, thick, lily, reached, spot)
   }
 
+  prove has_laid_wall(setup, pond) or pond.walls_off(reached)
   pond.dippers().all(spot => is_in_or_beside(reached, spot))
 }
 
@@ -180,6 +188,22 @@ proof fn is_witness(setup: Layout, pond: Layout, lily: Spot, spot: Spot, way: Wa
   require is_clear_way(setup, pond, lily, spot, way.tiles)
 
   claim has_clear_way(setup, pond, lily, spot)
+}
+
+pub proof fn a_fence_leaves_no_way(setup: Layout, pond: Layout, lily: Spot) {
+  claim not (is_fenced(pond, lily) and has_clear_ways(setup, pond, lily))
+
+  prove every region: Set<Spot> {
+    every spot: Spot {
+      every way: Way {
+        if pond.walls_off(region) and region.has(lily) and is_way(pond, lily, spot, way.tiles) {
+          region.has(spot)
+        }
+      }
+    }
+  } by {
+    stays_within(pond, region, lily, spot, way.tiles)
+  }
 }
 
 // No way leads out through an unbroken wall.
