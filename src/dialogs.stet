@@ -28,7 +28,7 @@ fn help(edit app: App) {
     })
 
     ui.text(
-      "To pass a challenge, keep the lily below its limit for enough cycles in a row, with the motor on and open water between it and every dipper."
+      "To pass, keep the lily below its limit for enough cycles in a row, with the motor on and a clear way to every dipper. A gap must be 3 tiles wide between your walls, or 2 by the teacher's or the edge."
     )
     if not app.form.hint.is_empty() { ui.text(app.form.hint, style: Style { color: :yellow }) }
     if ui.is_pressed(:escape) or ui.is_pressed(:char('?')) or ui.is_pressed(:char('q')) {

@@ -433,6 +433,16 @@ test "the reminders and the help fit on the smallest screen, and the help repeat
   expect not screen.press("\x1b").contains("Watch it.")
 }
 
+test "the help says how wide a gap has to be, and fits with the hint of any built-in pond" {
+  var screen = Screen.new()
+  scene = each(gallery.scenes())
+  screen.open(scene.name)
+  help = screen.press("?")
+  words = help.lines().filter_map(line => line.split_text("│").get(1)?.trim()).join(" ")
+  expect words.contains("3 tiles wide between your walls, or 2 by the teacher's or the edge.")
+  expect words.ends_with(scene.hint) and help.contains("╭ Help") and help.contains("╰")
+}
+
 test "without colors, the pond is drawn in symbols" {
   var screen = Screen.new()
   screen.palette = each(:no_color, :ansi16)
