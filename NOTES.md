@@ -26,7 +26,7 @@ None.
 - In a challenge, a stroke skips the teacher's tiles and the lily's, and leaves any cork that's on them. One that needs more pieces than are left is refused whole. Erasing gives pieces back, and corks are free.
 - A pass is marked in the menu until the program ends, or until a save replaces that challenge, even with a version that another copy of the program put in the file. Neither passes nor attempts are saved, since students share machines.
 - Nothing is saved until `v`. Opening a pond or quitting drops the one on the screen without asking.
-- Replacing a saved pond takes a second Enter. A saved pond with a built-in one's name takes its place in the menu.
+- Replacing a saved pond takes a second Enter. Any edit of the name, or closing the form, withdraws the warning, and editing another field doesn't. A saved pond with a built-in one's name takes its place in the menu.
 - A challenge with no dipper, or whose lily is already fenced in, isn't saved. Nothing checks that a teacher's challenge can be passed.
 - The program won't start on a file that it can't read in full, and never saves over one.
 - Corks and the lily bob in place, and don't disturb the water. Each takes up a whole character, so on a small terminal it hides the tile above or below it too. If the corks' graphs don't all fit, those nearest the cursor are shown.

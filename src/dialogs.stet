@@ -75,6 +75,7 @@ fn save_form(edit app: App, file: Path) {
       field("Dippers given", edit app.form.dippers, edit is_entered)
     })
 
+    if ui.has_changed("name", app.form.name) { app.form.withdraw_warning() }
     if is_entered { save(edit app, file) }
     if app.form.problem is some(problem) { ui.text(problem, style: Style { color: :yellow }) }
     if ui.is_pressed(:escape) { app.dialog = none }

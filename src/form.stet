@@ -44,6 +44,11 @@ pub fn Form.new(scene: Scene) -> Form {
 
 pub fn Form.trimmed_name(self) -> Text { unicode.trim(@name) }
 
+// Any other problem stays on show.
+pub fn Form.withdraw_warning(edit self) {
+  if @warned_of is not none { (@problem, @warned_of) = (none, none) }
+}
+
 pub fn Form.challenge(self, lily: Spot) -> Challenge {
   millimeters = Millimeters.read(@limit.trim()) else fail Mistake.limit
   limit = Positive.of(millimeters.units) else fail Mistake.limit

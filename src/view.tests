@@ -372,6 +372,20 @@ test "replacing a saved pond takes a second Enter, for that name" {
   expect floors == [:wall, :deep]
 }
 
+test "changing the name or closing the form withdraws the warning, even if the name comes back" {
+  var screen = Screen.new()
+  expect screen.press("v{clear}a\rwv\r").contains("Enter again")
+  (away, back) = each(("b", "\x7f"), (" ", "\x7f"), (clear, "a"), ("\x1b", "v"))
+  expect not screen.press(away).contains("Enter again")
+  expect screen.press("{back}\r").contains("Enter again")
+  expect screen.press("\tA hint.\r").contains("Saved.")
+}
+
+test "the warning is withdrawn however quickly the name is changed back" {
+  var screen = Screen.new()
+  expect screen.press("v{clear}a\rwv\rb\x7f\r").contains("Enter again")
+}
+
 test "the form says why it didn't save" {
   var screen = Screen.new()
   expect screen.press("yv\t\t\t.5\r").contains("the cycles must be a whole number")
