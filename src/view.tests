@@ -386,6 +386,34 @@ test "the warning is withdrawn however quickly the name is changed back" {
   expect screen.press("v{clear}a\rwv\rb\x7f\r").contains("Enter again")
 }
 
+test "replacing a built-in pond takes a second Enter, and no more once it's saved too" {
+  var screen = Screen.new()
+  screen.open("Two dippers")
+  text = screen.press("wv\r")
+  expect text.contains("Save this pond") and text.contains("Two dippers is a built-in pond's name")
+  expect text.contains("Press Enter again to replace it.") and Fs.files.is_empty()
+  expect screen.press("\r").contains("Saved.")
+  first = library.load("ponds.json")
+  expect first == [screen.app.to_scene()]
+
+  again = screen.press("lwv\r")
+  expect again.contains("built-in") and again.contains("already saved")
+  expect again.contains("Press Enter again to replace it.") and library.load("ponds.json") == first
+  expect screen.press("\r").contains("Saved.")
+  expect library.load("ponds.json") == [screen.app.to_scene()]
+}
+
+test "each built-in name has its own warning, and a new name needs none" {
+  var screen = Screen.new()
+  screen.open("Breakwater")
+  expect screen.press("oev\r").contains("Breakwater is a built-in")
+  expect screen.press("{clear}The harbor\r").contains("The harbor is a built-in")
+  expect Fs.files.is_empty()
+  expect screen.press("{clear}Mine\r").contains("Saved.")
+  expect library.load("ponds.json").map(scene => scene.name) == ["Mine"]
+  expect gallery.scenes().all(scene => screen.app.scenes.has(scene))
+}
+
 test "the form says why it didn't save" {
   var screen = Screen.new()
   expect screen.press("yv\t\t\t.5\r").contains("the cycles must be a whole number")
