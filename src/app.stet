@@ -213,6 +213,9 @@ pub fn App.to_scene(self) -> Scene {
 // `saved` is all that the file holds, now that it has the pond with this name. Another copy of the
 // program may have replaced others there.
 pub fn App.finish_saving(edit self, name: Str, saved: [Scene]) {
+  // A save never takes the name of a pond in the menu without a warning about that name.
+  proved require @form.warned_of == name or every scene in @scenes { scene.name != name }
+
   claim not @passed.has(name)
   claim every marked in @passed { (old @passed).has(marked) }
 

@@ -414,6 +414,59 @@ test "each built-in name has its own warning, and a new name needs none" {
   expect gallery.scenes().all(scene => screen.app.scenes.has(scene))
 }
 
+table Name  | text: Str {
+  demo      | "Two dippers"
+  challenge | "The harbor"
+  mine      | "Mine"
+}
+
+type SaveStep = enter | rename(Name) | reopen | another_copy_saves(Name) | file_is_deleted
+type SaveSteps = List<SaveStep> where it.size <= 10
+
+test "Enter saves exactly when the name is free or has just been warned of" (steps: SaveSteps) {
+  set_time_limit(120s)
+  var screen = Screen.new(), name = Name.mine, is_warned = false
+  var in_menu = Set.of([Name.demo, :challenge]), in_file = Set<Name>()
+  screen.press("v{clear}{name.text}")
+  for step in steps + [:enter] {
+    match step {
+      :enter => {
+        (menu, file) = (screen.app.scenes, library.load("ponds.json"))
+        mine = screen.app.to_scene()
+        text = screen.press("\r")
+        is_warned = not is_warned and (in_menu.has(name) or in_file.has(name))
+        if is_warned {
+          expect text.contains("{name.text} is") and text.contains("Enter again")
+          expect screen.app.scenes == menu and library.load("ponds.json") == file
+        } else {
+          expect screen.app.scenes.has(mine) and library.load("ponds.json").has(mine)
+          in_file.add(name)
+          in_menu.add_all(in_file)
+          screen.press("wlv")
+        }
+      }
+      :rename(other) => {
+        screen.press("{clear}{other.text}")
+        (name, is_warned) = (other, false)
+      }
+      :reopen => {
+        screen.press("\x1b")
+        screen.press("v")
+        is_warned = false
+      }
+      :another_copy_saves(other) => {
+        theirs = Scene { name: other.text, hint: "", rhythm: 9, layout: Layout.new() }
+        _ = library.save("ponds.json", theirs, may_replace: true)
+        in_file.add(other)
+      }
+      :file_is_deleted => {
+        _ = Fs.files.swap_remove("ponds.json")
+        in_file = Set()
+      }
+    }
+  }
+}
+
 test "the form says why it didn't save" {
   var screen = Screen.new()
   expect screen.press("yv\t\t\t.5\r").contains("the cycles must be a whole number")
