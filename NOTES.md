@@ -1,7 +1,7 @@
 # Notes
 
 ## Open questions about the spec
-None.
+- **Should my save bring in another copy's changes?** It does. If two copies of the program share a file, a save also shows in my menu whatever the other has saved there, even in place of a pond with another name than mine. I get no warning, since it was the other copy's save that replaced it, after its own warning. Rule 7 is read as being about the name that I save under. To read it more strictly, the menu would have to keep its old version until the program starts again.
 
 ## Rules that must always hold
 1. No ripple crosses an unbroken wall.
@@ -10,6 +10,7 @@ None.
 4. I never pass while some dipper has no clear way to the lily. Nor can I pass by changing the teacher's pieces or rhythm within an attempt, or by using more pieces than I was given.
 5. The pond can't spill: whatever I build, the water stays bounded, and it settles when the dippers stop.
 6. A challenge that I saved comes back as I left it, and saving one never loses another.
+7. No pond in the menu, built in or saved, is replaced by my save unless I was warned about that name first.
 
 ## Other rules
 - The pond is 60 by 40 tiles on every terminal. Ripples leave at its edges without an echo, and nothing gets around a wall that touches an edge.
@@ -26,7 +27,7 @@ None.
 - In a challenge, a stroke skips the teacher's tiles and the lily's, and leaves any cork that's on them. One that needs more pieces than are left is refused whole. Erasing gives pieces back, and corks are free.
 - A pass is marked in the menu until the program ends, or until a save replaces that challenge, even with a version that another copy of the program put in the file. Neither passes nor attempts are saved, since students share machines.
 - Nothing is saved until `v`. Opening a pond or quitting drops the one on the screen without asking.
-- Replacing a saved pond takes a second Enter. Any edit of the name, or closing the form, withdraws the warning, and editing another field doesn't. A saved pond with a built-in one's name takes its place in the menu.
+- Saving under a name that's in the menu or the file takes a second Enter, and no more if it's in both. The first writes nothing, and says whether the name is a built-in one's. Any edit of the name, or closing the form, withdraws the warning, and editing another field doesn't. A saved pond with a built-in one's name takes its place in the menu.
 - A challenge with no dipper, or whose lily is already fenced in, isn't saved. Nothing checks that a teacher's challenge can be passed.
 - The program won't start on a file that it can't read in full, and never saves over one.
 - Corks and the lily bob in place, and don't disturb the water. Each takes up a whole character, so on a small terminal it hides the tile above or below it too. If the corks' graphs don't all fit, those nearest the cursor are shown.

@@ -4,6 +4,7 @@ import extra/term_ui as ui
 import extra/tui { Style }
 import ./app { App }
 import ./form
+import ./gallery
 import ./keys
 import ./library
 
@@ -93,12 +94,13 @@ fn field(title: Str, edit value: Text, edit is_entered: Bool) {
 // If it can't be saved, the form stays open and says why.
 fn save(edit app: App, file: Path) {
   name = app.form.trimmed_name()
-  saved = library.save(file, app.to_scene(), may_replace: app.form.warned_of == name) catch e {
+  may_replace = app.form.warned_of == name
+  saved = library.save(file, app.to_scene(), may_replace, menu: app.scenes) catch e {
     app.form.warned_of = none
     app.form.problem = match e {
-      library.Problem(:name_taken) => {
+      library.Problem(problem) if problem is :name_taken | :name_in_menu => {
         app.form.warned_of = name
-        "{name} is already saved. Press Enter again to replace it."
+        warning(name, is_saved: problem is :name_taken)
       }
       library.Problem(problem) => "Not saved: {problem.message()}."
       form.Mistake(mistake) => "Not saved: {mistake.message}."
@@ -109,4 +111,16 @@ fn save(edit app: App, file: Path) {
   }
 
   app.finish_saving(name, saved)
+}
+
+fn warning(name: Str, is_saved: Bool) -> Text {
+  is_built_in = gallery.scenes().any(scene => scene.name == name)
+  reason = match (is_built_in, is_saved) {
+    (true, true) => "a built-in pond's name, and is already saved"
+    (true, false) => "a built-in pond's name"
+    (false, true) => "already saved"
+    (false, false) => "already in the menu"
+  }
+
+  "{name} is {reason}.\nPress Enter again to replace it."
 }

@@ -6,13 +6,13 @@ import ./scene { Flaw, Scene }
 data Library { ponds: List<Scene> }
 Library is Json { is_saved = true }
 
-pub type Problem = unreadable(Text) | flawed(name: Text, Flaw) | name_taken
+pub type Problem = unreadable(Text) | flawed(name: Text, Flaw) | name_taken | name_in_menu
 
 pub fn Problem.message(self) -> Text {
   match self {
     :unreadable(reason) => "the file isn't a list of ponds: {reason}"
     :flawed(name, flaw) => if name.is_blank() { flaw.message } else { "in {name}, {flaw.message}" }
-    :name_taken => "another pond has that name"
+    :name_taken | :name_in_menu => "another pond has that name"
   }
 }
 
@@ -26,13 +26,18 @@ pub fn load(file: Path) -> List<Scene> {
 }
 
 // Adds the scene to what the file holds by now, and returns all of that. A file that can't be read
-// is left as it is.
-pub fn save(file: Path, scene: Scene, may_replace: Bool) -> List<Scene> {
+// is left as it is. The names in `menu` are taken too, though the file may not have them.
+pub fn save(file: Path, scene: Scene, may_replace: Bool, menu: [Scene] = []) -> List<Scene> {
+  claim if succeeds and not may_replace {
+    every other in menu { other.name != scene.name }
+  }
+
   check(scene)
   var ponds = List<Scene>()
   io.update(file, wait: longest_wait, contents => {
     ponds = if contents is some(saved) { parse(saved) } else { [] }
     if not may_replace and ponds.any(pond => pond.name == scene.name) { fail Problem.name_taken }
+    if not may_replace and menu.any(pond => pond.name == scene.name) { fail Problem.name_in_menu }
     put(edit ponds, scene)
     (json.pretty(json.encode(Library { ponds })) + "\n").into_bytes()
   })

@@ -403,6 +403,14 @@ test "replacing a built-in pond takes a second Enter, and no more once it's save
   expect library.load("ponds.json") == [screen.app.to_scene()]
 }
 
+test "a saved pond that's gone from the file, but is still in the menu, takes a second Enter" {
+  var screen = Screen.new()
+  expect screen.press("v{clear}a\r").contains("Saved.")
+  _ = Fs.files.swap_remove("ponds.json")
+  expect screen.press("wv\r").contains("a is already in the menu") and Fs.files.is_empty()
+  expect screen.press("\r").contains("Saved.")
+}
+
 test "each built-in name has its own warning, and a new name needs none" {
   var screen = Screen.new()
   screen.open("Breakwater")
@@ -474,7 +482,7 @@ test "the form says why it didn't save" {
   expect screen.press("hwlkwljwhjwv\r").contains("a wall already parts the lily")
   screen.press("\x1b")
   Fs.free_bytes = 0
-  expect screen.press("xv\r").contains("Not saved") and not Fs.files.has("ponds.json")
+  expect screen.press("xv\r\r").contains("Not saved") and not Fs.files.has("ponds.json")
 }
 
 test "a challenge can be changed from the menu, but isn't passed or saved from there by accident" {
@@ -497,7 +505,7 @@ fn Screen.after_a_pass() -> Screen {
 
 test "a challenge that's saved again loses its mark" {
   var screen = Screen.after_a_pass()
-  expect screen.press("o\x1b[Aev\t\t{clear}0.01\r").contains("Saved.")
+  expect screen.press("o\x1b[Aev\t\t{clear}0.01\r\r").contains("Saved.")
   expect not screen.press("o").contains("passed")
 }
 
@@ -507,7 +515,7 @@ test "a mark outlasts the saving of another pond, unless that brings in new term
   var in_file = copy screen.app.scenes[0]
   if is_changed and edit in_file.challenge is some(challenge) { challenge.goal.limit = 1 }
   _ = library.save("ponds.json", in_file, may_replace: false)
-  expect screen.press("v\r").contains("Saved.") and screen.app.scenes[0] == in_file
+  expect screen.press("v\r\r").contains("Saved.") and screen.app.scenes[0] == in_file
   expect screen.press("o").contains("passed ✓") == not is_changed
 }
 
