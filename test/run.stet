@@ -58,14 +58,25 @@ fn main() {
   play([
     ("o\x1b[F\r", "Ripple Pond: Midway"),
     ("", "Too rough"),
-    ("hwlkwljwhjw", "Fenced in"),
+    ("hwlkwljw", "Gap too narrow"),
+    ("hjw", "Fenced in"),
     ("xkkxljxhhxl", "Counting in"),
     ("KKjHHHHldddJJJJkkddd", "Passed!"),
   ])
 
+  // This challenge gives a wall for every tile. The student lays them all, cuts a channel from the
+  // dippers to the lily, and then widens it. Its name is a built-in one's.
+  to_right_edge = "L".repeat(12)
+  play([
+    ("yv\x15Breakwater\t\t\t\t\x152400\r", "Breakwater is a built-in pond's name"),
+    ("\r", "Saved."),
+    ("o\rHHHHHHKKKK {to_right_edge}JJJJJJJJ\tw", "Fenced in"),
+    ("HHHHHHHHHHlKKKKK JJjjxKk LLLLx", "Gap too narrow"),
+    ("Kkk HHHHhJJJx", "Counting in"),
+  ])
+
   // The fullest pond has a dipper on every tile, and a cork on all but three. Nothing is drawn
   // while keys are waiting, so they're typed a row at a time.
-  to_right_edge = "L".repeat(12)
   var steps: List<Step> = [("HHHHHHKKKK {to_right_edge}JJJJJJJJ\td", "59,39: dipper")]
   for y in reverse 0..40 {
     steps.push(("ch".repeat(60), " 0,{y}: dipper"))
