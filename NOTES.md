@@ -1,7 +1,7 @@
 # Notes
 
 ## Open questions about the spec
-- **Should my save bring in another copy's changes?** It does. If two copies of the program share a file, a save also shows in my menu whatever the other has saved there, even in place of a pond with another name than mine. I get no warning, since it was the other copy's save that replaced it, after its own warning. Rule 7 is read as being about the name that I save under. To read it more strictly, the menu would have to keep its old version until the program starts again.
+- **Should `--results` disarm a challenge's name?** It prints every name as it was typed. A student's can't begin a spreadsheet formula, but a challenge's can, as in "=1+1", and anyone may save a challenge. Putting a ' before such a name would stop a spreadsheet from running it, but it would no longer be the name in the menu.
 
 ## Rules that must always hold
 1. No ripple crosses an unbroken wall.
@@ -11,6 +11,9 @@
 5. The pond can't spill: whatever I build, the water stays bounded, and it settles when the dippers stop.
 6. A challenge that I saved comes back as I left it, and saving one never loses another.
 7. No pond in the menu, built in or saved, is replaced by my save unless I was warned about that name first.
+8. An entry is listed, counted or printed as "Passed" only if those very pieces passed that challenge, on the terms that it has now.
+9. No save or hand-in loses or changes any pond or entry but the one that I was warned about.
+10. An attempt that's opened from an entry keeps every rule of a fresh one.
 
 ## Other rules
 - The pond is 60 by 40 tiles on every terminal. Ripples leave at its edges without an echo, and nothing gets around a wall that touches an edge.
@@ -25,9 +28,16 @@
 - Cycles count after the wait, steady or not. A pen or a channel with side pockets can take ten seconds more to fill, so a lily there can pass and then go over its limit.
 - Anyone may change a challenge. So a student can edit one from the menu, save easier terms under its name, and get its "passed" mark.
 - In a challenge, a stroke skips the teacher's tiles and the lily's, and leaves any cork that's on them. One that needs more pieces than are left is refused whole. Erasing gives pieces back, and corks are free.
-- A pass is marked in the menu until the program ends, or until a save replaces that challenge, even with a version that another copy of the program put in the file. Neither passes nor attempts are saved, since students share machines.
+- A pass is marked in the menu until the program ends, or until that challenge is replaced in the menu, even with a version that another copy of the program put in the file. An attempt that's still open on the old terms earns no mark. Marks aren't saved, since students share machines, and an entry gives none until it's opened and passes again.
 - Nothing is saved until `v`. Opening a pond or quitting drops the one on the screen without asking.
 - Saving under a name that's in the menu or the file takes a second Enter, and no more if it's in both. The first writes nothing, and says whether the name is a built-in one's. Any edit of the name, or closing the form, withdraws the warning, and editing another field doesn't. A saved pond with a built-in one's name takes its place in the menu.
+- A save or a hand-in also brings into the menu whatever other copies of the program have put in the file, with no warning. Rules 7 and 9 are about the name that I save or hand in under. Neither takes a pond out of the menu, but `c` does if it has left the file, and brings back any built-in one that it had replaced.
+- The terms that a challenge "has now" are those in the file, or else the built-in ones. The menu's counts and the class list are as of the last time that this copy read the file: at the start, a save, a hand-in or `c`. If `c` can't read the file, the status line says why, and there's no list.
+- The warning before a hand-in is about one entry, and says if it was a pass, a pass on other terms, or no pass. If another copy replaces that entry before my second Enter, I'm warned again. Any edit of the name, or closing the form, withdraws the warning.
+- A student's name is counted in characters as a person sees them, and may begin with a letter or digit of any script. An accent makes another name, however it's typed, and accented letters sort after z.
+- The number of pieces laid is what counts against those given, so a dipper on a student's shelf is two.
+- An entry opens with the corks that it was handed in with, in place of the challenge's.
+- A challenge has gone if no pond has its name, or that pond has no lily. In `--results`, those that have gone are in order of name, ignoring case.
 - A challenge with no dipper, or whose lily is already fenced in, isn't saved. Nothing checks that a teacher's challenge can be passed.
-- The program won't start on a file that it can't read in full, and never saves over one.
+- The program won't start on a file that it can't read in full, and never saves over one. That includes a file with two entries by one student for one challenge, or with a student's name that the form would refuse.
 - Corks and the lily bob in place, and don't disturb the water. Each takes up a whole character, so on a small terminal it hides the tile above or below it too. If the corks' graphs don't all fit, those nearest the cursor are shown.
