@@ -15,6 +15,9 @@ pub data Kit { walls: Size, shelves: Size, dippers: Size }
 // `kit` is what a student may add to the pond.
 pub data Challenge { lily: Spot, goal: Goal, kit: Kit }
 
+// All that decides whether some pieces pass. `setup` has the teacher's pieces.
+pub data Terms { challenge: Challenge, setup: Layout, rhythm: Rhythm }
+
 pub table Refusal  | message: Str {
   only_fixed_tiles | "That's part of the challenge, so it can't be changed."
   too_many_walls   | "You don't have that much wall left."
@@ -195,6 +198,24 @@ pub fn Attempt.lay(edit self, piece: Piece, spots: [Spot]) {
 
   @tank.layout = changed
   @standing = new_standing(@challenge, @setup, @tank)
+}
+
+pub fn Attempt.terms(self) -> Terms {
+  Terms { challenge: @challenge, setup: @setup, rhythm: @rhythm }
+}
+
+// Whether these are all that the student has in the pond, with none of the teacher's.
+pub spec fn Attempt.has_laid(self, pieces: Layout) -> Bool {
+  every spot: Spot {
+    pieces.at(spot) == if @is_clear(spot) { @tank.layout.at(spot) } else { Tile {} }
+  }
+}
+
+// Returns a pond that has only the student's pieces in it.
+pub fn Attempt.pieces(self) -> Layout {
+  claim @has_laid(result)
+
+  Layout.of(spot => if @setup.at(spot) == Tile {} { @tank.layout.at(spot) } else { Tile {} })
 }
 
 pub fn Attempt.pieces_left(self) -> Kit {

@@ -97,6 +97,10 @@ pub Layout is Equal
 // Returns deep water with nothing in it.
 pub fn Layout.new() -> Layout { Layout { tiles: List.filled(width * height, Tile {}) } }
 
+pub fn Layout.of(tile_at: fn(Spot) -> Tile) -> Layout {
+  Layout { tiles: all_spots().map(spot => tile_at(spot)) }
+}
+
 pub fn Layout.at(self, spot: Spot) -> Tile { @tiles[spot.y * width + spot.x] }
 
 pub fn Layout.set(edit self, spot: Spot, tile: Tile) {
@@ -120,6 +124,13 @@ pub fn Layout.dippers(self) -> List<Spot> {
   claim every spot: Spot { result.has(spot) == (@at(spot).dipper is not none) }
 
   all_spots().filter(spot => @at(spot).dipper is not none)
+}
+
+// A dipper and the shelf that it stands on are two pieces.
+pub fn Layout.piece_count(self) -> Size {
+  claim result == @wall_count() + @shelf_count() + @dipper_count()
+
+  @tiles.count(tile => tile.floor is not :deep) + @tiles.count(tile => tile.dipper is not none)
 }
 
 // These count every tile in the pond, whoever laid it.

@@ -1,5 +1,5 @@
 // A pond that's ready to be opened, which may be a challenge.
-import ./attempt { Challenge }
+import ./attempt { Challenge, Terms }
 import ./fence
 import ./layout { Layout, Spot }
 import ./motor { Rhythm }
@@ -11,6 +11,10 @@ pub data Scene {
   layout: Layout,
   corks: List<Spot> = [],
   challenge: Challenge? = none,
+}
+
+pub fn Scene.has_terms(self, terms: Terms) -> Bool {
+  @challenge == terms.challenge and @rhythm == terms.rhythm and @layout == terms.setup
 }
 
 pub table Flaw | message: Str {

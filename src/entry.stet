@@ -1,0 +1,82 @@
+// What a student hands in, and what it counts as.
+import unicode
+import ./attempt { Attempt, Terms }
+import ./layout { Layout, Spot }
+import ./scene { Scene }
+
+pub const longest_name = 20
+
+pub type Student = Text where is_name(it), "isn't a student's name"
+
+fn is_name(text: Str) -> Bool {
+  first = text.chars.first() else return false
+  (unicode.is_letter(first) or unicode.is_digit(first))
+    and text == unicode.trim(text)
+    and unicode.grapheme_count(text) <= longest_name
+}
+
+pub fn read_name(typed: Str) -> Student? { Student.of(copy unicode.trim(typed)) }
+
+// `terms` are those that the student played, whatever has become of the challenge since.
+pub data Entry {
+  challenge: Text,
+  student: Student,
+  has_passed: Bool,
+  pieces: Layout,
+  corks: List<Spot>,
+  terms: Terms,
+}
+
+// Whether this has the attempt's own terms and pieces, and the verdict on them.
+pub spec fn Entry.is_record_of(self, attempt: Attempt) -> Bool {
+  @terms.challenge == attempt.challenge
+    and @terms.setup == attempt.setup
+    and @terms.rhythm == attempt.rhythm
+    and attempt.has_laid(@pieces)
+    and @has_passed == attempt.is_passed()
+}
+
+pub fn Entry.new(challenge: Str, student: Student, attempt: Attempt, corks: [Spot]) -> Entry {
+  claim result.is_record_of(attempt)
+  claim result.challenge == challenge and result.student == student and result.corks == corks
+
+  Entry {
+    challenge,
+    student,
+    has_passed: attempt.is_passed(),
+    pieces: attempt.pieces(),
+    corks,
+    terms: attempt.terms(),
+  }
+}
+
+// No two entries in a file have the same key.
+pub fn Entry.key(self) -> (Text, Text) { (@challenge, unicode.name_key(@student)) }
+
+// These are in the order that they're listed.
+pub table Outcome | title: Str {
+  passed          | "Passed"
+  not_yet         | "Not yet"
+  other_terms     | "Other terms"
+}
+
+// Whether the entry's challenge is in the menu, with the terms that the student played.
+pub spec fn Entry.is_current(self, menu: [Scene]) -> Bool {
+  any scene in menu {
+    scene.name == @challenge
+      and scene.layout == @terms.setup
+      and scene.rhythm == @terms.rhythm
+      and scene.challenge == @terms.challenge
+  }
+}
+
+pub fn Entry.outcome(self, menu: [Scene]) -> Outcome {
+  claim (result is :passed) == (@has_passed and @is_current(menu))
+  claim (result is :other_terms) == not @is_current(menu)
+
+  if not menu.any(scene => scene.name == @challenge and scene.has_terms(@terms)) {
+    return :other_terms
+  }
+
+  if @has_passed { :passed } else { :not_yet }
+}

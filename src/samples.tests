@@ -1,0 +1,22 @@
+// Challenges and entries for the tests of other modules.
+import ./attempt { Attempt }
+import ./entry { Entry }
+import ./gallery
+import ./layout { Spot }
+import ./scene { Scene }
+
+pub fn built_in(name: Str) -> Scene {
+  gallery.scenes().first_where(scene => scene.name == name) else panic("it's built in")
+}
+
+pub fn attempt_at(scene: Scene) -> Attempt {
+  Attempt.new(scene.challenge else panic("it's a challenge"), scene.layout, scene.rhythm)
+}
+
+// Returns an entry with so many walls along the top row. Its verdict is made up.
+pub fn entry_for(scene: Scene, student: Str, has_passed: Bool = false, walls: Size = 0) -> Entry {
+  var made = Entry.new(scene.name, copy student, attempt_at(scene), [])
+  made.pieces.lay(:wall, List.filled_by(walls, i => Spot { x: 10 + i, y: 0 }))
+  made.has_passed = has_passed
+  made
+}
