@@ -110,7 +110,7 @@ fn save(edit app: App, file: Path) {
     return
   }
 
-  app.finish_saving(name, saved)
+  app.finish_saving(name, saved.ponds)
 }
 
 fn warning(name: Str, is_saved: Bool) -> Text {

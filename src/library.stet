@@ -1,9 +1,11 @@
-// The file of saved ponds and challenges. Several copies of the program may share it.
+// The file of saved ponds, challenges and entries. Several copies of the program may share it.
 import io
 import json { Json }
+import ./entry { Entry, Outcome }
+import ./gallery
 import ./scene { Flaw, Scene }
 
-data Library { ponds: List<Scene> }
+pub data Library { ponds: List<Scene>, entries: List<Entry> = [] }
 Library is Json { is_saved = true }
 
 pub type Problem = unreadable(Text) | flawed(name: Text, Flaw) | name_taken | name_in_menu
@@ -16,33 +18,82 @@ pub fn Problem.message(self) -> Text {
   }
 }
 
+// The student already has this entry for the challenge.
+pub data Taken { entry: Entry, outcome: Outcome }
+
 // The screen is frozen while a save waits for another copy to finish its own.
 const longest_wait = 2s
 
-// Returns the saved ponds, of which there are none until the file has been made.
-pub fn load(file: Path) -> List<Scene> {
-  contents = io.read(file) catch io.Error { reason: :missing, .. } { return [] }
+// Returns what the file holds, which is nothing until it has been made.
+pub fn load(file: Path) -> Library {
+  contents = io.read(file) catch io.Error { reason: :missing, .. } { return Library { ponds: [] } }
   parse(contents)
 }
 
-// Adds the scene to what the file holds by now, and returns all of that. A file that can't be read
-// is left as it is. The names in `menu` are taken too, though the file may not have them.
-pub fn save(file: Path, scene: Scene, may_replace: Bool, menu: [Scene] = []) -> List<Scene> {
+// Returns the built-in ponds and the saved ones, in the order that the menu lists them.
+pub fn Library.menu(self) -> List<Scene> {
+  var scenes = gallery.scenes()
+  for scene in @ponds { put(edit scenes, scene) }
+  scenes
+}
+
+// Adds the scene to what the file holds by now, and returns all of that. The names in `menu` are
+// taken too, though the file may not have them.
+pub fn save(file: Path, scene: Scene, may_replace: Bool, menu: [Scene] = []) -> Library {
   claim if succeeds and not may_replace {
     every other in menu { other.name != scene.name }
   }
 
   check(scene)
-  var ponds = List<Scene>()
-  io.update(file, wait: longest_wait, contents => {
-    ponds = if contents is some(saved) { parse(saved) } else { [] }
-    if not may_replace and ponds.any(pond => pond.name == scene.name) { fail Problem.name_taken }
+  update(file, (edit library) => {
+    if not may_replace and library.ponds.any(pond => pond.name == scene.name) {
+      fail Problem.name_taken
+    }
+
     if not may_replace and menu.any(pond => pond.name == scene.name) { fail Problem.name_in_menu }
-    put(edit ponds, scene)
-    (json.pretty(json.encode(Library { ponds })) + "\n").into_bytes()
+    put(edit library.ponds, scene)
+  })
+}
+
+// Adds the entry to what the file holds by now, and returns all of that.
+pub fn hand_in(file: Path, entry: Entry, warned_of: Entry?) -> Library {
+  update(file, (edit library) => library.add_entry(entry, warned_of))
+}
+
+// Fails with Taken if the student has an entry for the challenge, other than `warned_of`. The whole
+// entry is compared, since another copy may have replaced it since the warning.
+fn Library.add_entry(edit self, entry: Entry, warned_of: Entry?) {
+  claim @ponds == old @ponds
+  claim every other in old @entries { @entries.has(other) or warned_of == other }
+  claim every other in @entries { other == entry or (old @entries).has(other) }
+  claim if succeeds { @entries.has(entry) }
+  claim if fails {
+    any other in old @entries { other.key() == entry.key() and warned_of != other }
+  }
+
+  key = entry.key()
+  if @entries.find_where(other => other.key() == key) is some(index) {
+    earlier = @entries[index]
+    if warned_of != earlier {
+      fail Taken { entry: earlier, outcome: earlier.outcome(@menu()) }
+    }
+
+    @entries[index] = entry
+  } else {
+    @entries.push(entry)
+  }
+}
+
+// Other copies wait while this changes the file. One that can't be read is left as it is.
+fn update<E>(file: Path, change: readonly fn(edit Library) fails E) -> Library {
+  var library = Library { ponds: [] }
+  io.update(file, wait: longest_wait, contents => {
+    library = if contents is some(saved) { parse(saved) } else { Library { ponds: [] } }
+    change(edit library)
+    (json.pretty(json.encode(library)) + "\n").into_bytes()
   })
 
-  ponds
+  library
 }
 
 // Puts the scene in place of the one that has its name, or else at the end.
@@ -58,7 +109,7 @@ pub fn put(edit scenes: List<Scene>, scene: Scene) {
   }
 }
 
-fn parse(contents: [u8]) -> List<Scene> {
+fn parse(contents: [u8]) -> Library {
   library = json.decode_saved<Library>(contents) catch e { fail Problem.unreadable("{e}") }
   var names = Set<Text>()
   for scene in library.ponds {
@@ -67,7 +118,14 @@ fn parse(contents: [u8]) -> List<Scene> {
     names.add(scene.name)
   }
 
-  library.ponds
+  var keys = Set<(Text, Text)>()
+  for entry in library.entries {
+    if not keys.add(entry.key()) {
+      fail Problem.unreadable("{entry.student} has two entries for {entry.challenge}")
+    }
+  }
+
+  library
 }
 
 fn check(scene: Scene) {

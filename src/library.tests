@@ -2,9 +2,9 @@ import sim
 import system { FakeDisk, FakeLog }
 import tasks
 import ./attempt { Challenge, Kit }
-import ./gallery
 import ./layout { Layout, Spot, Tile }
 import ./motor
+import ./samples { built_in, entry_for }
 import ./trial { Goal }
 
 with Fs, Disk, FileInfo, FileControl = FakeDisk.new(), Log = FakeLog.new()
@@ -13,16 +13,14 @@ const file = "ponds.json"
 
 fn named(name: Str) -> Scene { Scene { name, hint: "", rhythm: 20, layout: Layout.new() } }
 
-fn breakwater() -> Scene {
-  gallery.scenes().first_where(scene => scene.name == "Breakwater") else panic("it's built in")
-}
+fn breakwater() -> Scene { built_in("Breakwater") }
 
-fn saved_names() -> List<Text> { load(file).map(scene => scene.name) }
+fn saved_names() -> List<Text> { load(file).ponds.map(scene => scene.name) }
 
 test "every built-in pond is sound, and comes back as it was saved" {
-  expect load(file) == []
+  expect load(file).ponds == []
   for scene in gallery.scenes() { _ = save(file, scene, may_replace: false) }
-  expect load(file) == gallery.scenes()
+  expect load(file).ponds == gallery.scenes()
 }
 
 test "a file from an earlier lesson is read as it was meant" {
@@ -47,7 +45,7 @@ test "a file from an earlier lesson is read as it was meant" {
   ]
 
   for x, tile in tiles { pond.set(Spot { x, y: 0 }, tile) }
-  expect parse(sample) == [
+  expect parse(sample).ponds == [
     Scene {
       name: "Year 9",
       hint: "Try a shelf.",
@@ -103,10 +101,10 @@ test "the file agrees with a plain map of ponds, whatever is saved" (saves: Save
       expect save(file, scene, step.may_replace) fails Problem.name_taken
     } else {
       model[step.slot] = scene
-      expect save(file, scene, step.may_replace) == model.values()
+      expect save(file, scene, step.may_replace).ponds == model.values()
     }
 
-    expect load(file) == model.values()
+    expect load(file).ponds == model.values()
   }
 }
 
@@ -115,9 +113,9 @@ test "a pond is replaced only if that's asked for" {
   _ = save(file, named("b"), may_replace: false)
   slower = Scene { ..named("a"), rhythm: 9 }
   expect save(file, slower, may_replace: false) fails Problem.name_taken
-  expect load(file) == [named("a"), named("b")]
-  expect save(file, slower, may_replace: true) == [slower, named("b")]
-  expect load(file) == [slower, named("b")]
+  expect load(file).ponds == [named("a"), named("b")]
+  expect save(file, slower, may_replace: true).ponds == [slower, named("b")]
+  expect load(file).ponds == [slower, named("b")]
 }
 
 test "a challenge that can't be played isn't saved" {
@@ -165,7 +163,7 @@ test "a damaged file is refused, and isn't saved over" {
 
 test "teachers who save at the same time all keep their ponds" {
   simulate(only: [], () => {
-    _ = tasks.map(["a", "b", "c"], name => save(file, named(name), may_replace: false).size)
+    _ = tasks.map(["a", "b", "c"], name => save(file, named(name), may_replace: false).ponds.size)
   })
 
   expect saved_names().sorted() == ["a", "b", "c"]
@@ -180,4 +178,100 @@ test "a crash, a failing disk or a power cut doesn't lose a pond" {
 
   Disk.restart(Sim.below(9))
   expect saved_names() == ["a", "b"] or (saved_names() == ["a"] and not Log.lines.has("saved"))
+}
+
+test "an entry is replaced only if it's the very one that was warned of" {
+  (first, second) = (entry_for(breakwater(), "Ann"), entry_for(breakwater(), "ANN", walls: 1))
+  pass = entry_for(breakwater(), "Ann", has_passed: true)
+  _ = hand_in(file, first, none)
+  expect hand_in(file, second, none) fails Taken { outcome: :not_yet, .. }
+
+  // Another copy gets in between the warning and the second Enter.
+  _ = hand_in(file, pass, warned_of: first)
+  expect hand_in(file, second, warned_of: first) fails Taken { outcome: :passed, .. }
+  expect load(file) == Library { ponds: [], entries: [pass] }
+  expect hand_in(file, second, warned_of: pass) == Library { ponds: [], entries: [second] }
+}
+
+type Step = saves(Save) | hands_in(Slot, Slot, is_shouted: Bool, is_warned: Bool, has_passed: Bool)
+type Steps = List<Step> where it.size <= 6
+
+test "the file agrees with plain maps of ponds and entries, whatever is handed in" (steps: Steps) {
+  set_time_limit(120s)
+  var ponds = Map<Slot, Scene>(), entries = Map<(Slot, Slot), Entry>()
+  for number, step in steps {
+    match step {
+      :saves(pond) => {
+        ponds[pond.slot] = pond.scene("")
+        _ = save(file, pond.scene(""), may_replace: true)
+      }
+      :hands_in(challenge, student, is_shouted, is_warned, has_passed) => {
+        name = if is_shouted { student.name.upper_ascii() } else { copy student.name }
+        var made =
+          entry_for(Scene { ..breakwater(), name: challenge.name }, name, has_passed, number)
+        made.corks = [Spot { x: number, y: 9 }]
+        earlier = copy entries.get((challenge, student))
+        if earlier is not none and not is_warned {
+          expect hand_in(file, made, none) fails Taken { .. }
+        } else {
+          entries[(challenge, student)] = made
+          expect hand_in(file, made, earlier).entries == entries.values()
+        }
+      }
+    }
+
+    expect load(file) == Library { ponds: ponds.values(), entries: entries.values() }
+  }
+}
+
+test "a file with a damaged entry is refused, and nothing is written over it" {
+  for name in ["Ann", "Bo"] { _ = hand_in(file, entry_for(breakwater(), name), none) }
+  (right, wrong) = each(
+    (`"Bo"`, `"ANN"`),
+    (`"Bo"`, `"=1"`),
+    (`"Bo"`, `""`),
+    (`"has_passed"`, `"passed"`),
+    (`"entries"`, `"entry"`),
+    (`"cycles": 8`, `"cycles": 0`),
+  )
+
+  damaged = Fs.files[file].replace(right, wrong)
+  Fs.files[file] = damaged
+  expect load(file) fails Problem(_)
+  expect hand_in(file, entry_for(breakwater(), "Cy"), none) fails Problem(_)
+  expect save(file, named("a"), may_replace: true) fails Problem(_)
+  expect Fs.files[file] == damaged
+}
+
+fn students() -> List<Text> { load(file).entries.map(entry => entry.student.lower_ascii()) }
+
+test "of those who save and hand in at the same time, only a second of one name is stopped" {
+  set_time_limit(120s)
+  simulate(only: [], () => {
+    stopped = tasks.map(["flo", "gus", "GUS", "teacher"], name => {
+      if name == "teacher" {
+        _ = save(file, named("a"), may_replace: false)
+      } else {
+        _ = hand_in(file, entry_for(breakwater(), name), none) catch Taken(_) { return 1 }
+      }
+
+      0
+    })
+
+    expect stopped.sum() == 1
+  })
+
+  expect students().sorted() == ["flo", "gus"] and saved_names() == ["a"]
+}
+
+test "a crash, a failing disk or a power cut doesn't lose an entry" {
+  set_time_limit(120s)
+  _ = hand_in(file, entry_for(breakwater(), "a"), none)
+  simulate(() => sim.with_crashes(() => {
+    _ = hand_in(file, entry_for(breakwater(), "b"), none) catch _ { return }
+    Log.line("handed in")
+  }))
+
+  Disk.restart(Sim.below(9))
+  expect students() == ["a", "b"] or (students() == ["a"] and not Log.lines.has("handed in"))
 }

@@ -8,7 +8,6 @@ import system
 import terminal
 import extra/term_ui as ui
 import ./app { App }
-import ./gallery
 import ./library
 import ./view
 
@@ -47,9 +46,7 @@ fn main() -> u8 {
     return io.report(1, "ripple-pond: can't read the saved ponds: {reason}")
   }
 
-  var scenes = gallery.scenes()
-  for scene in saved { library.put(edit scenes, scene) }
-  var app = App.new(scenes)
+  var app = App.new(saved.menu())
   ending = run_on_screen(edit app, file) catch e {
     return io.report(1, "ripple-pond: can't use the terminal: {e}")
   }

@@ -40,6 +40,8 @@ fn Screen.wait(edit self, time: Duration) -> ignorable Text {
   text
 }
 
+fn saved_ponds() -> List<Scene> { library.load("ponds.json").ponds }
+
 fn Screen.level(self, x: Int, y: Int) -> Int { @app.tank().water.level_at(Spot { x, y }) }
 
 test "the cursor moves by arrows or letters, and further with Shift" {
@@ -349,7 +351,7 @@ test "a pond with a lily is saved as a challenge, which can then be played" {
   var screen = Screen.new()
   expect screen.press("+kcjyv").contains("Save this challenge")
   expect screen.press("{clear}Mine\t Now!\t{clear}0.2\t{clear}3\t{clear}7\r").contains("Saved.")
-  [saved] = library.load("ponds.json") else panic("one was saved")
+  [saved] = saved_ponds() else panic("one was saved")
   expect saved.name == "Mine" and saved.rhythm == 16 and saved.corks == [Spot { x: 30, y: 19 }]
   expect saved.hint == "Watch it. Now!" and saved.layout == screen.app.tank().layout
   expect saved.challenge == Challenge {
@@ -368,7 +370,7 @@ test "replacing a saved pond takes a second Enter, for that name" {
   expect screen.press("wv\r").contains("b is already saved")
   expect screen.press("{clear}a\r").contains("a is already saved")
   expect screen.press("\r").contains("Saved.")
-  floors = library.load("ponds.json").map(scene => scene.layout.at(screen.app.cursor).floor)
+  floors = saved_ponds().map(scene => scene.layout.at(screen.app.cursor).floor)
   expect floors == [:wall, :deep]
 }
 
@@ -393,14 +395,14 @@ test "replacing a built-in pond takes a second Enter, and no more once it's save
   expect text.contains("Save this pond") and text.contains("Two dippers is a built-in pond's name")
   expect text.contains("Press Enter again to replace it.") and Fs.files.is_empty()
   expect screen.press("\r").contains("Saved.")
-  first = library.load("ponds.json")
+  first = saved_ponds()
   expect first == [screen.app.to_scene()]
 
   again = screen.press("lwv\r")
   expect again.contains("built-in") and again.contains("already saved")
-  expect again.contains("Press Enter again to replace it.") and library.load("ponds.json") == first
+  expect again.contains("Press Enter again to replace it.") and saved_ponds() == first
   expect screen.press("\r").contains("Saved.")
-  expect library.load("ponds.json") == [screen.app.to_scene()]
+  expect saved_ponds() == [screen.app.to_scene()]
 }
 
 test "a saved pond that's gone from the file, but is still in the menu, takes a second Enter" {
@@ -418,7 +420,7 @@ test "each built-in name has its own warning, and a new name needs none" {
   expect screen.press("{clear}The harbor\r").contains("The harbor is a built-in")
   expect Fs.files.is_empty()
   expect screen.press("{clear}Mine\r").contains("Saved.")
-  expect library.load("ponds.json").map(scene => scene.name) == ["Mine"]
+  expect saved_ponds().map(scene => scene.name) == ["Mine"]
   expect gallery.scenes().all(scene => screen.app.scenes.has(scene))
 }
 
@@ -439,15 +441,15 @@ test "Enter saves exactly when the name is free or has just been warned of" (ste
   for step in steps + [:enter] {
     match step {
       :enter => {
-        (menu, file) = (screen.app.scenes, library.load("ponds.json"))
+        (menu, file) = (screen.app.scenes, saved_ponds())
         mine = screen.app.to_scene()
         text = screen.press("\r")
         is_warned = not is_warned and (in_menu.has(name) or in_file.has(name))
         if is_warned {
           expect text.contains("{name.text} is") and text.contains("Enter again")
-          expect screen.app.scenes == menu and library.load("ponds.json") == file
+          expect screen.app.scenes == menu and saved_ponds() == file
         } else {
-          expect screen.app.scenes.has(mine) and library.load("ponds.json").has(mine)
+          expect screen.app.scenes.has(mine) and saved_ponds().has(mine)
           in_file.add(name)
           in_menu.add_all(in_file)
           screen.press("wlv")
