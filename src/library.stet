@@ -3,6 +3,7 @@ import io
 import json { Json }
 import ./entry { Entry, Outcome }
 import ./gallery
+import ./markbook { Markbook }
 import ./scene { Flaw, Scene }
 
 pub data Library { ponds: List<Scene>, entries: List<Entry> = [] }
@@ -36,6 +37,8 @@ pub fn Library.menu(self) -> List<Scene> {
   for scene in @ponds { put(edit scenes, scene) }
   scenes
 }
+
+pub fn Library.markbook(self) -> Markbook { Markbook.new(@menu(), @entries) }
 
 // Adds the scene to what the file holds by now, and returns all of that. The names in `menu` are
 // taken too, though the file may not have them.

@@ -1,4 +1,4 @@
-// ripple-pond [FILE]
+// ripple-pond [--results] [FILE]
 //
 // A ripple tank for the classroom, which fills the terminal.
 import cli
@@ -12,7 +12,10 @@ import ./library
 import ./view
 
 // A ripple tank for the classroom. Ponds and challenges are saved in FILE, or else in ponds.json.
-data Options { file: cli.File? }
+data Options {
+  file: cli.File?,
+  results: Bool,  // print what the students have handed in, as CSV, and change nothing
+}
 
 Options is cli.Cli { file as "FILE" }
 
@@ -44,6 +47,14 @@ fn main() -> u8 {
     }
 
     return io.report(1, "ripple-pond: can't read the saved ponds: {reason}")
+  }
+
+  if options.results {
+    io.write_stdout(saved.markbook().to_csv()) catch e {
+      return io.report(1, "ripple-pond: can't print the results: {e}")
+    }
+
+    return 0
   }
 
   var app = App.new(saved.menu())

@@ -2,6 +2,7 @@
 import sockets { FakeSignals }
 import system { FakeDisk, FakeEnv, FakeLog, FakeStdin, FakeStdout }
 import unix { FakeTerminal }
+import ./samples { built_in, entry_for }
 
 with Env = FakeEnv.new(),
   Fs, Disk, FileInfo, FileControl = FakeDisk.new(),
@@ -53,5 +54,45 @@ test "it doesn't start on a file that isn't a list of ponds" {
   Fs.files["shopping.txt"] = copy "milk".bytes
   Stdin.after(100ms, "q")
   expect main() == 1 and Fs.files["shopping.txt"] == "milk"
+  expect Log.lines.any(line => line.contains("can't read the saved ponds"))
+}
+
+const heading = "challenge,student,result,pieces\n"
+
+test "--results prints the entries, with no terminal, and changes nothing" {
+  run_as_written()
+  breakwater = built_in("Breakwater")
+  for entry in [
+    entry_for(built_in("The harbor"), `Li, "Jo"`),
+    entry_for(breakwater, "Cy", walls: 5),
+    entry_for(breakwater, "Bo", has_passed: true, walls: 15),
+    entry_for(breakwater, "Ann", has_passed: true, walls: 7),
+  ] {
+    _ = library.hand_in("year-9.json", entry, none)
+  }
+
+  before = copy Fs.files
+  Terminal.attached = false
+  Env.arguments = ["--results", "year-9.json"]
+  expect main() == 0 and Fs.files == before and Log.lines.is_empty()
+  expect Stdout.out == heading + """
+    Breakwater,Ann,Passed,7
+    Breakwater,Bo,Passed,15
+    Breakwater,Cy,Not yet,5
+    The harbor,"Li, ""Jo\"\"\",Not yet,0
+
+    """
+}
+
+test "--results prints the heading alone if there's no file, and makes none" {
+  run_as_written()
+  Env.arguments = ["--results"]
+  expect main() == 0 and Stdout.out == heading and Fs.files.is_empty()
+}
+
+test "--results prints only an error if the file is damaged" {
+  Env.arguments = ["--results"]
+  Fs.files["ponds.json"] = copy `{"ponds": [], "entries": [{}]}`.bytes
+  expect main() == 1 and Stdout.out.is_empty()
   expect Log.lines.any(line => line.contains("can't read the saved ponds"))
 }

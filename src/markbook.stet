@@ -1,0 +1,60 @@
+// Every entry with its result. The menu's counts, the class list and --results all come from here.
+import csv
+import unicode
+import ./entry { Entry, Outcome }
+import ./scene { Scene }
+
+// The screen copies its state at every frame, so the entry's two layouts are shared.
+pub data Row { entry: Frozen<Entry>, outcome: Outcome, pieces: Size }
+
+pub type Markbook { pub readonly rows: List<Row> }
+
+// Whether this has a row for each entry, and calls it passed exactly when it was, on today's terms.
+pub spec fn Markbook.is_true_to(self, menu: [Scene], entries: [Entry]) -> Bool {
+  @rows.size == entries.size
+    and every entry in entries {
+      any row in @rows { row.entry.value == entry }
+    }
+    and every row in @rows {
+      entries.has(row.entry.value)
+        and (row.outcome is :passed) == (row.entry.has_passed and row.entry.is_current(menu))
+        and (row.outcome is :other_terms) == not row.entry.is_current(menu)
+    }
+}
+
+pub fn Markbook.new(menu: [Scene], entries: [Entry]) -> Markbook {
+  claim result.is_true_to(menu, entries)
+
+  var rows = entries.map(entry => Row {
+    entry: Frozen.of(entry),
+    outcome: entry.outcome(menu),
+    pieces: entry.pieces.piece_count(),
+  })
+
+  rows.sort_by(
+    row => (
+      place_of(row.entry.challenge, menu),
+      Int(row.outcome),
+      row.pieces,
+      unicode.name_key(row.entry.student),
+    )
+  )
+
+  Markbook { rows }
+}
+
+// Challenges are in the menu's order, and those that have gone come last, by name.
+fn place_of(challenge: Str, menu: [Scene]) -> (Int, Text, Text) {
+  position = menu.find_where(scene => scene.name == challenge and scene.challenge is not none)
+  (position else menu.size, unicode.name_key(challenge), challenge)
+}
+
+pub fn Markbook.to_csv(self) -> Text {
+  var sheet = csv.Writer.for_programs(',', line_ending: :lf)
+  sheet.write_row(["challenge", "student", "result", "pieces"])
+  for row in @rows {
+    sheet.write_row([row.entry.challenge, row.entry.student, row.outcome.title, "{row.pieces}"])
+  }
+
+  sheet.take_text()
+}
