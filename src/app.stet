@@ -1,19 +1,25 @@
 // The state of the interface, and what the user can do to it. It knows nothing about the screen.
 import ./bench { Bench }
 import ./cork { Cork }
+import ./entry { Entry, Student }
 import ./exposure { Exposure }
 import ./form { Form }
 import ./layout { Piece, Spot }
-import ./library
+import ./library { Library }
+import ./markbook { Markbook }
 import ./motor { Rhythm }
-import ./scene { Scene }
+import ./scene { Scene, has_terms, offers }
 import ./stroke { Shape, Stroke }
 import ./tank { Tank }
 
 pub const frames_per_second = 20
 const steps_per_frame = motor.steps_per_second / frames_per_second
 
-pub type Dialog = menu | save | help
+pub type Dialog = menu | save | hand_in | help
+
+// The form for handing in. `problem` is why the last try didn't, and `warned_of` is the entry that
+// the student has been warned it would replace.
+pub data Slip { name: Text = "", problem: Text? = none, warned_of: Entry? = none }
 
 pub data App {
   // What the menu lists, and the position of the one that it has selected.
@@ -21,9 +27,14 @@ pub data App {
   chosen: Size = 0,
   // The names of the challenges that have been passed since the program started.
   passed: Set<Text> = Set(),
+  // The entries, as they were when the file was last read.
+  markbook: Markbook = Markbook.new([], []),
   dialog: Dialog? = none,
   form: Form,
+  slip: Slip = Slip {},
   title: Text,
+  // Whose attempt this is, if that's known.
+  student: Student? = none,
   bench: Bench,
   lily: Cork? = none,
   corks: List<Cork> = [],
@@ -59,11 +70,16 @@ pub fn App.new(take scenes: List<Scene>, chosen: Size = 0) -> App {
   }
 }
 
+// Returns the app as it is when the program starts on this file.
+pub fn App.start(saved: Library) -> App {
+  App { ..App.new(saved.menu()), markbook: saved.markbook() }
+}
+
 pub fn App.open_chosen(edit self) {
   claim @title == (old @scenes)[old @chosen].name and @bench.is_start_of((old @scenes)[old @chosen])
   claim @scenes == old @scenes and @passed == old @passed
 
-  self = App { ..App.new(@scenes, @chosen), passed: @passed }
+  self = App { ..App.new(@scenes, @chosen), passed: @passed, markbook: @markbook }
 }
 
 // Opens the chosen scene with none of a challenge's rules, so that the teacher can change it.
@@ -80,11 +96,15 @@ pub fn App.tank(self) -> read Tank { @bench.tank() }
 pub fn App.advance_frame(edit self) {
   claim @bench.has_rules_of(old @bench) and @title == old @title
 
-  // The open challenge gets a mark if it's passed, and nothing else gains or loses one.
+  // The open challenge gets a mark if it's passed on the terms that the menu has for it, and
+  // nothing else gains or loses one.
   claim every name: Text {
     @passed.has(name)
       == ((old @passed).has(name)
-        or (name == @title and @bench is :challenge(attempt) and attempt.is_passed()))
+        or (name == @title
+          and @bench is :challenge(attempt)
+          and attempt.is_passed()
+          and offers(@scenes, name, attempt.terms())))
   }
 
   for _ in 0..steps_per_frame {
@@ -95,7 +115,13 @@ pub fn App.advance_frame(edit self) {
   }
 
   @exposure.add_frame(@bench.tank().water)
-  if @bench is :challenge(attempt) and attempt.is_passed() { @passed.add(@title) }
+
+  // The menu may have been given other terms since the attempt began.
+  if @bench is :challenge(attempt)
+      and attempt.is_passed()
+      and has_terms(@scenes, @title, attempt.terms()) {
+    @passed.add(@title)
+  }
 }
 
 pub fn App.move_cursor(edit self, right: Int, down: Int) { @cursor = @cursor.moved(right, down) }
@@ -190,7 +216,8 @@ pub fn App.still_the_water(edit self) {
 
 pub fn App.begin_saving(edit self) {
   if @bench is :challenge(_) {
-    @notice = "An attempt isn't saved. To change the challenge itself, press o and then e."
+    @slip = Slip { name: @student else "" }
+    @dialog = :hand_in
     return
   }
 
@@ -210,27 +237,53 @@ pub fn App.to_scene(self) -> Scene {
   }
 }
 
-// `saved` is all that the file holds, now that it has the pond with this name. Another copy of the
-// program may have replaced others there.
-pub fn App.finish_saving(edit self, name: Str, saved: [Scene]) {
+// `saved` is all that the file holds, now that it has the pond with this name.
+pub fn App.finish_saving(edit self, name: Str, saved: Library) {
   // A save never takes the name of a pond in the menu without a warning about that name.
   proved require @form.warned_of == name or every scene in @scenes { scene.name != name }
 
-  claim not @passed.has(name)
-  claim every marked in @passed { (old @passed).has(marked) }
-
-  // A mark never moves to a challenge other than the one that earned it.
-  claim every scene in @scenes {
-    if @passed.has(scene.name) { (old @scenes).has(scene) }
-  }
+  claim not @passed.has(name) and @keeps_marks_honest(old self)
 
   _ = @passed.swap_remove(name)
-  for scene in saved {
+  @bring_in(saved)
+  @chosen = @scenes.find_where(scene => scene.name == name) else panic("it was just saved")
+  (@title, @dialog) = (name, none)
+  @notice = "Saved. Press o to open it."
+}
+
+// No mark is gained, and none moves to a challenge other than the one that earned it.
+spec fn App.keeps_marks_honest(self, before: App) -> Bool {
+  (every marked in @passed { before.passed.has(marked) }) and every scene in @scenes {
+    if @passed.has(scene.name) { before.scenes.has(scene) }
+  }
+}
+
+// Takes in what the file holds. Another copy of the program may have replaced ponds there.
+fn App.bring_in(edit self, saved: Library) {
+  claim @keeps_marks_honest(old self)
+
+  for scene in saved.ponds {
     if not @scenes.has(scene) { _ = @passed.swap_remove(scene.name) }
     library.put(edit @scenes, scene)
   }
 
-  @chosen = @scenes.find_where(scene => scene.name == name) else panic("it was just saved")
-  (@title, @dialog) = (name, none)
-  @notice = "Saved. Press o to open it."
+  @markbook = saved.markbook()
+}
+
+// Returns the attempt as it would be handed in at this moment.
+pub fn App.to_entry(self, student: Student) -> Entry {
+  claim result.challenge == @title and result.student == student
+  claim @bench is :challenge(attempt) and result.is_record_of(attempt)
+
+  :challenge(attempt) = @bench else panic("only an attempt has the form for handing in")
+  Entry.new(@title, student, attempt, @corks.map(cork => cork.spot))
+}
+
+// `saved` is all that the file holds, now that it has this student's entry.
+pub fn App.finish_handing_in(edit self, student: Student, saved: Library) {
+  claim identical(@bench, old @bench) and @title == old @title and @keeps_marks_honest(old self)
+
+  @bring_in(saved)
+  (@student, @dialog) = (student, none)
+  @notice = "Handed in as {student}."
 }

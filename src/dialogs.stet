@@ -3,6 +3,7 @@ import io
 import extra/term_ui as ui
 import extra/tui { Style }
 import ./app { App }
+import ./entry { longest_name, read_name }
 import ./form
 import ./gallery
 import ./keys
@@ -13,6 +14,7 @@ pub fn show(edit app: App, file: Path) {
     none => {}
     some(:menu) => menu(edit app)
     some(:save) => save_form(edit app, file)
+    some(:hand_in) => hand_in_form(edit app, file)
     some(:help) => help(edit app)
   }
 }
@@ -110,7 +112,7 @@ fn save(edit app: App, file: Path) {
     return
   }
 
-  app.finish_saving(name, saved.ponds)
+  app.finish_saving(name, saved)
 }
 
 fn warning(name: Str, is_saved: Bool) -> Text {
@@ -123,4 +125,54 @@ fn warning(name: Str, is_saved: Bool) -> Text {
   }
 
   "{name} is {reason}.\nPress Enter again to replace it."
+}
+
+fn hand_in_form(edit app: App, file: Path) {
+  ui.dialog("hand in", "Hand in your work", width: :fixed(70), gap: 1, () => {
+    var is_entered = false
+    field("Your name", edit app.slip.name, edit is_entered)
+    if ui.has_changed("student", app.slip.name) {
+      (app.slip.problem, app.slip.warned_of) = (none, none)
+    }
+
+    if is_entered { hand_in(edit app, file) }
+    if app.slip.problem is some(problem) { ui.text(problem, style: Style { color: :yellow }) }
+    if ui.is_pressed(:escape) { app.dialog = none }
+    ui.label("enter hand in  ctrl-u clear  escape back", style: Style { dim: true })
+  })
+}
+
+// If it can't be handed in, the form stays open and says why.
+fn hand_in(edit app: App, file: Path) {
+  student = read_name(app.slip.name) else {
+    app.slip.problem =
+      "A name has 1 to {longest_name} characters, and begins with a letter or a digit."
+    return
+  }
+
+  saved = library.hand_in(file, app.to_entry(student), app.slip.warned_of.take()) catch e {
+    app.slip.problem = match e {
+      library.Taken(taken) => {
+        app.slip.warned_of = taken.entry
+        entry_warning(taken)
+      }
+      library.Problem(problem) => "Not handed in: {problem.message()}."
+      io.Error(reason) => "Not handed in: {reason}."
+    }
+
+    return
+  }
+
+  app.finish_handing_in(student, saved)
+}
+
+fn entry_warning(taken: library.Taken) -> Text {
+  student = taken.entry.student
+  lost = match (taken.entry.has_passed, taken.outcome) {
+    (false, _) => "{student}'s entry, which hadn't passed"
+    (true, :other_terms) => "a pass by {student}, on other terms"
+    (true, _) => "a pass by {student}"
+  }
+
+  "This would replace {lost}.\nPress Enter again to replace it."
 }

@@ -2,7 +2,7 @@
 import unicode
 import ./attempt { Attempt, Terms }
 import ./layout { Layout, Spot }
-import ./scene { Scene }
+import ./scene { Scene, has_terms, offers }
 
 pub const longest_name = 20
 
@@ -60,23 +60,13 @@ pub table Outcome | title: Str {
   other_terms     | "Other terms"
 }
 
-// Whether the entry's challenge is in the menu, with the terms that the student played.
-pub spec fn Entry.is_current(self, menu: [Scene]) -> Bool {
-  any scene in menu {
-    scene.name == @challenge
-      and scene.layout == @terms.setup
-      and scene.rhythm == @terms.rhythm
-      and scene.challenge == @terms.challenge
-  }
-}
+pub spec fn Entry.is_current(self, menu: [Scene]) -> Bool { offers(menu, @challenge, @terms) }
 
 pub fn Entry.outcome(self, menu: [Scene]) -> Outcome {
   claim (result is :passed) == (@has_passed and @is_current(menu))
   claim (result is :other_terms) == not @is_current(menu)
 
-  if not menu.any(scene => scene.name == @challenge and scene.has_terms(@terms)) {
-    return :other_terms
-  }
+  if not has_terms(menu, @challenge, @terms) { return :other_terms }
 
   if @has_passed { :passed } else { :not_yet }
 }

@@ -33,7 +33,7 @@ pub const reminders: List<List<(Text, Text)>> = [
     ("m", "motor"),
     ("e", "exposure"),
     ("o", "open"),
-    ("v", "save"),
+    ("v", "save/hand in"),
     ("?", "help"),
     ("q", "quit"),
   ],
@@ -52,7 +52,7 @@ pub const explanations: List<(Text, Text)> = [
   ("+  -  m", "quicken or slow the dippers; stop or start their motor"),
   ("e", "long exposure, in which calm water is dark"),
   ("p  .  r", "pause; go on by one frame; still the water"),
-  ("o  v", "open a pond or a challenge; save this one"),
+  ("o  v", "open a pond; save it, or hand in your work on a challenge"),
 ]
 
 pub fn handle(edit app: App) {

@@ -57,7 +57,7 @@ fn main() -> u8 {
     return 0
   }
 
-  var app = App.new(saved.menu())
+  var app = App.start(saved)
   ending = run_on_screen(edit app, file) catch e {
     return io.report(1, "ripple-pond: can't use the terminal: {e}")
   }

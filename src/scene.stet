@@ -13,8 +13,24 @@ pub data Scene {
   challenge: Challenge? = none,
 }
 
-pub fn Scene.has_terms(self, terms: Terms) -> Bool {
-  @challenge == terms.challenge and @rhythm == terms.rhythm and @layout == terms.setup
+// Whether the menu has a challenge of this name, with just these terms.
+pub spec fn offers(menu: [Scene], name: Str, terms: Terms) -> Bool {
+  any scene in menu {
+    scene.name == name
+      and scene.layout == terms.setup
+      and scene.rhythm == terms.rhythm
+      and scene.challenge == terms.challenge
+  }
+}
+
+pub fn has_terms(menu: [Scene], name: Str, terms: Terms) -> Bool {
+  claim result == offers(menu, name, terms)
+
+  menu.any(scene => scene.name == name and scene.terms() == terms)
+}
+
+pub fn Scene.terms(self) -> Terms? {
+  Terms { challenge: try @challenge, setup: @layout, rhythm: @rhythm }
 }
 
 pub table Flaw | message: Str {

@@ -1,10 +1,13 @@
 // A Session runs the view with no terminal.
 import system { FakeDisk }
 import ./attempt { Challenge, Kit }
+import ./entry { Entry }
 import ./gallery
 import ./layout { Layout, Spot }
 import ./library
+import ./samples { built_in, entry_for }
 import ./scene { Scene }
+import ./stroke { Stroke }
 import ./trial { Goal }
 import ./water
 
@@ -489,7 +492,8 @@ test "the form says why it didn't save" {
 
 test "a challenge can be changed from the menu, but isn't passed or saved from there by accident" {
   var screen = Screen.with_challenge(limit: 100)
-  expect screen.press("v").contains("An attempt isn't saved")
+  expect screen.press("v").contains("Hand in your work")
+  screen.press("\x1b")
   expect screen.press("y").contains("sets where the lily is")
   expect screen.press("oe+").contains("1.6 Hz")
   expect not screen.wait(4s).contains("Passed") and screen.app.passed.is_empty()
@@ -533,6 +537,7 @@ test "the reminders and the help fit on the smallest screen, and the help repeat
   text = screen.press("l")
   expect text.contains("x erase") and text.contains("q quit")
   help = screen.press("?")
+  expect text.contains("hand in") and help.contains("hand in your work")
   expect help.contains("Watch it.") and not help.contains("…")
   expect keys.explanations.all(((_, meaning)) => help.contains(meaning))
   expect not screen.press("\x1b").contains("Watch it.")
@@ -589,4 +594,160 @@ test "whatever is typed, corks stay afloat and what's saved can be read" (
   }
 
   expect library.load("ponds.json") succeeds
+}
+
+// Starts a copy of the program on the file as it is now.
+fn Screen.start() -> Screen {
+  Screen { app: App.start(library.load("ponds.json")), session: ui.Session.new((80, 24)) }
+}
+
+fn saved_entries() -> List<Entry> { library.load("ponds.json").entries }
+
+fn Screen.wait_to_pass(edit self) {
+  for _ in 0..20 {
+    if @wait(1s).contains("Passed!") { return }
+  }
+
+  panic("it didn't pass within 20 seconds")
+}
+
+fn Screen.hand_in(edit self, name: Str) -> ignorable Text {
+  text = @press("v{clear}{name}\r")
+  expect text.contains("Handed in as {name.trim()}.")
+  text
+}
+
+data Work { student: Text, has_passed: Bool, walls: List<(Int, Int, Int, Int)> }
+
+// Writes the file that the first lesson, below, leaves.
+fn write_first_lesson() {
+  for work in [
+    Work { student: "Ann", has_passed: true, walls: [(31, 20, 34, 17), (31, 20, 34, 23)] },
+    Work { student: "Bo", has_passed: true, walls: [(32, 20, 39, 13), (32, 20, 39, 27)] },
+    Work { student: "Cy", has_passed: false, walls: [(20, 0, 20, 4)] },
+  ] {
+    var made = entry_for(built_in("Breakwater"), work.student, work.has_passed)
+    for (x, y, to_x, to_y) in work.walls {
+      line = Stroke { shape: :line, from: Spot { x, y }, to: Spot { x: to_x, y: to_y } }
+      made.pieces.lay(:wall, line.spots())
+    }
+
+    _ = library.hand_in("ponds.json", made, none)
+  }
+}
+
+test "in the first lesson, three students hand in Breakwater" {
+  set_time_limit(120s)
+  var screen = Screen.start()
+  screen.open("Breakwater")
+  screen.lay_wall((31, 20), (34, 17))
+  screen.lay_wall((31, 20), (34, 23))
+  screen.wait_to_pass()
+  expect screen.hand_in(" Ann ").contains("Passed!")
+
+  screen.open("Breakwater")
+  screen.lay_wall((32, 20), (39, 13))
+  screen.lay_wall((32, 20), (39, 27))
+  screen.wait_to_pass()
+  expect screen.press("v").contains("Your name") and screen.app.slip.name == ""
+  for name in [" ", "=1", "abcdefghijklmnopqrstu"] {
+    expect screen.press("{clear}{name}\r").contains("A name has 1 to 20 characters")
+  }
+
+  screen.press("\x1b")
+  screen.hand_in("Bo")
+
+  screen.open("Breakwater")
+  screen.lay_wall((20, 0), (20, 4))
+  screen.hand_in("Cy")
+
+  played = Fs.files.swap_remove("ponds.json")
+  write_first_lesson()
+  expect played == Fs.files["ponds.json"]
+}
+
+test "an attempt carries on undisturbed, and its name is filled in once it's been handed in" {
+  var screen = Screen.start()
+  screen.open("Breakwater")
+  screen.press("wlc")
+  screen.wait(500ms)
+  screen.press("vAnn\x1b")
+  tank = copy screen.app.tank()
+  expect screen.press("vBo\r").contains("Handed in as Bo.")
+  expect screen.app.tank() == tank and saved_entries()[0].corks == [Spot { x: 31, y: 20 }]
+  expect screen.press("v").contains("Bo") and screen.app.slip.name == "Bo"
+}
+
+test "an entry has the verdict of the moment that Enter is pressed" {
+  var screen = Screen.with_challenge(limit: 100)
+  screen.press("vAnn")
+  screen.wait(4s)
+  screen.press("\r")
+  expect saved_entries()[0].has_passed
+}
+
+test "the warning says whether the entry was a pass, and names the student as last spelled" {
+  scene = built_in("Breakwater")
+  (earlier, words) = each(
+    (entry_for(scene, "Ann", has_passed: true), "replace a pass by Ann."),
+    (
+      entry_for(Scene { ..scene, rhythm: 9 }, "Ann", true),
+      "replace a pass by Ann, on other terms.",
+    ),
+    (entry_for(scene, "Ann", walls: 1), "replace Ann's entry, which hadn't passed."),
+  )
+
+  // This copy has never seen the entry.
+  var screen = Screen.start()
+  screen.open("Breakwater")
+  _ = library.hand_in("ponds.json", earlier, none)
+  expect screen.press("vANN\r").contains(words) and saved_entries() == [earlier]
+  expect screen.press("\r").contains("Handed in") and saved_entries() == [entry_for(scene, "ANN")]
+}
+
+test "the warning about an entry is withdrawn by an edit, by Esc, or if the entry changes" {
+  var screen = Screen.start()
+  screen.open("Breakwater")
+  screen.hand_in("Ann")
+  expect screen.press("wv\r").contains("Enter again")
+  match each(0..3) {
+    0 => screen.press("x\x7f")
+    1 => {
+      screen.press("\x1b")
+      screen.press("v")
+    }
+    else => {
+      pass = entry_for(built_in("Breakwater"), "Ann", has_passed: true)
+      _ = library.hand_in("ponds.json", pass, saved_entries()[0])
+    }
+  }
+
+  before = saved_entries()
+  expect screen.press("\r").contains("Enter again") and saved_entries() == before
+  expect screen.press("\r").contains("Handed in") and saved_entries()[0].pieces.piece_count() == 1
+}
+
+test "the form stays open and says why it didn't hand in" {
+  var screen = Screen.start()
+  screen.open("Breakwater")
+  (room, is_damaged) = (Fs.free_bytes, each(false, true))
+  if is_damaged { Fs.files["ponds.json"] = copy "milk".bytes } else { Fs.free_bytes = 0 }
+  text = screen.press("vAnn\r")
+  expect text.contains("Hand in your work") and text.contains("Not handed in: ")
+  expect Fs.files.get("ponds.json") == if is_damaged { copy "milk".bytes } else { none }
+  Fs.free_bytes = room
+  _ = Fs.files.swap_remove("ponds.json")
+  expect screen.press("\r").contains("Handed in as Ann.")
+}
+
+test "a hand-in that brings in new terms takes the mark, and the open attempt doesn't win it back" {
+  var screen = Screen.with_challenge(limit: 100)
+  expect screen.wait(4s).contains("Passed!")
+  is_changed = each(false, true)
+  var in_file = copy screen.app.scenes[0]
+  if is_changed and edit in_file.challenge is some(challenge) { challenge.goal.limit = 1 }
+  _ = library.save("ponds.json", in_file, may_replace: false)
+  screen.hand_in("Ann")
+  expect screen.wait(100ms).contains("Passed!") and screen.app.scenes[0] == in_file
+  expect screen.press("o").contains("passed ✓") == not is_changed
 }
