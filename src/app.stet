@@ -15,11 +15,14 @@ import ./tank { Tank }
 pub const frames_per_second = 20
 const steps_per_frame = motor.steps_per_second / frames_per_second
 
-pub type Dialog = menu | save | hand_in | help
+pub type Dialog = menu | save | hand_in | class_list | help
 
 // The form for handing in. `problem` is why the last try didn't, and `warned_of` is the entry that
 // the student has been warned it would replace.
 pub data Slip { name: Text = "", problem: Text? = none, warned_of: Entry? = none }
+
+// The challenge whose entries are listed, and the position of the one that's selected.
+pub data ClassList { challenge: Text = "", chosen: Size = 0 }
 
 pub data App {
   // What the menu lists, and the position of the one that it has selected.
@@ -32,6 +35,7 @@ pub data App {
   dialog: Dialog? = none,
   form: Form,
   slip: Slip = Slip {},
+  class_list: ClassList = ClassList {},
   title: Text,
   // Whose attempt this is, if that's known.
   student: Student? = none,
@@ -286,4 +290,22 @@ pub fn App.finish_handing_in(edit self, student: Student, saved: Library) {
   @bring_in(saved)
   (@student, @dialog) = (student, none)
   @notice = "Handed in as {student}."
+}
+
+// Lists the chosen challenge's entries. The menu becomes what it would be if the program were
+// started on `saved`, so that an entry opens on the terms that its result was worked out from.
+pub fn App.open_class_list(edit self, saved: Library) {
+  claim identical(@bench, old @bench) and @title == old @title and @keeps_marks_honest(old self)
+  claim @markbook.is_true_to(@scenes, saved.entries)
+
+  (name, menu) = (@scenes[@chosen].name, saved.menu())
+  for scene in menu {
+    if not @scenes.has(scene) { _ = @passed.swap_remove(scene.name) }
+  }
+
+  (@scenes, @markbook) = (menu, saved.markbook())
+
+  // The challenge itself may have left the file.
+  @chosen = @scenes.find_where(scene => scene.name == name) else 0
+  (@class_list, @dialog) = (ClassList { challenge: name }, :class_list)
 }

@@ -12,9 +12,10 @@ import ./library
 pub fn show(edit app: App, file: Path) {
   match app.dialog {
     none => {}
-    some(:menu) => menu(edit app)
+    some(:menu) => menu(edit app, file)
     some(:save) => save_form(edit app, file)
     some(:hand_in) => hand_in_form(edit app, file)
+    some(:class_list) => class_list(edit app)
     some(:help) => help(edit app)
   }
 }
@@ -40,14 +41,19 @@ fn help(edit app: App) {
   })
 }
 
-fn menu(edit app: App) {
+fn menu(edit app: App, file: Path) {
   ui.dialog("menu", "Open a pond in place of this one", width: :fixed(56), gap: 1, () => {
     app.chosen = ui.list("ponds", app.scenes.size, app.chosen, height: :fixed(12), index => {
       scene = app.scenes[index]
       ui.row(() => {
         ui.label(scene.name, width: :fill)
         if scene.challenge is not none {
-          ui.label(if app.passed.has(scene.name) { "passed ✓" } else { "challenge" })
+          if app.markbook.tally(scene.name) is some(tally) { ui.label(" {tally}  ") }
+          ui.label(
+            if app.passed.has(scene.name) { "passed ✓" } else { "challenge" },
+            align: :right,
+            width: :fixed(9),
+          )
         }
       })
     })
@@ -58,7 +64,57 @@ fn menu(edit app: App) {
 
     if ui.is_pressed(:enter, help: "open") { app.open_chosen() }
     if ui.is_pressed(:char('e'), help: "edit") { app.edit_chosen() }
+    is_challenge = app.scenes[app.chosen].challenge is not none
+    if is_challenge and ui.is_pressed(:char('c'), help: "class list") {
+      read_class_list(edit app, file)
+    }
+
     if ui.is_pressed(:escape, help: "back") { app.dialog = none }
+    ui.key_help()
+  })
+}
+
+fn read_class_list(edit app: App, file: Path) {
+  saved = library.load(file) catch e {
+    app.notice = match e {
+      library.Problem(problem) => "No class list: {problem.message()}."
+      io.Error(reason) => "No class list: {reason}."
+    }
+
+    return
+  }
+
+  app.open_class_list(saved)
+}
+
+fn class_list(edit app: App) {
+  challenge = app.class_list.challenge
+  rows = app.markbook.rows_for(challenge)
+  columns = [
+    ui.TableColumn { title: "Name" },
+    ui.TableColumn { title: "Result", width: :fixed(12) },
+    ui.TableColumn { title: "Pieces", width: :fixed(6), align: :right },
+  ]
+
+  ui.dialog("class list", "Class list for {challenge}", width: :fixed(70), gap: 1, () => {
+    ui.label(app.markbook.tally(challenge) else "Nobody has handed in yet.")
+    app.class_list.chosen = ui.table_list(
+      "entries",
+      columns,
+      rows.size,
+      app.class_list.chosen,
+      height: :fixed(13),
+      (index, column) => {
+        row = rows[index]
+        match column {
+          0 => ui.label(row.entry.student)
+          1 => ui.label(row.outcome.title)
+          else => ui.label("{row.pieces}", align: :right)
+        }
+      },
+    )
+
+    if ui.is_pressed(:escape, help: "back") { app.dialog = :menu }
     ui.key_help()
   })
 }

@@ -49,6 +49,17 @@ fn place_of(challenge: Str, menu: [Scene]) -> (Int, Text, Text) {
   (position else menu.size, unicode.name_key(challenge), challenge)
 }
 
+pub fn Markbook.rows_for(self, challenge: Str) -> List<Row> {
+  @rows.filter(row => row.entry.challenge == challenge)
+}
+
+// Returns words such as "2 of 3 passed", or none if the challenge has no entries.
+pub fn Markbook.tally(self, challenge: Str) -> Text? {
+  rows = @rows_for(challenge)
+  if rows.is_empty() { return none }
+  "{rows.count(row => row.outcome is :passed)} of {rows.size} passed"
+}
+
 pub fn Markbook.to_csv(self) -> Text {
   var sheet = csv.Writer.for_programs(',', line_ending: :lf)
   sheet.write_row(["challenge", "student", "result", "pieces"])

@@ -1,5 +1,7 @@
 // A Session runs the view with no terminal.
+import json
 import system { FakeDisk }
+import tasks
 import ./attempt { Challenge, Kit }
 import ./entry { Entry }
 import ./gallery
@@ -229,9 +231,14 @@ test "a challenge says why it isn't being passed" {
   expect not screen.press("o").contains("passed")
 }
 
-fn Screen.open(edit self, name: Str) -> ignorable Text {
+// Opens the menu and selects the pond.
+fn Screen.choose(edit self, name: Str) {
   @press("o")
   @app.chosen = @app.scenes.find_where(scene => scene.name == name) else panic("it's in the menu")
+}
+
+fn Screen.open(edit self, name: Str) -> ignorable Text {
+  @choose(name)
   @press("\r")
 }
 
@@ -750,4 +757,150 @@ test "a hand-in that brings in new terms takes the mark, and the open attempt do
   screen.hand_in("Ann")
   expect screen.wait(100ms).contains("Passed!") and screen.app.scenes[0] == in_file
   expect screen.press("o").contains("passed ✓") == not is_changed
+}
+
+// Returns the lines within a dialog's frame, with one space between words.
+fn dialog_lines(text: Str) -> List<Text> {
+  text.lines().filter_map(line => line.split_text("│").get(1)?.words().list().join(" "))
+}
+
+fn entry_lines(text: Str) -> List<Text> {
+  dialog_lines(text)
+    .filter(line => ["Passed", "Not yet", "Other terms"].any(title => line.contains(title)))
+}
+
+// These two look at a dialog, and then go back to the pond.
+fn Screen.class_list(edit self, name: Str) -> List<Text> {
+  @choose(name)
+  lines = entry_lines(@press("c"))
+  expect @press("\x1b").contains("Open a pond")
+  @press("\x1b")
+  lines
+}
+
+fn Screen.menu_line(edit self, name: Str) -> Text {
+  @choose(name)
+  lines = dialog_lines(@press(""))
+  @press("\x1b")
+  lines.first_where(line => line.starts_with(name)) else panic("it's selected")
+}
+
+fn Screen.after_first_lesson() -> Screen {
+  write_first_lesson()
+  Screen.start()
+}
+
+const first_list: List<Text> = ["Ann Passed 7", "Bo Passed 15", "Cy Not yet 5"]
+
+test "after a restart, the menu counts the first lesson's passes, and c lists them" {
+  var screen = Screen.after_first_lesson()
+  expect screen.menu_line("Breakwater") == "Breakwater 2 of 3 passed challenge"
+  expect screen.menu_line("The harbor") == "The harbor challenge"
+  expect screen.class_list("Breakwater") == first_list
+  screen.app.passed.add("Breakwater")
+  expect screen.class_list("The harbor") == []
+  expect screen.menu_line("Breakwater") == "Breakwater 2 of 3 passed passed ✓"
+  expect not screen.press("o\x1b[Hc").contains("lass list")
+}
+
+// Opens a challenge to be changed, and types the keys in the pond.
+fn Screen.change(edit self, name: Str, typed: Str = "") {
+  @choose(name)
+  @press("e{typed}")
+}
+
+// Types the keys in the form, and saves under the same name.
+fn Screen.save_over(edit self, typed: Str = "") {
+  expect @press("v{typed}\r").contains("Enter again")
+  expect @press("\r").contains("Saved.")
+}
+
+test "entries are on other terms while the limit differs, and count again once it's put back" {
+  set_time_limit(120s)
+  var screen = Screen.after_first_lesson()
+  screen.change("Breakwater")
+  screen.save_over("\t\t{clear}9")
+  expect screen.menu_line("Breakwater").contains("0 of 3 passed")
+  expect screen.class_list("Breakwater")
+    == ["Cy Other terms 5", "Ann Other terms 7", "Bo Other terms 15"]
+
+  screen.open("Breakwater")
+  screen.wait_to_pass()
+  screen.hand_in("Di")
+  expect screen.menu_line("Breakwater").contains("1 of 4 passed")
+
+  screen.change("Breakwater", "c")
+  screen.save_over("\t{clear}A new hint.\t{clear}0.16")
+  expect screen.menu_line("Breakwater") == "Breakwater 2 of 4 passed challenge"
+  expect screen.class_list("Breakwater") == first_list + ["Di Other terms 0"]
+}
+
+test "a pass on terms that another copy has since changed is on other terms in both" {
+  set_time_limit(120s)
+  var first = Screen.after_first_lesson(), second = Screen.start()
+  first.open("The harbor")
+  first.lay_wall((49, 17), (49, 23))
+  first.wait_to_pass()
+  second.change("The harbor")
+  second.save_over("\t\t{clear}0.1")
+  first.hand_in("Ed")
+  first.wait(100ms)
+  expect first.menu_line("The harbor") == "The harbor 0 of 1 passed challenge"
+  expect first.class_list("The harbor") == ["Ed Other terms 7"]
+  expect second.class_list("The harbor") == ["Ed Other terms 7"]
+}
+
+test "two copies that hand in at the same moment both get into the list" {
+  set_time_limit(120s)
+  var teacher = Screen.after_first_lesson()
+  simulate(only: [], () => {
+    _ = tasks.map(["Flo", "Gus"], name => {
+      var screen = Screen.start()
+      screen.open("Breakwater")
+      screen.hand_in(name).size
+    })
+  })
+
+  expect teacher.class_list("Breakwater")
+    == ["Ann Passed 7", "Bo Passed 15", "Flo Not yet 0", "Gus Not yet 0", "Cy Not yet 5"]
+}
+
+test "c brings back a built-in challenge whose eased version has left the file" {
+  set_time_limit(120s)
+  var screen = Screen.start()
+  screen.change("Breakwater")
+  screen.save_over("\t\t{clear}9")
+  screen.open("Breakwater")
+  screen.wait_to_pass()
+  screen.hand_in("Di")
+  Fs.files["ponds.json"] =
+    json.encode(library.Library { ponds: [], entries: saved_entries() }).into_bytes()
+  expect screen.class_list("Breakwater") == ["Di Other terms 0"]
+  screen.wait(100ms)
+  expect screen.app.scenes == gallery.scenes() and screen.app.passed.is_empty()
+}
+
+test "c says why if it can't read the file" {
+  var screen = Screen.after_first_lesson()
+  Fs.files["ponds.json"] = copy "milk".bytes
+  screen.choose("Breakwater")
+  text = screen.press("c")
+  expect text.contains("No class list: the file isn't a list of ponds")
+    and text.contains("Open a pond")
+}
+
+test "each of forty entries with the widest names can be reached at 80 by 24" {
+  set_time_limit(120s)
+  names = List.filled_by(40, i => "{"李".repeat(18)}{i + 10}")
+  entries = names.map(name => entry_for(Scene { ..built_in("Breakwater"), rhythm: 9 }, name))
+  Fs.files["ponds.json"] = json.encode(library.Library { ponds: [], entries }).into_bytes()
+  var screen = Screen.start()
+  screen.choose("Breakwater")
+  var text = screen.press("c")
+  for index, name in names {
+    expect screen.app.class_list.chosen == index and text.contains("0 of 40 passed")
+    expect entry_lines(text).any(line => line.starts_with("{name} Other terms 0"))
+    expect text.contains("╭ Class list") and text.contains("escape back")
+    text = screen.press("\x1b[B")
+  }
 }
