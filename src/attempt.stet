@@ -25,6 +25,20 @@ pub table Refusal  | message: Str {
   too_many_dippers | "You don't have that many dippers left."
 }
 
+// Why pieces from an earlier attempt can't be laid on today's terms.
+pub type Misfit =
+  | on_teachers_tile(Spot)
+  | on_lily(Spot)
+  | too_many(kind: Text, laid: Size, given: Size)
+
+pub fn Misfit.message(self) -> Text {
+  match self {
+    :on_teachers_tile(spot) => "its piece at {spot.x},{spot.y} is on the teacher's tile"
+    :on_lily(spot) => "its piece at {spot.x},{spot.y} is on the lily's tile"
+    :too_many(kind, laid, given) => "it has too many {kind} ({laid}, with {given} given)"
+  }
+}
+
 // Cycles only count while the lily is on trial.
 pub type Standing = fenced_in | gap_too_narrow | on_trial(Trial)
 
@@ -82,6 +96,55 @@ pub fn Attempt.new(challenge: Challenge, setup: Layout, rhythm: Rhythm) -> Attem
   prove setup.at(setup.dippers()[0]).dipper is not none
   tank = Tank.new(setup, rhythm)
   Attempt { challenge, setup, rhythm, standing: new_standing(challenge, setup, tank), tank }
+}
+
+// Whether this is a new attempt on these terms, in still water, but for these pieces.
+pub spec fn Attempt.is_start_with(self, terms: Terms, pieces: Layout) -> Bool {
+  @terms() == terms
+    and @has_laid(pieces)
+    and @is_starting()
+    and @tank == Tank.new(@tank.layout, terms.rhythm)
+}
+
+// The teacher's pond with the pieces on top.
+spec fn overlaid(setup: Layout, pieces: Layout) -> Layout {
+  Layout.of(spot => if pieces.at(spot) != Tile {} { pieces.at(spot) } else { setup.at(spot) })
+}
+
+// Starts an attempt in which the student has already laid these pieces, or fails with a Misfit.
+pub fn Attempt.resume(terms: Terms, pieces: Layout) -> Attempt {
+  require not terms.setup.dippers().is_empty()
+
+  claim if succeeds { result.is_start_with(terms, pieces) }
+
+  // It opens whenever every piece is on a clear tile and the kit is enough for them.
+  claim succeeds
+    == ((every spot: Spot {
+      pieces.at(spot) == Tile {}
+        or (terms.setup.at(spot) == Tile {} and spot != terms.challenge.lily)
+    }) and is_within_kit(terms.setup, overlaid(terms.setup, pieces), terms.challenge.kit))
+
+  Terms { challenge, setup, rhythm } = terms
+  for spot in all_spots() {
+    if pieces.at(spot) == Tile {} { continue }
+    if setup.at(spot) != Tile {} { fail Misfit.on_teachers_tile(spot) }
+    if spot == challenge.lily { fail Misfit.on_lily(spot) }
+  }
+
+  pond =
+    Layout.of(spot => if pieces.at(spot) == Tile {} { setup.at(spot) } else { pieces.at(spot) })
+  (added, kit) = (pieces_added(setup, pond), challenge.kit)
+  check_count("wall tiles", added.walls, kit.walls)
+  check_count("shelf tiles", added.shelves, kit.shelves)
+  check_count("dippers", added.dippers, kit.dippers)
+
+  prove setup.at(setup.dippers()[0]).dipper is not none
+  tank = Tank.new(pond, rhythm)
+  Attempt { challenge, setup, rhythm, standing: new_standing(challenge, setup, tank), tank }
+}
+
+fn check_count(kind: Str, laid: Size, given: Size) {
+  if laid > given { fail Misfit.too_many(kind, laid, given) }
 }
 
 // Whether this is that attempt one step later. Until the trial is passed, it's told of the lily's

@@ -172,3 +172,50 @@ test "pieces are counted, refused past the kit, and given back when they're eras
   attempt.lay(:nothing, line(0, 0, 0, 1))
   expect attempt.pieces_left() == Kit { walls: 1, shelves: 1, dippers: 1 }
 }
+
+type Moves = List<(Piece, Spot)> where it.size <= 12
+
+test "an attempt that's resumed is the one that laying its pieces would give" (moves: Moves) {
+  set_time_limit(120s)
+  var fresh = attempt_with(limit: 100)
+
+  // The spots are drawn in around the lily, where they can fence it in or meet on one tile.
+  for (piece, spot) in moves {
+    fresh.lay(piece, [lily.moved(spot.x % 3 - 1, spot.y % 3 - 1)]) catch _ {}
+  }
+
+  resumed = Attempt.resume(fresh.terms(), fresh.pieces())
+  expect resumed.tank == fresh.tank and resumed.pieces_left() == fresh.pieces_left()
+  expect match (resumed.standing, fresh.standing) {
+    (:on_trial(_), :on_trial(_)) => resumed.wait() == fresh.wait()
+    (:fenced_in, :fenced_in) | (:gap_too_narrow, :gap_too_narrow) => true
+    else => false
+  }
+}
+
+test "pieces aren't resumed on the teacher's tiles or the lily's, even as copies of hers" {
+  var pieces = Layout.new()
+  (spot, misfit) = each(
+    (rock, Misfit.on_teachers_tile(rock)),
+    (dipper, Misfit.on_teachers_tile(dipper)),
+    (lily, Misfit.on_lily(lily)),
+  )
+
+  pieces.lay(each(:wall, :shelf, :dipper), [spot])
+  _ = Attempt.resume(attempt_with(limit: 10).terms(), pieces) catch e {
+    expect e == misfit
+    return
+  }
+
+  panic("it opened")
+}
+
+test "pieces are resumed up to the number given of each kind, and no further" {
+  (piece, given) = each((Piece.wall, 10), (:shelf, 4), (:shallows, 4), (:dipper, 1), (:bar, 1))
+  terms = attempt_with(limit: 10).terms()
+  var pieces = Layout.new()
+  pieces.lay(piece, line(1, 0, given, 0))
+  expect Attempt.resume(terms, pieces).pieces() == pieces
+  pieces.lay(piece, line(0, 0, 0, 0))
+  expect Attempt.resume(terms, pieces) fails Misfit.too_many(_, _, _)
+}
