@@ -1,4 +1,5 @@
 // The state of the interface, and what the user can do to it. It knows nothing about the screen.
+import ./attempt { Attempt }
 import ./bench { Bench }
 import ./cork { Cork }
 import ./entry { Entry, Student }
@@ -21,8 +22,9 @@ pub type Dialog = menu | save | hand_in | class_list | help
 // the student has been warned it would replace.
 pub data Slip { name: Text = "", problem: Text? = none, warned_of: Entry? = none }
 
-// The challenge whose entries are listed, and the position of the one that's selected.
-pub data ClassList { challenge: Text = "", chosen: Size = 0 }
+// The challenge whose entries are listed, the position of the one that's selected, and why that
+// didn't open.
+pub data ClassList { challenge: Text = "", chosen: Size = 0, problem: Text? = none }
 
 pub data App {
   // What the menu lists, and the position of the one that it has selected.
@@ -309,3 +311,29 @@ pub fn App.open_class_list(edit self, saved: Library) {
   @chosen = @scenes.find_where(scene => scene.name == name) else 0
   (@class_list, @dialog) = (ClassList { challenge: name }, :class_list)
 }
+
+// Starts an attempt at the challenge as it now stands, with the entry's pieces and corks. If it
+// can't, the class list says why.
+pub fn App.open_entry(edit self, entry: Entry) {
+  claim @scenes == old @scenes and @passed == old @passed
+  claim (identical(@bench, old @bench) and @title == old @title and @class_list.problem is not none)
+    or (@title == entry.challenge
+      and @bench is :challenge(attempt)
+      and offers(@scenes, @title, attempt.terms())
+      and attempt.is_start_with(attempt.terms(), entry.pieces))
+
+  some(index) = @scenes.find_where(scene => scene.name == entry.challenge)
+    else return @refuse_entry("its challenge has gone")
+  terms = @scenes[index].terms() else return @refuse_entry("its challenge has gone")
+  attempt = Attempt.resume(terms, entry.pieces) catch misfit {
+    return @refuse_entry(misfit.message())
+  }
+
+  @chosen = index
+  @open_chosen()
+  afloat = entry.corks.filter(spot => attempt.tank.layout.at(spot).floor is not :wall)
+  (@bench, @corks, @student) =
+    (:challenge(attempt), afloat.map(spot => Cork.new(spot)), entry.student)
+}
+
+fn App.refuse_entry(edit self, reason: Str) { @class_list.problem = "Not opened: {reason}." }

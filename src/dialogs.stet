@@ -97,7 +97,12 @@ fn class_list(edit app: App) {
   ]
 
   ui.dialog("class list", "Class list for {challenge}", width: :fixed(70), gap: 1, () => {
-    ui.label(app.markbook.tally(challenge) else "Nobody has handed in yet.")
+    if app.class_list.problem is some(problem) {
+      ui.label(problem, style: Style { color: :yellow })
+    } else {
+      ui.label(app.markbook.tally(challenge) else "Nobody has handed in yet.")
+    }
+
     app.class_list.chosen = ui.table_list(
       "entries",
       columns,
@@ -113,6 +118,11 @@ fn class_list(edit app: App) {
         }
       },
     )
+
+    if ui.has_changed("chosen", "{app.class_list.chosen}") { app.class_list.problem = none }
+    if rows.get(app.class_list.chosen) is some(row) and ui.is_pressed(:enter, help: "open") {
+      app.open_entry(row.entry.value)
+    }
 
     if ui.is_pressed(:escape, help: "back") { app.dialog = :menu }
     ui.key_help()
