@@ -27,7 +27,7 @@ const longest_wait = 2s
 
 // Returns what the file holds, which is nothing until it has been made.
 pub fn load(file: Path) -> Library {
-  contents = io.read(file) catch io.Error { reason: :missing, .. } { return Library { ponds: [] } }
+  contents = io.read(file) catch io.Error { reason: :missing, .. } { return parse(none) }
   parse(contents)
 }
 
@@ -47,6 +47,16 @@ pub fn save(file: Path, scene: Scene, may_replace: Bool, menu: [Scene] = []) -> 
     every other in menu { other.name != scene.name }
   }
 
+  // What's written has every entry that was just read, and every pond but one that it may replace.
+  claim before encode(now) {
+    last parse returned was
+      and now.entries == was.entries
+      and now.ponds.has(scene)
+      and every pond in was.ponds {
+        now.ponds.has(pond) or (may_replace and pond.name == scene.name)
+      }
+  }
+
   check(scene)
   update(file, (edit library) => {
     if not may_replace and library.ponds.any(pond => pond.name == scene.name) {
@@ -60,6 +70,14 @@ pub fn save(file: Path, scene: Scene, may_replace: Bool, menu: [Scene] = []) -> 
 
 // Adds the entry to what the file holds by now, and returns all of that.
 pub fn hand_in(file: Path, entry: Entry, warned_of: Entry?) -> Library {
+  // What's written has every pond that was just read, and every entry but the one warned of.
+  claim before encode(now) {
+    last parse returned was
+      and now.ponds == was.ponds
+      and now.entries.has(entry)
+      and every other in was.entries { now.entries.has(other) or warned_of == other }
+  }
+
   update(file, (edit library) => library.add_entry(entry, warned_of))
 }
 
@@ -91,13 +109,15 @@ fn Library.add_entry(edit self, entry: Entry, warned_of: Entry?) {
 fn update<E>(file: Path, change: readonly fn(edit Library) fails E) -> Library {
   var library = Library { ponds: [] }
   io.update(file, wait: longest_wait, contents => {
-    library = if contents is some(saved) { parse(saved) } else { Library { ponds: [] } }
+    library = parse(contents)
     change(edit library)
-    (json.pretty(json.encode(library)) + "\n").into_bytes()
+    encode(library)
   })
 
   library
 }
+
+fn encode(library: Library) -> List<u8> { (json.pretty(json.encode(library)) + "\n").into_bytes() }
 
 // Puts the scene in place of the one that has its name, or else at the end.
 pub fn put(edit scenes: List<Scene>, scene: Scene) {
@@ -112,8 +132,10 @@ pub fn put(edit scenes: List<Scene>, scene: Scene) {
   }
 }
 
-fn parse(contents: [u8]) -> Library {
-  library = json.decode_saved<Library>(contents) catch e { fail Problem.unreadable("{e}") }
+// `contents` is none if there's no file.
+fn parse(contents: [u8]?) -> Library {
+  saved = contents else return Library { ponds: [] }
+  library = json.decode_saved<Library>(saved) catch e { fail Problem.unreadable("{e}") }
   var names = Set<Text>()
   for scene in library.ponds {
     check(scene)
