@@ -1,6 +1,7 @@
 // Types into the built program, PROGRAM, on a terminal of its own, and checks what it draws.
 //
-// A teacher saves a challenge, a student passes it in a second run, and then she fills the pond.
+// A teacher saves a challenge, a student passes it in a second run, a class hands in, and then she
+// fills the pond.
 import exec
 import net
 import settings
@@ -50,6 +51,14 @@ fn play(steps: [Step]) {
   if not exec.wait_for_end(child) is :exited(0) { panic("it didn't end cleanly") }
 }
 
+fn expect_results(rows: [Text]) {
+  program = settings.program("PROGRAM") else panic("PROGRAM isn't set")
+  printed = exec.output(exec.any_command(program.words() + ["--results"]), timeout: 30s)
+  if printed != "challenge,student,result,pieces\n{rows.join("\n")}\n" {
+    panic("it printed {printed}")
+  }
+}
+
 fn main() {
   // The lily goes on the rough line between the two dippers. Ctrl-U clears a field.
   play([("yv", "Save this challenge"), ("\x15Midway\t\t\t\x152\t\t\t\x152\r", "Saved.")])
@@ -62,7 +71,15 @@ fn main() {
     ("hjw", "Fenced in"),
     ("xkkxljxhhxl", "Counting in"),
     ("KKjHHHHldddJJJJkkddd", "Passed!"),
+    ("vAnn\r", "Handed in as Ann."),
   ])
+
+  // A class hands in at the bell, each from a copy of their own.
+  class = List.filled_by(12, i => "Student {i + 10}")
+  _ = tasks.map(class, name => play([("o\x1b[F\rv{name}\r", "Handed in as {name}.")]))
+
+  // The teacher watches the pass happen again.
+  play([("o\x1b[F", "1 of 13 passed"), ("c", "Student 10"), ("\r", "Counting in"), ("", "Passed!")])
 
   // This challenge gives a wall for every tile. The student lays them all, cuts a channel from the
   // dippers to the lily, and then widens it. Its name is a built-in one's.
@@ -73,7 +90,16 @@ fn main() {
     ("o\rHHHHHHKKKK {to_right_edge}JJJJJJJJ\tw", "Fenced in"),
     ("HHHHHHHHHHlKKKKK JJjjxKk LLLLx", "Gap too narrow"),
     ("Kkk HHHHhJJJx", "Counting in"),
+    ("mrvMax\r", "Handed in as Max."),
+    ("oc", "Not yet"),
+    ("\r", "Counting in"),
   ])
+
+  // Max has a wall on every tile but those of a channel that's 22 by 16.
+  expect_results(
+    ["Breakwater,Max,Not yet,2048", "Midway,Ann,Passed,2"]
+      + class.map(name => "Midway,{name},Not yet,0")
+  )
 
   // The fullest pond has a dipper on every tile, and a cork on all but three. Nothing is drawn
   // while keys are waiting, so they're typed a row at a time.
