@@ -1,7 +1,7 @@
 # Notes
 
 ## Open questions about the spec
-- **Should `--results` disarm a challenge's name?** It prints every name as it was typed. A student's can't begin a spreadsheet formula, but a challenge's can, as in "=1+1", and anyone may save a challenge. Putting a ' before such a name would stop a spreadsheet from running it, but it would no longer be the name in the menu.
+None.
 
 ## Rules that must always hold
 1. No ripple crosses an unbroken wall.
@@ -14,6 +14,8 @@
 8. An entry is listed, counted or printed as "Passed" only if those very pieces passed that challenge, on the terms that it has now.
 9. No save or hand-in loses or changes any pond or entry but the one that I was warned about.
 10. An attempt that's opened from an entry keeps every rule of a fresh one.
+11. A change followed by `u` leaves every tile, every cork's place and the lily's place as they were before that change.
+12. `u` never changes the saved file.
 
 ## Other rules
 - The pond is 60 by 40 tiles on every terminal. Ripples leave at its edges without an echo, and nothing gets around a wall that touches an edge.
@@ -29,6 +31,9 @@
 - Anyone may change a challenge. So a student can edit one from the menu, save easier terms under its name, and get its "passed" mark.
 - In a challenge, a stroke skips the teacher's tiles and the lily's, and leaves any cork that's on them. One that needs more pieces than are left is refused whole. Erasing gives pieces back, and corks are free.
 - A pass is marked in the menu until the program ends, or until that challenge is replaced in the menu, even with a version that another copy of the program put in the file. An attempt that's still open on the old terms earns no mark. Marks aren't saved, since students share machines, and an entry gives none until it's opened and passes again.
+- In a challenge, a `u` that alters a tile starts the wait and the count again, as a stroke does, so it never brings back a pass or cycles that were counted. One that only moves corks leaves them alone.
+- `u` leaves the graphs of the corks and the lily that it doesn't move. One that comes back starts with a flat graph.
+- Opening a pond, even the same one, to edit it or from an entry, leaves nothing to undo. An entry's pieces aren't changes. `u` does nothing while the menu, the class list or the help is open.
 - Nothing is saved until `v`. Opening a pond or quitting drops the one on the screen without asking.
 - Saving under a name that's in the menu or the file takes a second Enter, and no more if it's in both. The first writes nothing, and says whether the name is a built-in one's. Any edit of the name, or closing the form, withdraws the warning, and editing another field doesn't. A saved pond with a built-in one's name takes its place in the menu.
 - A save or a hand-in also brings into the menu whatever other copies of the program have put in the file, with no warning. Rules 7 and 9 are about the name that I save or hand in under. Neither takes a pond out of the menu, but `c` does if it has left the file, and brings back any built-in one that it had replaced.
@@ -38,6 +43,7 @@
 - The number of pieces laid is what counts against those given, so a dipper on a student's shelf is two.
 - An entry opens with the corks that it was handed in with, in place of the challenge's.
 - A challenge has gone if no pond has its name, or that pond has no lily. In `--results`, those that have gone are in order of name, ignoring case.
+- In `--results`, a challenge's name that begins with `=`, `+`, `-` or `@` gets a `'` in front, and no other does. So challenges named "=1" and "'=1" print alike.
 - A challenge with no dipper, or whose lily is already fenced in, isn't saved. Nothing checks that a teacher's challenge can be passed.
 - The program won't start on a file that it can't read in full, and never saves over one. That includes a file with two entries by one student for one challenge, or with a student's name that the form would refuse.
 - Corks and the lily bob in place, and don't disturb the water. Each takes up a whole character, so on a small terminal it hides the tile above or below it too. If the corks' graphs don't all fit, those nearest the cursor are shown.
