@@ -64,8 +64,14 @@ pub fn Markbook.to_csv(self) -> Text {
   var sheet = csv.Writer.for_programs(',', line_ending: :lf)
   sheet.write_row(["challenge", "student", "result", "pieces"])
   for row in @rows {
-    sheet.write_row([row.entry.challenge, row.entry.student, row.outcome.title, "{row.pieces}"])
+    challenge = disarmed(row.entry.challenge)
+    sheet.write_row([challenge, row.entry.student, row.outcome.title, "{row.pieces}"])
   }
 
   sheet.take_text()
+}
+
+// A spreadsheet would run a cell that begins like a formula. A student's name never does.
+fn disarmed(name: Str) -> Text {
+  if name.get(0) is some('=' | '+' | '-' | '@') { "'{name}" } else { name }
 }

@@ -50,7 +50,21 @@ test "challenges are in the menu's order, and those that have gone are last, by 
     ].flat_map(((name, outcome)) => ["{name},Al,{outcome},0", "{name},Bo,{outcome},0"])
 }
 
-test "any challenge's name reads back from the CSV" (name: Text) {
-  text = Markbook.new([], [entry_for(Scene { ..built_in("Breakwater"), name }, "Jo-Jo")]).to_csv()
-  expect csv.rows(text, ',')[1..] == [[name, "Jo-Jo", "Other terms", "0"]]
+fn entry_at(name: Str) -> Entry { entry_for(Scene { ..built_in("Breakwater"), name }, "Jo-Jo") }
+
+const formula_signs: List<Text> = ["=", "+", "-", "@"]
+
+test "any challenge's name reads back from the CSV, after a ' if it's like a formula" (rest: Text) {
+  name = each([""] + formula_signs) + rest
+  cell = if formula_signs.any(sign => name.starts_with(sign)) { "'{name}" } else { name }
+  text = Markbook.new([], [entry_at(name)]).to_csv()
+  expect csv.rows(text, ',')[1..] == [[cell, "Jo-Jo", "Other terms", "0"]]
+}
+
+test "the ' goes inside any quotes, and doesn't change the order" {
+  names = ["A=1", `@"x"`, "=1+1", "-5", "+a, b", "(1)", "'=2"]
+  expect printed([], names.map(name => entry_at(name)))
+    == ["'=2", "(1)", `"'+a, b"`, "'-5", "'=1+1", `"'@""x"""`, "A=1"].map(
+      cell => "{cell},Jo-Jo,Other terms,0"
+    )
 }

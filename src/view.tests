@@ -1021,6 +1021,31 @@ test "a name with a comma and quotes goes from the form to the CSV" {
   ]
 }
 
+test "names that begin like formulas are disarmed in the CSV, and nowhere else" {
+  var screen = Screen.start()
+  names: List<Text> = ["=1+1", "-a, b"]
+  screen.open("Empty pond")
+  screen.press_at("d", [(10, 20)])
+  screen.press_at("y", [(40, 20)])
+  for name in names { expect screen.press("v{clear}{name}\r").contains("Saved.") }
+  for name in names {
+    screen.open(name)
+    screen.hand_in("Ann")
+
+    // The menu is now long enough to have a scroll bar.
+    expect screen.menu_line(name).trim_suffix("┃") == "{name} 0 of 1 passed challenge"
+  }
+
+  expect saved_ponds().map(scene => scene.name) == names
+  expect saved_entries().map(entry => entry.challenge) == names
+  expect library.load("ponds.json").markbook().to_csv() == """
+    challenge,student,result,pieces
+    '=1+1,Ann,Not yet,0
+    "'-a, b",Ann,Not yet,0
+
+    """
+}
+
 test "no key in the class list or the form for handing in changes an entry or gives a mark" {
   set_time_limit(120s)
   var screen = Screen.after_first_lesson()
