@@ -252,14 +252,33 @@ pub fn Attempt.lay(edit self, piece: Piece, spots: [Spot]) {
 
   var changed = @tank.layout
   changed.lay(piece, clear)
-  if changed == @tank.layout { return }
+  @rearrange(changed)
+}
 
-  added = pieces_added(@setup, changed)
+// Makes this the pond, under the water as it is, or fails with a Refusal.
+pub fn Attempt.rearrange(edit self, take pond: Layout) {
+  claim if @tank.layout != old @tank.layout { @is_starting() }
+  claim if fails or @tank.layout == old @tank.layout { identical(self, old self) }
+  claim @tank.water == old @tank.water and @tank.motor == old @tank.motor
+
+  claim succeeds
+    == ((every spot: Spot { @is_clear(spot) or pond.at(spot) == @setup.at(spot) })
+      and is_within_kit(@setup, pond, @challenge.kit))
+  claim if succeeds { @tank.layout == pond }
+
+  if pond == @tank.layout { return }
+
+  for spot in all_spots() {
+    is_fixed = @setup.at(spot) != Tile {} or spot == @challenge.lily
+    if is_fixed and pond.at(spot) != @setup.at(spot) { fail Refusal.only_fixed_tiles }
+  }
+
+  added = pieces_added(@setup, pond)
   if added.walls > @challenge.kit.walls { fail Refusal.too_many_walls }
   if added.shelves > @challenge.kit.shelves { fail Refusal.too_many_shelves }
   if added.dippers > @challenge.kit.dippers { fail Refusal.too_many_dippers }
 
-  @tank.layout = changed
+  @tank.layout = pond
   @standing = new_standing(@challenge, @setup, @tank)
 }
 

@@ -173,6 +173,39 @@ test "pieces are counted, refused past the kit, and given back when they're eras
   expect attempt.pieces_left() == Kit { walls: 1, shelves: 1, dippers: 1 }
 }
 
+test "an earlier pond is put back under the same ripples, and has to be passed afresh" {
+  var attempt = attempt_with(limit: 100)
+  earlier = attempt.tank.layout
+  attempt.lay(:wall, line(0, 0, 3, 0))
+  expect attempt.passes_within(steps_to_pass)
+  tank = attempt.tank
+  attempt.rearrange(tank.layout)
+  expect attempt.is_passed()
+
+  attempt.rearrange(earlier)
+  expect attempt.tank == Tank { ..tank, layout: earlier } and attempt.pieces_left().walls == 10
+  expect not attempt.passes_within(steps_to_pass - 1)
+  expect attempt.passes_within(1)
+}
+
+test "a whole pond is refused if it alters a fixed tile, or has more pieces than were given" {
+  var attempt = attempt_with(limit: 10), pond = attempt.setup
+  (piece, spots, refusal) = each<(Piece, List<Spot>, Refusal)>(
+    (:nothing, [rock], :only_fixed_tiles),
+    (:dipper, [dipper], :only_fixed_tiles),
+    (:shelf, [lily], :only_fixed_tiles),
+    (:wall, line(0, 0, 10, 0), :too_many_walls),
+  )
+
+  pond.lay(piece, spots)
+  attempt.rearrange(pond) catch e {
+    expect e == refusal and attempt.tank.layout == attempt.setup
+    return
+  }
+
+  panic("it was laid")
+}
+
 type Moves = List<(Piece, Spot)> where it.size <= 12
 
 test "an attempt that's resumed is the one that laying its pieces would give" (moves: Moves) {
