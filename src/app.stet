@@ -5,6 +5,7 @@ import ./cork { Cork }
 import ./entry { Entry, Student }
 import ./exposure { Exposure }
 import ./form { Form }
+import ./history { Arrangement, History }
 import ./layout { Piece, Spot }
 import ./library { Library }
 import ./markbook { Markbook }
@@ -44,6 +45,7 @@ pub data App {
   bench: Bench,
   lily: Cork? = none,
   corks: List<Cork> = [],
+  history: History = History.new(),
   // This is kept up while it's hidden, so that it's ready to be shown.
   exposure: Exposure = Exposure.blank(),
   shows_exposure: Bool = false,
@@ -141,6 +143,10 @@ pub fn App.selection(self) -> List<Spot> {
   Stroke { shape: @shape, from: @mark else @cursor, to: @cursor }.spots()
 }
 
+pub fn App.arrangement(self) -> Arrangement {
+  Arrangement { layout: @tank().layout, corks: @corks.map(cork => cork.spot), lily: @lily?.spot }
+}
+
 pub fn App.lay(edit self, piece: Piece) {
   claim @bench.has_rules_of(old @bench) and @passed == old @passed
 
@@ -149,6 +155,7 @@ pub fn App.lay(edit self, piece: Piece) {
     every cork in old @corks { attempt.is_clear(cork.spot) or @corks.has(cork) }
   }
 
+  before = @arrangement()
   spots = @bench.changeable(@selection())
   @bench.lay(piece, spots) catch refusal {
     @notice = refusal.message
@@ -164,9 +171,11 @@ pub fn App.lay(edit self, piece: Piece) {
   }
 
   @mark = none
+  @history.record(before, @arrangement())
 }
 
 pub fn App.toggle_cork(edit self) {
+  before = @arrangement()
   if @corks.find_where(cork => cork.spot == @cursor) is some(index) {
     @corks.remove(index)
   } else if @tank().layout.at(@cursor).floor is :wall {
@@ -174,10 +183,13 @@ pub fn App.toggle_cork(edit self) {
   } else {
     @corks.push(Cork.new(@cursor))
   }
+
+  @history.record(before, @arrangement())
 }
 
 // There's one lily, so this moves it to the cursor, or takes it away if it's already there.
 pub fn App.toggle_lily(edit self) {
+  before = @arrangement()
   tile = @tank().layout.at(@cursor)
   if @bench is :challenge(_) {
     @notice = "The challenge sets where the lily is."
@@ -189,6 +201,22 @@ pub fn App.toggle_lily(edit self) {
     @lily = Cork.new(@cursor)
     @notice = "A pond with a lily is saved as a challenge. Press v to set its terms."
   }
+
+  @history.record(before, @arrangement())
+}
+
+// Takes back the latest change. A cork or a lily that it didn't move keeps its graph.
+pub fn App.undo(edit self) {
+  earlier = @history.pop() else {
+    @notice = "Nothing to undo."
+    return
+  }
+
+  @bench.rearrange(earlier.layout) catch _ { panic("this attempt has had that pond before") }
+  @corks =
+    earlier.corks.map(spot => @corks.first_where(cork => cork.spot == spot) else Cork.new(spot))
+  if @lily?.spot != earlier.lily { @lily = earlier.lily.map(spot => Cork.new(spot)) }
+  @notice = "Undone."
 }
 
 // Returns the positions in `corks` of up to so many that are nearest the cursor, in order.

@@ -1,6 +1,6 @@
 // The tank that's on the screen, which is either free to change or bound by a challenge's rules.
 import ./attempt { Attempt }
-import ./layout { Piece, Spot }
+import ./layout { Layout, Piece, Spot }
 import ./scene { Scene }
 import ./tank { Tank }
 import ./water { Water }
@@ -83,6 +83,13 @@ pub fn Bench.lay(edit self, piece: Piece, spots: [Spot]) {
   match edit self {
     :free(tank) => tank.layout.lay(piece, spots)
     :challenge(attempt) => attempt.lay(piece, spots)
+  }
+}
+
+pub fn Bench.rearrange(edit self, take pond: Layout) {
+  match edit self {
+    :free(tank) => tank.layout = pond
+    :challenge(attempt) => attempt.rearrange(pond)
   }
 }
 

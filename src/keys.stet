@@ -47,7 +47,7 @@ pub const explanations: List<(Text, Text)> = [
   ("s  a", "shelf, at 3/4 speed; shallows, at 1/2 speed"),
   ("d", "dipper; again to make it lag by a quarter of a cycle"),
   ("b", "bar, a line of which makes straight ripples"),
-  ("x", "erase"),
+  ("x  u", "erase; undo the latest change, and then the one before"),
   ("c  y", "float or pick up a cork; the lily, for a new challenge"),
   ("+  -  m", "quicken or slow the dippers; stop or start their motor"),
   ("e", "long exposure, in which calm water is dark"),
@@ -73,6 +73,7 @@ pub fn handle(edit app: App) {
   if is_typed('x') { app.lay(:nothing) }
   if is_typed('c') { app.toggle_cork() }
   if is_typed('y') { app.toggle_lily() }
+  if is_typed('u') { app.undo() }
   if is_typed('+') or is_typed('=') { app.change_rhythm(1) }
   if is_typed('-') { app.change_rhythm(-1) }
   if is_typed('m') { app.bench.switch_motor() }

@@ -5,7 +5,7 @@ import tasks
 import ./attempt { Challenge, Kit }
 import ./entry { Entry }
 import ./gallery
-import ./layout { Layout, Spot }
+import ./layout { Layout, Piece, Spot }
 import ./library
 import ./samples { built_in, entry_for }
 import ./scene { Scene }
@@ -571,7 +571,7 @@ test "without colors, the pond is drawn in symbols" {
 const all_keys: List<Text> = [
   "h", "j", "k", "l", "H", "J", "K", "L", " ", "\t", "\r", "\x1b", "\x1b[A", "\x1b[B", "\x1b[F",
   "\x15", "w", "s", "a", "d", "b", "x", "c", "y", "+", "-", "m", "e", "p", ".", "r", "o", "v", "?",
-  "7",
+  "7", "u",
 ]
 
 test "no key gives a mark, or takes one from another challenge" {
@@ -1054,4 +1054,103 @@ test "no key in the class list or the form for handing in changes an entry or gi
   screen.press(each("c", "c\rv"))
   screen.press(each(all_keys))
   expect Fs.files["ponds.json"] == before and screen.app.passed.is_empty()
+}
+
+fn Screen.in_empty_pond() -> Screen {
+  var screen = Screen.start()
+  screen.open("Empty pond")
+  screen
+}
+
+// Returns the pond that has only this piece in it, on these tiles.
+fn pond_with(piece: Piece, tiles: [(Int, Int)]) -> Layout {
+  var pond = Layout.new()
+  pond.lay(piece, tiles.map(((x, y)) => Spot { x, y }))
+  pond
+}
+
+fn Screen.cork_tiles(self) -> List<(Int, Int)> {
+  @app.corks.map(cork => (cork.spot.x, cork.spot.y))
+}
+
+test "u takes back a cork, then a whole stroke, and then nothing" {
+  var screen = Screen.in_empty_pond()
+  screen.lay_wall((10, 10), (10, 30))
+  screen.press_at("c", [(20, 20)])
+  expect screen.press("u").contains("Undone.") and screen.app.corks.is_empty()
+  expect screen.app.tank().layout == pond_with(:wall, List.filled_by(21, i => (10, 10 + i)))
+  expect screen.press("u").contains("Undone.") and screen.app.tank().layout == Layout.new()
+  expect screen.press("u").contains("Nothing to undo.") and screen.app.tank().layout == Layout.new()
+}
+
+test "u brings back the floor, the lily and the cork that a wall covered, with its number" {
+  var screen = Screen.in_empty_pond()
+  screen.press_at(" ", [(10, 20)])
+  screen.press_at("a", [(14, 20)])
+  screen.press_at("c", [(12, 20), (40, 20)])
+  screen.press_at("y", [(13, 20)])
+  screen.lay_wall((8, 20), (16, 20))
+  expect screen.cork_tiles() == [(40, 20)] and screen.app.lily is none
+  screen.press("u")
+  expect screen.app.tank().layout == pond_with(:shallows, List.filled_by(5, i => (10 + i, 20)))
+  expect screen.app.lily?.spot == Spot { x: 13, y: 20 }
+  expect screen.cork_tiles() == [(12, 20), (40, 20)]
+}
+
+test "u takes back a dipper's lag a quarter at a time, and leaves its ripples and the rhythm" {
+  var screen = Screen.in_empty_pond()
+  text = screen.press("dd+d")
+  expect text.contains("30,20: dipper, 2/4 of a cycle late") and text.contains("2.1 Hz")
+  screen.wait(500ms)
+
+  // Esc clears the notice from the status line.
+  screen.press("u")
+  expect screen.press("\x1b").contains("30,20: dipper, 1/4 of a cycle late")
+  screen.press("u")
+  expect screen.press("\x1b").contains("30,20: dipper in deep water")
+  screen.press("u")
+  expect screen.press("\x1b").contains("30,20: deep water") and screen.level(45, 20) == 0
+  expect screen.wait(1s).contains("2.1 Hz") and screen.level(45, 20) != 0
+}
+
+test "u gives back the count of pieces, and skips presses that were refused or altered nothing" {
+  var screen = Screen.start()
+  screen.open("Breakwater")
+  expect has_walls_left(screen.lay_wall((20, 0), (20, 4)), 11)
+  screen.press_at(" ", [(20, 0)])
+  expect has_walls_left(screen.press_at("x", [(20, 1)]), 13)
+  expect screen.lay_wall((22, 0), (22, 19)).contains("don't have that much wall")
+  screen.press("\x1b")
+  screen.press_at("x", [(25, 5)])
+  expect has_walls_left(screen.press("u"), 11)
+  expect has_walls_left(screen.press("u"), 16)
+}
+
+test "u goes back through the last 100 changes" {
+  set_time_limit(120s)
+  var screen = Screen.in_empty_pond()
+  screen.press_at("w", List.filled_by(101, i => (i % 60, i / 60)))
+  for _ in 0..100 { expect screen.press("u").contains("Undone.") }
+  expect screen.app.tank().layout == pond_with(:wall, [(0, 0)])
+  expect screen.press("u").contains("Nothing to undo.")
+  expect screen.app.tank().layout == pond_with(:wall, [(0, 0)])
+}
+
+test "u is a letter in the form, and after a save it changes the pond but not the file" {
+  var screen = Screen.in_empty_pond()
+  screen.press_at("w", [(10, 10)])
+  expect screen.press("v{clear}Tub\r").contains("Saved.")
+  file = Fs.files["ponds.json"]
+  expect screen.press("u").contains("Ripple Pond: Tub") and screen.app.tank().layout == Layout.new()
+  expect Fs.files["ponds.json"] == file
+  screen.open("Tub")
+  expect screen.app.tank().layout == pond_with(:wall, [(10, 10)])
+}
+
+test "the help lists u, and still has room at 80 by 24 for a hint of four lines" {
+  var screen = Screen.new()
+  screen.app.form.hint = "Watch the water. ".repeat(15) + "Then stop."
+  lines = dialog_lines(screen.press("?"))
+  expect lines.has("x u erase; undo the latest change, and then the one before")
+  expect lines.size == 22 and lines.join(" ").ends_with(screen.app.form.hint)
 }
