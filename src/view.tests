@@ -1154,3 +1154,119 @@ test "the help lists u, and still has room at 80 by 24 for a hint of four lines"
   expect lines.has("x u erase; undo the latest change, and then the one before")
   expect lines.size == 22 and lines.join(" ").ends_with(screen.app.form.hint)
 }
+
+test "u leaves the water, the switches, the cursor, the mark and the graphs that it didn't move" {
+  var screen = Screen.new()
+  screen.press("HHclyLw")
+  screen.wait(1s)
+  screen.press("+mepj ll\t")
+  before = screen.app
+  expect before.corks[0].motion() > 0 and before.lily?.motion() != 0
+  screen.press("u")
+  (app, tank) = (screen.app, screen.app.tank())
+  expect tank.layout == app.scenes[0].layout
+  expect tank.water == before.tank().water and tank.motor == before.tank().motor
+  expect app.is_paused and app.shows_exposure and app.exposure == before.exposure
+  expect (app.cursor, app.mark, app.shape) == (before.cursor, before.mark, before.shape)
+  expect app.corks == before.corks and app.lily == before.lily
+}
+
+test "with nothing to undo, u only says so" {
+  var screen = Screen.with_challenge(limit: 100)
+  expect screen.wait(4s).contains("Passed!")
+  screen.press(" l")
+  (tank, mark) = (copy screen.app.tank(), screen.app.mark)
+  text = screen.press("u")
+  expect text.contains("Nothing to undo.") and text.contains("Passed!")
+  expect screen.app.tank() == tank and screen.app.mark == mark
+}
+
+test "undoing a tile neither keeps a pass nor brings one back, and undoing a cork keeps it" {
+  set_time_limit(120s)
+  var screen = Screen.with_challenge(limit: 100)
+  screen.press("KKw")
+  screen.wait_to_pass()
+  expect screen.press("lcu").contains("Passed!")
+  text = screen.press(each("u", "wu"))
+  expect text.contains("Counting in 3 s") and text.contains("0/2")
+  screen.hand_in("Ann")
+  expect not saved_entries()[0].has_passed
+}
+
+test "u opens a fence, and puts one back" {
+  var screen = Screen.with_challenge(limit: 100)
+  expect screen.press("hwlkwljwhjw").contains("Fenced in")
+  expect screen.press("xu").contains("Fenced in")
+  expect screen.press("u").contains("Gap too narrow")
+  expect screen.press("uuu").contains("Counting in")
+}
+
+test "a hand-in isn't undone, and what came before it can be" {
+  var screen = Screen.start()
+  screen.open("Breakwater")
+  screen.press("wlw")
+  screen.hand_in("Lulu")
+  file = Fs.files["ponds.json"]
+  expect has_walls_left(screen.press("uu"), 16) and screen.press("u").contains("Nothing to undo.")
+  expect Fs.files["ponds.json"] == file and screen.app.student == "Lulu"
+  expect screen.menu_line("Breakwater") == "Breakwater 0 of 1 passed challenge"
+}
+
+test "there's nothing to undo once a pond is opened, to be played or edited or from an entry" {
+  var screen = Screen.after_first_lesson()
+  screen.open(each("Empty pond", "Breakwater"))
+  screen.press("wlw")
+  match each(0..3) {
+    0 => screen.open("Breakwater")
+    1 => screen.change("Breakwater")
+    else => screen.open_entry("Cy")
+  }
+
+  opened = screen.pond()
+  expect screen.press("u").contains("Nothing to undo.") and screen.pond() == opened
+}
+
+test "u doesn't reach the pond through a dialog, and still works after one" {
+  var screen = Screen.start()
+  screen.open("Breakwater")
+  screen.press("w{each("?", "o", "oc", "v")}u")
+  screen.press("\x1b")
+  expect has_walls_left(screen.press("\x1b"), 15)
+  expect has_walls_left(screen.press("u"), 16)
+}
+
+type Pond = (Layout, List<(Int, Int)>, Spot?)
+
+// Reads the pond without `App.arrangement`, which is under test.
+fn Screen.pond(self) -> Pond { (@app.tank().layout, @cork_tiles(), @app.lily?.spot) }
+
+const pond_keys: List<Text> = [
+  "w", "s", "a", "x", "d", "b", "c", "c", "y", "h", "l", "j", " ", "\t", "+", "m", "r", "u", "u",
+]
+
+test "whatever is typed, u retraces each pond that there has been" (
+  presses: Presses,
+  is_challenge: Bool,
+) {
+  set_time_limit(120s)
+  var screen = if is_challenge { Screen.with_challenge(limit: 10) } else { Screen.new() }
+  var ponds: List<Pond> = [screen.pond()]
+  for press in presses {
+    key = pond_keys[press % pond_keys.size]
+    text = screen.press(key)
+    if key == "u" {
+      expect text.contains(if ponds.size > 1 { "Undone." } else { "Nothing to undo." })
+      ponds.truncate(max(ponds.size - 1, 1))
+      expect screen.pond() == ponds.last()
+    } else if screen.pond() != ponds.last() {
+      ponds.push(screen.pond())
+    }
+  }
+
+  for pond in reverse ponds {
+    expect screen.pond() == pond
+    screen.press("u")
+  }
+
+  expect screen.app.notice == "Nothing to undo." and Fs.files.is_empty()
+}
