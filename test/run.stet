@@ -90,6 +90,8 @@ fn main() {
     ("o\rHHHHHHKKKK {to_right_edge}JJJJJJJJ\tw", "Fenced in"),
     ("HHHHHHHHHHlKKKKK JJjjxKk LLLLx", "Gap too narrow"),
     ("Kkk HHHHhJJJx", "Counting in"),
+    ("u", "Gap too narrow"),
+    ("LLLLlKKK HHHHhJJJx", "Counting in"),
     ("mrvMax\r", "Handed in as Max."),
     ("oc", "Not yet"),
     ("\r", "Counting in"),
@@ -110,5 +112,16 @@ fn main() {
   }
 
   play(steps + [("v\x15Full\r", "Saved.")])
-  play([("o\x1b[F\r", "Ripple Pond: Full"), ("HHHHHHKKKK", "Cork 2397")])
+
+  // She lays shallows and walls over all of it in turn, 100 times, and then takes that back.
+  both_ways = " {to_right_edge}JJJJJJJJa HHHHHHHHHHHHKKKKKKKKw"
+  play([
+    ("o\x1b[F\r", "Ripple Pond: Full"),
+    ("HHHHHHKKKK", "Cork 2397"),
+    (" \t {both_ways.repeat(50)}", " 0,0: wall"),
+    ("u".repeat(99), "Undone."),
+    ("u", "Cork 2397"),
+    ("l", " 1,0: dipper in deep water"),
+    ("u", "Nothing to undo."),
+  ])
 }
