@@ -63,7 +63,7 @@ pub fn App.new(take scenes: List<Scene>, chosen: Size = 0) -> App {
   require chosen < scenes.size
 
   claim result.title == scenes[chosen].name and result.bench.is_start_of(scenes[chosen])
-  claim result.passed.is_empty()
+  claim result.passed.is_empty() and result.history.earlier.is_empty()
 
   scene = scenes[chosen]
   App {
@@ -85,7 +85,7 @@ pub fn App.start(saved: Library) -> App {
 
 pub fn App.open_chosen(edit self) {
   claim @title == (old @scenes)[old @chosen].name and @bench.is_start_of((old @scenes)[old @chosen])
-  claim @scenes == old @scenes and @passed == old @passed
+  claim @scenes == old @scenes and @passed == old @passed and @history.earlier.is_empty()
 
   self = App { ..App.new(@scenes, @chosen), passed: @passed, markbook: @markbook }
 }
@@ -103,6 +103,7 @@ pub fn App.tank(self) -> read Tank { @bench.tank() }
 
 pub fn App.advance_frame(edit self) {
   claim @bench.has_rules_of(old @bench) and @title == old @title
+  claim @is_arranged_as(old self) and identical(@history, old @history)
 
   // The open challenge gets a mark if it's passed on the terms that the menu has for it, and
   // nothing else gains or loses one.
@@ -147,8 +148,38 @@ pub fn App.arrangement(self) -> Arrangement {
   Arrangement { layout: @tank().layout, corks: @corks.map(cork => cork.spot), lily: @lily?.spot }
 }
 
+// Whether every tile, the place of each cork by its number, and the lily's place are the same.
+spec fn App.is_arranged_as(self, other: App) -> Bool {
+  @tank().layout == other.tank().layout
+    and @corks.size == other.corks.size
+    and (every i, cork in @corks { cork.spot == other.corks[i].spot })
+    and @lily?.spot == other.lily?.spot
+}
+
+// Whether the history has gained the earlier pond if this one differs from it, and otherwise
+// nothing.
+spec fn App.remembers(self, before: App) -> Bool {
+  @history.follows(before.history, before.arrangement(), @arrangement())
+}
+
+// Whether this has the latest pond of the other's history, and the rest of that history.
+spec fn App.is_undone_from(self, before: App) -> Bool {
+  @history.ponds() + [@arrangement()] == before.history.ponds()
+}
+
+// A change followed by an undo leaves the pond as it was, however many frames come between them.
+// The conditions are what a change, `advance_frame` and `undo` claim, in that order.
+pub proof fn a_change_is_undone(before: App, changed: App, later: App, undone: App) {
+  require changed.remembers(before), not changed.is_arranged_as(before)
+  require identical(later.history, changed.history)
+  require later.history.earlier.is_empty() or undone.is_undone_from(later)
+
+  claim undone.is_arranged_as(before)
+}
+
 pub fn App.lay(edit self, piece: Piece) {
   claim @bench.has_rules_of(old @bench) and @passed == old @passed
+  claim @remembers(old self)
 
   // A cork is safe on any tile that a student can't change.
   claim if @bench is :challenge(attempt) {
@@ -175,6 +206,8 @@ pub fn App.lay(edit self, piece: Piece) {
 }
 
 pub fn App.toggle_cork(edit self) {
+  claim @remembers(old self)
+
   before = @arrangement()
   if @corks.find_where(cork => cork.spot == @cursor) is some(index) {
     @corks.remove(index)
@@ -189,6 +222,8 @@ pub fn App.toggle_cork(edit self) {
 
 // There's one lily, so this moves it to the cursor, or takes it away if it's already there.
 pub fn App.toggle_lily(edit self) {
+  claim @remembers(old self)
+
   before = @arrangement()
   tile = @tank().layout.at(@cursor)
   if @bench is :challenge(_) {
@@ -207,6 +242,31 @@ pub fn App.toggle_lily(edit self) {
 
 // Takes back the latest change. A cork or a lily that it didn't move keeps its graph.
 pub fn App.undo(edit self) {
+  claim if (old @history).earlier.is_empty() {
+    identical(self, App { ..old self, notice: @notice })
+  } else {
+    @is_undone_from(old self)
+  }
+
+  // The ripples carry on, and nothing else changes but the pond and the status line.
+  claim @bench.has_rules_of(old @bench)
+  claim @tank().water == (old self).tank().water and @tank().motor == (old self).tank().motor
+  claim identical(self, App {
+    ..old self,
+    bench: @bench,
+    corks: @corks,
+    lily: @lily,
+    history: @history,
+    notice: @notice,
+  })
+
+  claim never uses files
+
+  // Calm that was earned in one pond never counts toward another.
+  claim if @bench is :challenge(attempt) and @tank().layout != (old self).tank().layout {
+    attempt.is_starting()
+  }
+
   earlier = @history.pop() else {
     @notice = "Nothing to undo."
     return

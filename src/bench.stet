@@ -87,6 +87,9 @@ pub fn Bench.lay(edit self, piece: Piece, spots: [Spot]) {
 }
 
 pub fn Bench.rearrange(edit self, take pond: Layout) {
+  claim @has_rules_of(old self)
+  claim if succeeds { @tank() == Tank { ..(old self).tank(), layout: old pond } }
+
   match edit self {
     :free(tank) => tank.layout = pond
     :challenge(attempt) => attempt.rearrange(pond)

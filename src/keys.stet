@@ -56,6 +56,8 @@ pub const explanations: List<(Text, Text)> = [
 ]
 
 pub fn handle(edit app: App) {
+  claim never uses files  // Only a dialog reads or writes the saved ponds.
+
   ui.intercept_keys(_ => {
     app.notice = none
     false
