@@ -92,7 +92,7 @@ pub fn App.open_chosen(edit self) {
 
 // Opens the chosen scene with none of a challenge's rules, so that the teacher can change it.
 pub fn App.edit_chosen(edit self) {
-  claim @bench is :free(_) and @passed == old @passed
+  claim @bench is :free(_) and @passed == old @passed and @history.earlier.is_empty()
 
   @open_chosen()
   @bench = :free(@bench.tank())
@@ -406,6 +406,7 @@ pub fn App.open_entry(edit self, entry: Entry) {
   claim @scenes == old @scenes and @passed == old @passed
   claim (identical(@bench, old @bench) and @title == old @title and @class_list.problem is not none)
     or (@title == entry.challenge
+      and @history.earlier.is_empty()
       and @bench is :challenge(attempt)
       and offers(@scenes, @title, attempt.terms())
       and attempt.is_start_with(attempt.terms(), entry.pieces))
