@@ -37,7 +37,7 @@ fn run_on_screen(edit app: App, file: Path) -> ui.Ending {
   ending
 }
 
-fn main() -> u8 {
+pub fn main() -> u8 {
   options = cli.read<Options>("ripple-pond") catch e { return cli.report(e) }
   file = options.file?.path() else "ponds.json"
   saved = library.load(file) catch e {

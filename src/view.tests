@@ -1270,3 +1270,37 @@ test "whatever is typed, u retraces each pond that there has been" (
 
   expect screen.app.notice == "Nothing to undo." and Fs.files.is_empty()
 }
+
+const prompt = "Press Enter again to replace it."
+
+fn Screen.pass_breakwater(edit self) {
+  @open("Breakwater")
+  @lay_wall((32, 20), (39, 13))
+  @lay_wall((32, 20), (39, 27))
+  @wait_to_pass()
+}
+
+// Returns what --results would print after its first line.
+fn result_rows() -> List<Text> {
+  library.load("ponds.json").markbook().to_csv().lines()[1..].map(line => copy line)
+}
+
+test "a double or held Enter doesn't replace a pass" {
+  set_time_limit(120s)
+  var screen = Screen.start()
+  screen.pass_breakwater()
+  screen.hand_in("Ann")
+  file = Fs.files["ponds.json"]
+  screen.open("Breakwater")
+  warned = screen.press("pvAnn\r\r")
+  expect result_rows() == ["Breakwater,Ann,Passed,15"]
+  expect warned.contains("This would replace a pass by Ann.") and not warned.contains(prompt)
+  for _ in 0..30 {
+    screen.wait(100ms)
+    expect screen.press("\r") == warned and Fs.files["ponds.json"] == file
+  }
+
+  expect screen.wait(950ms) == warned and screen.wait(100ms).contains(prompt)
+  screen.press("\r")
+  expect result_rows() == ["Breakwater,Ann,Not yet,0"]
+}
