@@ -1,9 +1,7 @@
 // Copies of the real main share a simulated machine. Unlike a Session, they go on receiving keys
 // while they wait for the file, and time passes meanwhile.
-import json
 import extra/tui
 import server/scenarios { HostProcess, read_file, set_disk_fault, start_command }
-import ./library
 import ./main
 
 // A running copy, and what its terminal shows.
@@ -36,12 +34,14 @@ fn Seat.keep_file_busy(edit self, time: Duration) {
   set_disk_fault(:ok)
 }
 
-fn in_file() -> library.Library {
-  json.decode<library.Library>(read_file("ponds.json") else panic("it's been saved"))
-}
+// Whether some pond or entry in the file has a wall.
+fn is_wall_saved() -> Bool { scenarios.holds(read_file("ponds.json"), "#") }
 
 // These keys open a pond from the menu, and pause it.
 const open_empty_pond = "o\x1b[H" + "\x1b[B".repeat(6) + "\rp"
+const open_breakwater = "o\x1b[H" + "\x1b[B".repeat(7) + "\rp"
+
+const prompt = "Press Enter again to replace it."
 
 test "an Enter that's pressed while the form waits for the file doesn't replace a pond"
     with scenarios {
@@ -53,8 +53,54 @@ test "an Enter that's pressed while the form waits for the file doesn't replace 
     other.keep_file_busy(1500ms)
     expect not mine.press("\r", wait: 1200ms).contains("already saved")
     text = mine.press("\r", wait: 5s)
-    expect in_file().ponds[0].layout.piece_count() == 1
-    expect text.contains("Mine is already saved.") and text.contains("Press Enter again")
-    expect mine.press("\r").contains("Saved.") and in_file().ponds[0].layout.piece_count() == 0
+    expect is_wall_saved()
+    expect text.contains("Mine is already saved.") and text.contains(prompt)
+    expect mine.press("\r").contains("Saved.") and not is_wall_saved()
+  })
+}
+
+type Tenths = Int where 0 <= it <= 25
+type Move = enter | watch(Tenths)
+type Moves = List<Move> where it.size <= 8
+
+test "however Enter is timed, it confirms only a warning that's been shown for a quiet second" (
+  moves: Moves,
+  busy: Tenths,
+  is_hand_in: Bool,
+) with scenarios {
+  set_time_limit(120s)
+  scenarios.run(main.main, autostart: false, () => {
+    var mine = Seat.start(), other = Seat.start()
+    (opening, warning) = if is_hand_in {
+      (open_breakwater, "This would replace Jo's entry")
+    } else {
+      (open_empty_pond, "Jo is already saved.")
+    }
+
+    mine.press("{opening}wv\x15Jo\r")
+    mine.press("xv")
+    other.keep_file_busy(100ms * busy)
+
+    // This is how long the warning has been seen since the last Enter, to within one glance.
+    var quiet = 0s, text = ""
+    for move in [Move.enter] + moves + [:watch(25), :enter, :watch(11), :enter] {
+      match move {
+        :enter if text.contains(prompt) => break
+        :enter => {
+          mine.process.type_text("\r")
+          quiet = 0s
+        }
+        :watch(tenths) => for _ in 0..tenths * 2 {
+          if text.contains(warning) { quiet += 50ms }
+          text = mine.press("", wait: 50ms)
+          expect is_wall_saved()
+          expect if text.contains(prompt) { quiet >= 950ms } else { quiet <= 1s }
+        }
+      }
+    }
+
+    expect text.contains(warning) and text.contains(prompt)
+    mine.press("\r", wait: 2s)
+    expect not is_wall_saved()
   })
 }
