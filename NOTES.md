@@ -16,6 +16,7 @@ None.
 10. An attempt that's opened from an entry keeps every rule of a fresh one.
 11. A change followed by `u` leaves every tile, every cork's place and the lily's place as they were before that change.
 12. `u` never changes the saved file.
+13. No pond or entry is replaced unless a warning about that very one has been on my screen for a second.
 
 ## Other rules
 - The pond is 60 by 40 tiles on every terminal. Ripples leave at its edges without an echo, and nothing gets around a wall that touches an edge.
@@ -35,8 +36,9 @@ None.
 - `u` leaves the graphs of the corks and the lily that it doesn't move. One that comes back starts with a flat graph.
 - Opening a pond, even the same one, to edit it or from an entry, leaves nothing to undo. An entry's pieces aren't changes. `u` does nothing while the menu, the class list or the help is open.
 - Nothing is saved until `v`. Opening a pond or quitting drops the one on the screen without asking.
-- Saving under a name that's in the menu or the file takes a second Enter, and no more if it's in both. The first writes nothing, and says whether the name is a built-in one's. Any edit of the name, or closing the form, withdraws the warning, and editing another field doesn't. A saved pond with a built-in one's name takes its place in the menu.
-- A save or a hand-in also brings into the menu whatever other copies of the program have put in the file, with no warning. Rules 7 and 9 are about the name that I save or hand in under. Neither takes a pond out of the menu, but `c` does if it has left the file, and brings back any built-in one that it had replaced.
+- An Enter that comes before a warning has had its second does nothing but start that second again, and doesn't read the file. If the one that confirms it fails, as on a busy file, the reason takes the warning's place, and the next Enter warns afresh.
+- Saving under a name that's in the menu or the file brings one warning, and no more if it's in both. That writes nothing, and says whether the name is a built-in one's. Any edit of the name, or closing the form, withdraws the warning, and editing another field doesn't. A saved pond with a built-in one's name takes its place in the menu.
+- A save or a hand-in also brings into the menu whatever other copies of the program have put in the file, with no warning. Rules 7, 9 and 13 are about the name that I save or hand in under. Neither takes a pond out of the menu, but `c` does if it has left the file, and brings back any built-in one that it had replaced.
 - The terms that a challenge "has now" are those in the file, or else the built-in ones. The menu's counts and the class list are as of the last time that this copy read the file: at the start, a save, a hand-in or `c`. If `c` can't read the file, the status line says why, and there's no list.
 - The warning before a hand-in is about one entry, and says if it was a pass, a pass on other terms, or no pass. If another copy replaces that entry before my second Enter, I'm warned again. Any edit of the name, or closing the form, withdraws the warning.
 - A student's name is counted in characters as a person sees them, and may begin with a letter or digit of any script. An accent makes another name, however it's typed, and accented letters sort after z.

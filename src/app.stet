@@ -2,6 +2,7 @@
 import ./attempt { Attempt }
 import ./bench { Bench }
 import ./cork { Cork }
+import ./countdown { Countdown }
 import ./entry { Entry, Student }
 import ./exposure { Exposure }
 import ./form { Form }
@@ -38,6 +39,8 @@ pub data App {
   dialog: Dialog? = none,
   form: Form,
   slip: Slip = Slip {},
+  // This times the warning in whichever of those two forms is open.
+  countdown: Countdown = Countdown.new(),
   class_list: ClassList = ClassList {},
   title: Text,
   // Whose attempt this is, if that's known.
@@ -317,6 +320,18 @@ pub fn App.begin_saving(edit self) {
 
   (@form.problem, @form.warned_of) = (none, none)
   @dialog = :save
+}
+
+pub fn App.has_warning(self) -> Bool {
+  (@dialog == :save and @form.warned_of is not none)
+    or (@dialog == :hand_in and @slip.warned_of is not none)
+}
+
+// Returns whether the open form may act on an Enter. Either way, a warning's second starts again.
+pub fn App.accept_enter(edit self) -> Bool {
+  is_early = @has_warning() and not @countdown.is_over()
+  @countdown.restart()
+  not is_early
 }
 
 // Returns the pond as it would be saved, or fails with a mistake in the form.

@@ -104,3 +104,16 @@ test "however Enter is timed, it confirms only a warning that's been shown for a
     expect not is_wall_saved()
   })
 }
+
+test "a held Enter doesn't confirm a warning while the program is held up" with scenarios {
+  scenarios.run(main.main, autostart: false, () => {
+    var mine = Seat.start()
+    mine.press("{open_empty_pond}wv\x15Mine\r")
+    expect mine.press("xv\r", wait: 200ms).contains("Mine is already saved.")
+    mine.process.signal(:stop)
+    for _ in 0..15 { mine.press("\r", wait: 100ms) }
+    mine.process.signal(:cont)
+    expect not mine.press("", wait: 900ms).contains(prompt) and is_wall_saved()
+    expect mine.press("", wait: 200ms).contains(prompt)
+  })
+}

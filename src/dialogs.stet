@@ -146,7 +146,7 @@ fn save_form(edit app: App, file: Path) {
 
     if ui.has_changed("name", app.form.name) { app.form.withdraw_warning() }
     if is_entered { save(edit app, file) }
-    if app.form.problem is some(problem) { ui.text(problem, style: Style { color: :yellow }) }
+    if app.form.problem is some(problem) { show_problem(app, problem) }
     if ui.is_pressed(:escape) { app.dialog = none }
     ui.label("enter save  tab next  ctrl-u clear  escape back", style: Style { dim: true })
   })
@@ -159,8 +159,21 @@ fn field(title: Str, edit value: Text, edit is_entered: Bool) {
   })
 }
 
+fn show_problem(app: App, problem: Str) {
+  can_confirm = app.has_warning() and app.countdown.is_over()
+  prompt = if can_confirm { "\nPress Enter again to replace it." } else { "" }
+  ui.text("{problem}{prompt}", style: Style { color: :yellow })
+}
+
 // If it can't be saved, the form stays open and says why.
 fn save(edit app: App, file: Path) {
+  require app.dialog == :save
+
+  // Only a warning that has had its second lets a pond be replaced, and the next needs its own.
+  claim before library.save(_, _, replaces, _) { not replaces or (old app.countdown).is_over() }
+  claim not app.countdown.is_over()
+
+  if not app.accept_enter() { return }
   name = app.form.trimmed_name()
   may_replace = app.form.warned_of == name
   saved = library.save(file, app.to_scene(), may_replace, menu: app.scenes) catch e {
@@ -190,7 +203,7 @@ fn warning(name: Str, is_saved: Bool) -> Text {
     (false, false) => "already in the menu"
   }
 
-  "{name} is {reason}.\nPress Enter again to replace it."
+  "{name} is {reason}."
 }
 
 fn hand_in_form(edit app: App, file: Path) {
@@ -202,7 +215,7 @@ fn hand_in_form(edit app: App, file: Path) {
     }
 
     if is_entered { hand_in(edit app, file) }
-    if app.slip.problem is some(problem) { ui.text(problem, style: Style { color: :yellow }) }
+    if app.slip.problem is some(problem) { show_problem(app, problem) }
     if ui.is_pressed(:escape) { app.dialog = none }
     ui.label("enter hand in  ctrl-u clear  escape back", style: Style { dim: true })
   })
@@ -210,6 +223,16 @@ fn hand_in_form(edit app: App, file: Path) {
 
 // If it can't be handed in, the form stays open and says why.
 fn hand_in(edit app: App, file: Path) {
+  require app.dialog == :hand_in
+
+  // Only a warning that has had its second lets its entry be replaced, and the next needs its own.
+  claim before library.hand_in(_, _, warned_of) {
+    warned_of is none or (warned_of == old app.slip.warned_of and (old app.countdown).is_over())
+  }
+
+  claim not app.countdown.is_over()
+
+  if not app.accept_enter() { return }
   student = read_name(app.slip.name) else {
     app.slip.problem =
       "A name has 1 to {longest_name} characters, and begins with a letter or a digit."
@@ -240,5 +263,5 @@ fn entry_warning(taken: library.Taken) -> Text {
     (true, _) => "a pass by {student}"
   }
 
-  "This would replace {lost}.\nPress Enter again to replace it."
+  "This would replace {lost}."
 }

@@ -39,6 +39,7 @@ pub fn show(edit app: App, file: Path, palette: ColorSupport) {
 
   keys.handle(edit app)
   dialogs.show(edit app, file)
+  if app.has_warning() { app.countdown.run() }
 }
 
 fn heading(app: App) {

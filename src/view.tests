@@ -357,6 +357,24 @@ test "a wall that skips the lily's tile leaves the cork that's there" {
 // In a form, Ctrl-U clears a field.
 const clear = "\x15"
 
+const prompt = "Press Enter again to replace it."
+
+// Types the keys, and gives any warning its second. The pond skips most of those frames.
+fn Screen.press_and_read(edit self, typed: Str) -> ignorable Text {
+  var text = @press(typed)
+  for time in [1ms, 1s, 20ms] {
+    @session.advance(time)
+    text = @press("")
+  }
+
+  text
+}
+
+fn Screen.confirm(edit self) -> ignorable Text {
+  expect @press_and_read("").contains(prompt)
+  @press("\r")
+}
+
 test "a pond with a lily is saved as a challenge, which can then be played" {
   var screen = Screen.new()
   expect screen.press("+kcjyv").contains("Save this challenge")
@@ -379,36 +397,37 @@ test "replacing a saved pond takes a second Enter, for that name" {
   screen.press("v{clear}a\rv{clear}b\r")
   expect screen.press("wv\r").contains("b is already saved")
   expect screen.press("{clear}a\r").contains("a is already saved")
-  expect screen.press("\r").contains("Saved.")
+  expect screen.confirm().contains("Saved.")
   floors = saved_ponds().map(scene => scene.layout.at(screen.app.cursor).floor)
   expect floors == [:wall, :deep]
 }
 
 test "changing the name or closing the form withdraws the warning, even if the name comes back" {
   var screen = Screen.new()
-  expect screen.press("v{clear}a\rwv\r").contains("Enter again")
+  expect screen.press_and_read("v{clear}a\rwv\r").contains("Enter again")
   (away, back) = each(("b", "\x7f"), (" ", "\x7f"), (clear, "a"), ("\x1b", "v"))
   expect not screen.press(away).contains("Enter again")
-  expect screen.press("{back}\r").contains("Enter again")
+  expect screen.press_and_read("{back}\r").contains("Enter again")
   expect screen.press("\tA hint.\r").contains("Saved.")
 }
 
 test "the warning is withdrawn however quickly the name is changed back" {
   var screen = Screen.new()
-  expect screen.press("v{clear}a\rwv\rb\x7f\r").contains("Enter again")
+  expect screen.press_and_read("v{clear}a\rwv\r").contains("Enter again")
+  expect screen.press_and_read("b\x7f\r").contains("Enter again")
 }
 
 test "replacing a built-in pond takes a second Enter, and no more once it's saved too" {
   var screen = Screen.new()
   screen.open("Two dippers")
-  text = screen.press("wv\r")
+  text = screen.press_and_read("wv\r")
   expect text.contains("Save this pond") and text.contains("Two dippers is a built-in pond's name")
   expect text.contains("Press Enter again to replace it.") and Fs.files.is_empty()
   expect screen.press("\r").contains("Saved.")
   first = saved_ponds()
   expect first == [screen.app.to_scene()]
 
-  again = screen.press("lwv\r")
+  again = screen.press_and_read("lwv\r")
   expect again.contains("built-in") and again.contains("already saved")
   expect again.contains("Press Enter again to replace it.") and saved_ponds() == first
   expect screen.press("\r").contains("Saved.")
@@ -420,7 +439,7 @@ test "a saved pond that's gone from the file, but is still in the menu, takes a 
   expect screen.press("v{clear}a\r").contains("Saved.")
   _ = Fs.files.swap_remove("ponds.json")
   expect screen.press("wv\r").contains("a is already in the menu") and Fs.files.is_empty()
-  expect screen.press("\r").contains("Saved.")
+  expect screen.confirm().contains("Saved.")
 }
 
 test "each built-in name has its own warning, and a new name needs none" {
@@ -453,7 +472,7 @@ test "Enter saves exactly when the name is free or has just been warned of" (ste
       :enter => {
         (menu, file) = (screen.app.scenes, saved_ponds())
         mine = screen.app.to_scene()
-        text = screen.press("\r")
+        text = screen.press_and_read("\r")
         is_warned = not is_warned and (in_menu.has(name) or in_file.has(name))
         if is_warned {
           expect text.contains("{name.text} is") and text.contains("Enter again")
@@ -494,7 +513,8 @@ test "the form says why it didn't save" {
   expect screen.press("hwlkwljwhjwv\r").contains("a wall already parts the lily")
   screen.press("\x1b")
   Fs.free_bytes = 0
-  expect screen.press("xv\r\r").contains("Not saved") and not Fs.files.has("ponds.json")
+  screen.press_and_read("xv\r")
+  expect screen.press("\r").contains("Not saved") and not Fs.files.has("ponds.json")
 }
 
 test "a challenge can be changed from the menu, but isn't passed or saved from there by accident" {
@@ -518,7 +538,8 @@ fn Screen.after_a_pass() -> Screen {
 
 test "a challenge that's saved again loses its mark" {
   var screen = Screen.after_a_pass()
-  expect screen.press("o\x1b[Aev\t\t{clear}0.01\r\r").contains("Saved.")
+  screen.press("o\x1b[Aev\t\t{clear}0.01\r")
+  expect screen.confirm().contains("Saved.")
   expect not screen.press("o").contains("passed")
 }
 
@@ -528,7 +549,8 @@ test "a mark outlasts the saving of another pond, unless that brings in new term
   var in_file = copy screen.app.scenes[0]
   if is_changed and edit in_file.challenge is some(challenge) { challenge.goal.limit = 1 }
   _ = library.save("ponds.json", in_file, may_replace: false)
-  expect screen.press("v\r\r").contains("Saved.") and screen.app.scenes[0] == in_file
+  screen.press("v\r")
+  expect screen.confirm().contains("Saved.") and screen.app.scenes[0] == in_file
   expect screen.press("o").contains("passed ✓") == not is_changed
 }
 
@@ -709,14 +731,14 @@ test "the warning says whether the entry was a pass, and names the student as la
   screen.open("Breakwater")
   _ = library.hand_in("ponds.json", earlier, none)
   expect screen.press("vANN\r").contains(words) and saved_entries() == [earlier]
-  expect screen.press("\r").contains("Handed in") and saved_entries() == [entry_for(scene, "ANN")]
+  expect screen.confirm().contains("Handed in") and saved_entries() == [entry_for(scene, "ANN")]
 }
 
 test "the warning about an entry is withdrawn by an edit, by Esc, or if the entry changes" {
   var screen = Screen.start()
   screen.open("Breakwater")
   screen.hand_in("Ann")
-  expect screen.press("wv\r").contains("Enter again")
+  expect screen.press_and_read("wv\r").contains("Enter again")
   match each(0..3) {
     0 => screen.press("x\x7f")
     1 => {
@@ -730,7 +752,7 @@ test "the warning about an entry is withdrawn by an edit, by Esc, or if the entr
   }
 
   before = saved_entries()
-  expect screen.press("\r").contains("Enter again") and saved_entries() == before
+  expect screen.press_and_read("\r").contains("Enter again") and saved_entries() == before
   expect screen.press("\r").contains("Handed in") and saved_entries()[0].pieces.piece_count() == 1
 }
 
@@ -811,8 +833,8 @@ fn Screen.change(edit self, name: Str, typed: Str = "") {
 
 // Types the keys in the form, and saves under the same name.
 fn Screen.save_over(edit self, typed: Str = "") {
-  expect @press("v{typed}\r").contains("Enter again")
-  expect @press("\r").contains("Saved.")
+  @press("v{typed}\r")
+  expect @confirm().contains("Saved.")
 }
 
 test "entries are on other terms while the limit differs, and count again once it's put back" {
@@ -947,7 +969,7 @@ test "a pass that's changed and handed in again is replaced by what it is now" {
   before = Fs.files["ponds.json"]
   expect screen.press("{clear}ANN\r").contains("would replace a pass")
   expect Fs.files["ponds.json"] == before
-  screen.press("\r")
+  screen.confirm()
   expect screen.class_list("Breakwater") == ["Bo Passed 15", "Cy Not yet 5", "ANN Not yet 8"]
 }
 
@@ -1271,8 +1293,6 @@ test "whatever is typed, u retraces each pond that there has been" (
   expect screen.app.notice == "Nothing to undo." and Fs.files.is_empty()
 }
 
-const prompt = "Press Enter again to replace it."
-
 fn Screen.pass_breakwater(edit self) {
   @open("Breakwater")
   @lay_wall((32, 20), (39, 13))
@@ -1300,7 +1320,6 @@ test "a double or held Enter doesn't replace a pass" {
     expect screen.press("\r") == warned and Fs.files["ponds.json"] == file
   }
 
-  expect screen.wait(950ms) == warned and screen.wait(100ms).contains(prompt)
-  screen.press("\r")
+  screen.confirm()
   expect result_rows() == ["Breakwater,Ann,Not yet,0"]
 }

@@ -85,7 +85,8 @@ fn main() {
   // dippers to the lily, and then widens it. Its name is a built-in one's.
   to_right_edge = "L".repeat(12)
   play([
-    ("yv\x15Breakwater\t\t\t\t\x152400\r", "Breakwater is a built-in pond's name"),
+    ("yv\x15Breakwater\t\t\t\t\x152400\r\r", "Breakwater is a built-in pond's name"),
+    ("", "Press Enter again to replace it."),
     ("\r", "Saved."),
     ("o\rHHHHHHKKKK {to_right_edge}JJJJJJJJ\tw", "Fenced in"),
     ("HHHHHHHHHHlKKKKK JJjjxKk LLLLx", "Gap too narrow"),
