@@ -1323,3 +1323,21 @@ test "a double or held Enter doesn't replace a pass" {
   screen.confirm()
   expect result_rows() == ["Breakwater,Ann,Not yet,0"]
 }
+
+test "a save warns afresh if another copy has saved that pond since the warning" {
+  var a = Screen.start(), b = Screen.start()
+  a.change("Breakwater")
+  expect a.press("v\r").contains("Breakwater is a built-in pond's name.")
+  b.change("Breakwater")
+  b.press_at("w", [(10, 10)])
+  b.save_over()
+  text = a.confirm()
+  expect saved_ponds()[0].layout.at(Spot { x: 10, y: 10 }).floor == :wall
+  expect text.contains("Another copy has just saved Breakwater.") and not text.contains(prompt)
+  expect a.press("\r") == text
+
+  b.open("Empty pond")
+  expect b.press("v{clear}Tub\r").contains("Saved.")
+  expect a.confirm().contains("Saved.")
+  expect saved_ponds() == [built_in("Breakwater"), b.app.to_scene()]
+}
