@@ -459,23 +459,44 @@ table Name  | text: Str {
   mine      | "Mine"
 }
 
-type SaveStep = enter | rename(Name) | reopen | another_copy_saves(Name) | file_is_deleted
+// Another copy saves under the name that it's given, or else under the one in the form.
+type SaveStep =
+  | enter
+  | rename(Name)
+  | reopen
+  | another_copy_saves(Name?, has_hint: Bool)
+  | another_copy_hands_in
+  | file_is_deleted
+
 type SaveSteps = List<SaveStep> where it.size <= 10
 
-test "Enter saves exactly when the name is free or has just been warned of" (steps: SaveSteps) {
+test "Enter saves exactly when it would replace nothing but what was warned of" (
+  first: Name,
+  steps: SaveSteps,
+) {
   set_time_limit(120s)
-  var screen = Screen.new(), name = Name.mine, is_warned = false
+  var screen = Screen.new(), name = first, is_warned = false
   var in_menu = Set.of([Name.demo, :challenge]), in_file = Set<Name>()
+  var warned_of: Scene? = none
   screen.press("v{clear}{name.text}")
-  for step in steps + [:enter] {
+  for number, step in [SaveStep.enter] + steps + [:enter] {
     match step {
       :enter => {
         (menu, file) = (screen.app.scenes, saved_ponds())
         mine = screen.app.to_scene()
         text = screen.press_and_read("\r")
-        is_warned = not is_warned and (in_menu.has(name) or in_file.has(name))
+        at_stake = copy file.first_where(pond => pond.name == name.text)
+        is_news = at_stake is not none and at_stake != warned_of
+        words = if is_warned {
+          "Another copy has just saved {name.text}."
+        } else {
+          "{name.text} is"
+        }
+
+        is_warned = if is_warned { is_news } else { in_menu.has(name) or in_file.has(name) }
+        warned_of = at_stake
         if is_warned {
-          expect text.contains("{name.text} is") and text.contains("Enter again")
+          expect text.contains(words) and text.contains("Enter again")
           expect screen.app.scenes == menu and saved_ponds() == file
         } else {
           expect screen.app.scenes.has(mine) and saved_ponds().has(mine)
@@ -493,8 +514,12 @@ test "Enter saves exactly when the name is free or has just been warned of" (ste
         screen.press("v")
         is_warned = false
       }
-      :another_copy_saves(other) => {
-        theirs = Scene { name: other.text, hint: "", rhythm: 9, layout: Layout.new() }
+      :another_copy_hands_in => {
+        _ = library.hand_in("ponds.json", entry_for(built_in("The harbor"), "{number}"), none)
+      }
+      :another_copy_saves(given, has_hint) => {
+        (other, hint) = (given else name, if has_hint { "Look." } else { "" })
+        theirs = Scene { name: other.text, hint, rhythm: 9, layout: Layout.new() }
         _ = library.save("ponds.json", theirs, may_replace: true)
         in_file.add(other)
       }
