@@ -38,6 +38,7 @@ None.
 - Nothing is saved until `v`. Opening a pond or quitting drops the one on the screen without asking.
 - An Enter that comes before a warning has had its second does nothing but start that second again, and doesn't read the file. If the one that confirms it fails, as on a busy file, the reason takes the warning's place, and the next Enter warns afresh.
 - Saving under a name that's in the menu or the file brings one warning, and no more if it's in both. That writes nothing, and says whether the name is a built-in one's. Any edit of the name, or closing the form, withdraws the warning, and editing another field doesn't. A saved pond with a built-in one's name takes its place in the menu.
+- "Another copy has just saved…" comes if the file's pond of that name is new since the warning, or differs in any way, even in its hint. Other ponds and entries bring no new warning, and nor does a pond that has left the file.
 - A save or a hand-in also brings into the menu whatever other copies of the program have put in the file, with no warning. Rules 7, 9 and 13 are about the name that I save or hand in under. Neither takes a pond out of the menu, but `c` does if it has left the file, and brings back any built-in one that it had replaced.
 - The terms that a challenge "has now" are those in the file, or else the built-in ones. The menu's counts and the class list are as of the last time that this copy read the file: at the start, a save, a hand-in or `c`. If `c` can't read the file, the status line says why, and there's no list.
 - The warning before a hand-in is about one entry, and says if it was a pass, a pass on other terms, or no pass. If another copy replaces that entry before my second Enter, I'm warned again. Any edit of the name, or closing the form, withdraws the warning.

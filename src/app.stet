@@ -349,7 +349,7 @@ pub fn App.to_scene(self) -> Scene {
 // `saved` is all that the file holds, now that it has the pond with this name.
 pub fn App.finish_saving(edit self, name: Str, saved: Library) {
   // A save never takes the name of a pond in the menu without a warning about that name.
-  proved require @form.warned_of == name or every scene in @scenes { scene.name != name }
+  proved require @form.warned_of?.name == name or every scene in @scenes { scene.name != name }
 
   claim not @passed.has(name) and @keeps_marks_honest(old self)
 

@@ -169,19 +169,25 @@ fn show_problem(app: App, problem: Str) {
 fn save(edit app: App, file: Path) {
   require app.dialog == :save
 
-  // Only a warning that has had its second lets a pond be replaced, and the next needs its own.
-  claim before library.save(_, _, replaces, _) { not replaces or (old app.countdown).is_over() }
+  // Only a warning that has had its second lets its pond be replaced, and the next needs its own.
+  claim before library.save(_, _, warned_of, _) {
+    warned_of is none or (warned_of == old app.form.warned_of and (old app.countdown).is_over())
+  }
+
   claim not app.countdown.is_over()
 
   if not app.accept_enter() { return }
   name = app.form.trimmed_name()
-  may_replace = app.form.warned_of == name
-  saved = library.save(file, app.to_scene(), may_replace, menu: app.scenes) catch e {
-    app.form.warned_of = none
+  saved = library.save(file, app.to_scene(), app.form.warned_of, menu: app.scenes) catch e {
+    was_warned = app.form.warned_of.take() is not none
     app.form.problem = match e {
-      library.Problem(problem) if problem is :name_taken | :name_in_menu => {
-        app.form.warned_of = name
-        warning(name, is_saved: problem is :name_taken)
+      library.Clash(clash) => {
+        app.form.warned_of = clash
+        if was_warned {
+          "Another copy has just saved {name}."
+        } else {
+          warning(name, is_saved: clash.pond is not none)
+        }
       }
       library.Problem(problem) => "Not saved: {problem.message()}."
       form.Mistake(mistake) => "Not saved: {mistake.message}."

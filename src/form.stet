@@ -2,6 +2,7 @@
 import unicode
 import ./attempt { Challenge, Kit }
 import ./layout { Spot }
+import ./library { Clash }
 import ./scene { Scene }
 import ./trial { Goal, Positive }
 
@@ -16,8 +17,8 @@ pub data Form {
   dippers: Text = "0",
   // Why the last try didn't save it.
   problem: Text? = none,
-  // The name of a saved pond that she's been warned she would replace.
-  warned_of: Text? = none,
+  // The pond that she's been warned she would replace.
+  warned_of: Clash? = none,
 }
 
 pub table Mistake | message: Str {

@@ -9,15 +9,17 @@ import ./scene { Flaw, Scene }
 pub data Library { ponds: List<Scene>, entries: List<Entry> = [] }
 Library is Json { is_saved = true }
 
-pub type Problem = unreadable(Text) | flawed(name: Text, Flaw) | name_taken | name_in_menu
+pub type Problem = unreadable(Text) | flawed(name: Text, Flaw)
 
 pub fn Problem.message(self) -> Text {
   match self {
     :unreadable(reason) => "the file isn't a list of ponds: {reason}"
     :flawed(name, flaw) => if name.is_blank() { flaw.message } else { "in {name}, {flaw.message}" }
-    :name_taken | :name_in_menu => "another pond has that name"
   }
 }
+
+// The name belongs to this pond in the file, or if that's none, only to one in the menu.
+pub data Clash { name: Text, pond: Scene? }
 
 // The student already has this entry for the challenge.
 pub data Taken { entry: Entry, outcome: Outcome }
@@ -41,29 +43,34 @@ pub fn Library.menu(self) -> List<Scene> {
 pub fn Library.markbook(self) -> Markbook { Markbook.new(@menu(), @entries) }
 
 // Adds the scene to what the file holds by now, and returns all of that. The names in `menu` are
-// taken too, though the file may not have them.
-pub fn save(file: Path, scene: Scene, may_replace: Bool, menu: [Scene] = []) -> Library {
-  claim if succeeds and not may_replace {
+// taken too, though the file may not have them. Fails with a Clash that `warned_of` doesn't cover.
+pub fn save(file: Path, scene: Scene, warned_of: Clash?, menu: [Scene] = []) -> Library {
+  claim if succeeds and warned_of?.name != scene.name {
     every other in menu { other.name != scene.name }
   }
 
-  // What's written has every entry that was just read, and every pond but one that it may replace.
+  // What's written has every entry that was just read, and every pond but the one warned of.
   claim before encode(now) {
     last parse returned was
       and now.entries == was.entries
       and now.ponds.has(scene)
       and every pond in was.ponds {
-        now.ponds.has(pond) or (may_replace and pond.name == scene.name)
+        now.ponds.has(pond) or (warned_of?.pond == pond and pond.name == scene.name)
       }
   }
 
   check(scene)
   update(file, (edit library) => {
-    if not may_replace and library.ponds.any(pond => pond.name == scene.name) {
-      fail Problem.name_taken
+    name = scene.name
+    if library.ponds.first_where(other => other.name == name) is some(pond)
+        and warned_of?.pond != pond {
+      fail Clash { name, pond }
     }
 
-    if not may_replace and menu.any(pond => pond.name == scene.name) { fail Problem.name_in_menu }
+    if warned_of?.name != name and menu.any(other => other.name == name) {
+      fail Clash { name, pond: none }
+    }
+
     put(edit library.ponds, scene)
   })
 }

@@ -4,7 +4,7 @@ import tasks
 import ./attempt { Challenge, Kit }
 import ./layout { Layout, Spot, Tile }
 import ./motor
-import ./samples { built_in, entry_for }
+import ./samples { built_in, entry_for, save_warned }
 import ./trial { Goal }
 
 with Fs, Disk, FileInfo, FileControl = FakeDisk.new(), Log = FakeLog.new()
@@ -19,7 +19,7 @@ fn saved_names() -> List<Text> { load(file).ponds.map(scene => scene.name) }
 
 test "every built-in pond is sound, and comes back as it was saved" {
   expect load(file).ponds == []
-  for scene in gallery.scenes() { _ = save(file, scene, may_replace: false) }
+  for scene in gallery.scenes() { _ = save(file, scene, none) }
   expect load(file).ponds == gallery.scenes()
 }
 
@@ -98,10 +98,11 @@ test "the file agrees with a plain map of ponds, whatever is saved" (saves: Save
   for step in saves {
     scene = step.scene(suffix)
     if model.has(step.slot) and not step.may_replace {
-      expect save(file, scene, step.may_replace) fails Problem.name_taken
+      expect save(file, scene, none) fails Clash { .. }
     } else {
+      clash = Clash { name: scene.name, pond: model.get(step.slot) }
       model[step.slot] = scene
-      expect save(file, scene, step.may_replace).ponds == model.values()
+      expect save(file, scene, if step.may_replace { clash } else { none }).ponds == model.values()
     }
 
     expect load(file).ponds == model.values()
@@ -109,12 +110,12 @@ test "the file agrees with a plain map of ponds, whatever is saved" (saves: Save
 }
 
 test "a pond is replaced only if that's asked for" {
-  _ = save(file, named("a"), may_replace: false)
-  _ = save(file, named("b"), may_replace: false)
+  _ = save(file, named("a"), none)
+  _ = save(file, named("b"), none)
   slower = Scene { ..named("a"), rhythm: 9 }
-  expect save(file, slower, may_replace: false) fails Problem.name_taken
+  expect save(file, slower, none) fails Clash { .. }
   expect load(file).ponds == [named("a"), named("b")]
-  expect save(file, slower, may_replace: true).ponds == [slower, named("b")]
+  expect save_warned(file, slower).ponds == [slower, named("b")]
   expect load(file).ponds == [slower, named("b")]
 }
 
@@ -134,13 +135,13 @@ test "a challenge that can't be played isn't saved" {
   }
 
   expect scene.flaw() == flaw
-  expect save(file, scene, may_replace: false) fails Problem.flawed(_, _)
+  expect save(file, scene, none) fails Problem.flawed(_, _)
   expect not Fs.files.has(file)
 }
 
 test "a damaged file is refused, and isn't saved over" {
-  _ = save(file, breakwater(), may_replace: false)
-  _ = save(file, named("Breakwater 2"), may_replace: false)
+  _ = save(file, breakwater(), none)
+  _ = save(file, named("Breakwater 2"), none)
   (right, wrong) = each(
     (`"ponds"`, `"pools"`),
     (`"cycles": 8`, `"cycles": 0`),
@@ -157,22 +158,22 @@ test "a damaged file is refused, and isn't saved over" {
   damaged = Fs.files[file].replace(right, wrong)
   Fs.files[file] = damaged
   expect load(file) fails Problem(_)
-  expect save(file, named("a"), may_replace: true) fails Problem(_)
+  expect save(file, named("a"), Clash { name: "a", pond: none }) fails Problem(_)
   expect Fs.files[file] == damaged
 }
 
 test "teachers who save at the same time all keep their ponds" {
   simulate(only: [], () => {
-    _ = tasks.map(["a", "b", "c"], name => save(file, named(name), may_replace: false).ponds.size)
+    _ = tasks.map(["a", "b", "c"], name => save(file, named(name), none).ponds.size)
   })
 
   expect saved_names().sorted() == ["a", "b", "c"]
 }
 
 test "a crash, a failing disk or a power cut doesn't lose a pond" {
-  _ = save(file, named("a"), may_replace: false)
+  _ = save(file, named("a"), none)
   simulate(() => sim.with_crashes(() => {
-    _ = save(file, named("b"), may_replace: true) catch _ { return }
+    _ = save_warned(file, named("b")) catch _ { return }
     Log.line("saved")
   }))
 
@@ -203,7 +204,7 @@ test "the file agrees with plain maps of ponds and entries, whatever is handed i
     match step {
       :saves(pond) => {
         ponds[pond.slot] = pond.scene("")
-        _ = save(file, pond.scene(""), may_replace: true)
+        save_warned(file, pond.scene(""))
       }
       :hands_in(challenge, student, is_shouted, is_warned, has_passed) => {
         name = if is_shouted { student.name.upper_ascii() } else { copy student.name }
@@ -239,7 +240,7 @@ test "a file with a damaged entry is refused, and nothing is written over it" {
   Fs.files[file] = damaged
   expect load(file) fails Problem(_)
   expect hand_in(file, entry_for(breakwater(), "Cy"), none) fails Problem(_)
-  expect save(file, named("a"), may_replace: true) fails Problem(_)
+  expect save(file, named("a"), Clash { name: "a", pond: none }) fails Problem(_)
   expect Fs.files[file] == damaged
 }
 
@@ -250,7 +251,7 @@ test "of those who save and hand in at the same time, only a second of one name 
   simulate(only: [], () => {
     stopped = tasks.map(["flo", "gus", "GUS", "teacher"], name => {
       if name == "teacher" {
-        _ = save(file, named("a"), may_replace: false)
+        _ = save(file, named("a"), none)
       } else {
         _ = hand_in(file, entry_for(breakwater(), name), none) catch Taken(_) { return 1 }
       }

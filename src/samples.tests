@@ -3,6 +3,7 @@ import ./attempt { Attempt }
 import ./entry { Entry }
 import ./gallery
 import ./layout { Spot }
+import ./library { Clash, Library }
 import ./scene { Scene }
 
 pub fn built_in(name: Str) -> Scene {
@@ -19,4 +20,11 @@ pub fn entry_for(scene: Scene, student: Str, has_passed: Bool = false, walls: Si
   made.pieces.lay(:wall, List.filled_by(walls, i => Spot { x: 10 + i, y: 0 }))
   made.has_passed = has_passed
   made
+}
+
+// Saves the scene, as if warned of whichever pond has its name.
+pub fn save_warned(file: Path, scene: Scene) -> ignorable Library {
+  ponds = library.load(file).ponds
+  clash = Clash { name: scene.name, pond: ponds.first_where(pond => pond.name == scene.name) }
+  library.save(file, scene, clash)
 }

@@ -7,7 +7,7 @@ import ./entry { Entry }
 import ./gallery
 import ./layout { Layout, Piece, Spot }
 import ./library
-import ./samples { built_in, entry_for }
+import ./samples { built_in, entry_for, save_warned }
 import ./scene { Scene }
 import ./stroke { Stroke }
 import ./trial { Goal }
@@ -520,7 +520,7 @@ test "Enter saves exactly when it would replace nothing but what was warned of" 
       :another_copy_saves(given, has_hint) => {
         (other, hint) = (given else name, if has_hint { "Look." } else { "" })
         theirs = Scene { name: other.text, hint, rhythm: 9, layout: Layout.new() }
-        _ = library.save("ponds.json", theirs, may_replace: true)
+        save_warned("ponds.json", theirs)
         in_file.add(other)
       }
       :file_is_deleted => {
@@ -573,7 +573,7 @@ test "a mark outlasts the saving of another pond, unless that brings in new term
   is_changed = each(false, true)
   var in_file = copy screen.app.scenes[0]
   if is_changed and edit in_file.challenge is some(challenge) { challenge.goal.limit = 1 }
-  _ = library.save("ponds.json", in_file, may_replace: false)
+  _ = library.save("ponds.json", in_file, none)
   screen.press("v\r")
   expect screen.confirm().contains("Saved.") and screen.app.scenes[0] == in_file
   expect screen.press("o").contains("passed ✓") == not is_changed
@@ -800,7 +800,7 @@ test "a hand-in that brings in new terms takes the mark, and the open attempt do
   is_changed = each(false, true)
   var in_file = copy screen.app.scenes[0]
   if is_changed and edit in_file.challenge is some(challenge) { challenge.goal.limit = 1 }
-  _ = library.save("ponds.json", in_file, may_replace: false)
+  _ = library.save("ponds.json", in_file, none)
   screen.hand_in("Ann")
   expect screen.wait(100ms).contains("Passed!") and screen.app.scenes[0] == in_file
   expect screen.press("o").contains("passed ✓") == not is_changed
@@ -1027,7 +1027,7 @@ test "an entry that no longer fits doesn't open, and the list says why" {
 
 test "the entries of a challenge that has just gone are listed, and don't open" {
   var screen = Screen.after_first_lesson()
-  _ = library.save("ponds.json", Scene { ..built_in("Breakwater"), challenge: none }, true)
+  _ = library.save("ponds.json", Scene { ..built_in("Breakwater"), challenge: none }, none)
   text = screen.open_entry("Ann")
   expect text.contains("Ann") and text.contains("Not opened: its challenge has gone.")
 }
