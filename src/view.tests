@@ -1366,3 +1366,24 @@ test "a save warns afresh if another copy has saved that pond since the warning"
   expect a.confirm().contains("Saved.")
   expect saved_ponds() == [built_in("Breakwater"), b.app.to_scene()]
 }
+
+const uncounted = "Handed in, but it won't count: this challenge has changed or gone."
+
+fn status(text: Str) -> Text { text.lines()[21].trim() }
+
+test "a student is told that a pass on old terms won't count, and can carry on from it" {
+  set_time_limit(120s)
+  var a = Screen.start(), b = Screen.start()
+  b.change("Breakwater")
+  b.save_over("\t\t{clear}0.20")
+  a.pass_breakwater()
+  expect a.press("").contains("±0.16 mm")
+  expect status(a.press("vBo\r")) == uncounted and status(a.press("\r")) == uncounted
+  expect result_rows() == ["Breakwater,Bo,Other terms,15"]
+  expect status(a.press("l")) == "40,27: deep water, 16 mm"
+
+  a.open_entry("Bo")
+  a.wait_to_pass()
+  a.press("v\r")
+  expect status(a.confirm()) == "Handed in as Bo." and result_rows() == ["Breakwater,Bo,Passed,15"]
+}
