@@ -1387,3 +1387,33 @@ test "a student is told that a pass on old terms won't count, and can carry on f
   a.press("v\r")
   expect status(a.confirm()) == "Handed in as Bo." and result_rows() == ["Breakwater,Bo,Passed,15"]
 }
+
+// What another copy leaves in the file under a challenge's name.
+type Version = same | new_hint | new_limit | new_piece | no_lily | nothing
+
+test "whatever becomes of a challenge, the status line agrees with the entry's result" {
+  set_time_limit(120s)
+  played = Scene { ..built_in("Breakwater"), name: each("Breakwater", "Mine"), rhythm: each(20, 9) }
+  save_warned("ponds.json", played)
+  var screen = Screen.start(), now = played
+  screen.open(played.name)
+
+  // The change may come as late as between a warning and its Enter.
+  if each(false, true) { screen.press("vBo\rv\r") } else { screen.press("vBo") }
+  screen.press_and_read("")
+  version = each(Version.all)
+  match version {
+    :same | :nothing => {}
+    :new_hint => now.hint = "Look."
+    :new_limit => if edit now.challenge is some(challenge) { challenge.goal.limit += 1 }
+    :new_piece => now.layout.lay(:wall, [Spot { x: 5, y: 5 }])
+    :no_lily => now.challenge = none
+  }
+
+  ponds: List<Scene> = if version is :nothing { [] } else { [now] }
+  Fs.files["ponds.json"] =
+    json.encode(library.Library { ponds, entries: saved_entries() }).into_bytes()
+  said = status(screen.press("\r"))
+  expect said
+    == if result_rows()[0].contains("Other terms") { uncounted } else { "Handed in as Bo." }
+}
