@@ -17,6 +17,7 @@ None.
 11. A change followed by `u` leaves every tile, every cork's place and the lily's place as they were before that change.
 12. `u` never changes the saved file.
 13. No pond or entry is replaced unless a warning about that very one has been on my screen for a second.
+14. I see "Handed in as …" only if the entry was saved on the terms that its challenge had at that moment.
 
 ## Other rules
 - The pond is 60 by 40 tiles on every terminal. Ripples leave at its edges without an echo, and nothing gets around a wall that touches an edge.
@@ -42,6 +43,7 @@ None.
 - A save or a hand-in also brings into the menu whatever other copies of the program have put in the file, with no warning. Rules 7, 9 and 13 are about the name that I save or hand in under. Neither takes a pond out of the menu, but `c` does if it has left the file, and brings back any built-in one that it had replaced.
 - The terms that a challenge "has now" are those in the file, or else the built-in ones. The menu's counts and the class list are as of the last time that this copy read the file: at the start, a save, a hand-in or `c`. If `c` can't read the file, the status line says why, and there's no list.
 - The warning before a hand-in is about one entry, and says if it was a pass, a pass on other terms, or no pass. If another copy replaces that entry before my second Enter, I'm warned again. Any edit of the name, or closing the form, withdraws the warning.
+- The message that a hand-in won't count lasts until any key but Enter. Other messages in the status line go at Enter too.
 - A student's name is counted in characters as a person sees them, and may begin with a letter or digit of any script. An accent makes another name, however it's typed, and accented letters sort after z.
 - The number of pieces laid is what counts against those given, so a dipper on a student's shelf is two.
 - An entry opens with the corks that it was handed in with, in place of the challenge's.

@@ -18,6 +18,8 @@ import ./tank { Tank }
 pub const frames_per_second = 20
 const steps_per_frame = motor.steps_per_second / frames_per_second
 
+pub const uncounted_notice = "Handed in, but it won't count: this challenge has changed or gone."
+
 pub type Dialog = menu | save | hand_in | class_list | help
 
 // The form for handing in. `problem` is why the last try didn't, and `warned_of` is the entry that
@@ -388,13 +390,20 @@ pub fn App.to_entry(self, student: Student) -> Entry {
   Entry.new(@title, student, attempt, @corks.map(cork => cork.spot))
 }
 
-// `saved` is all that the file holds, now that it has this student's entry.
-pub fn App.finish_handing_in(edit self, student: Student, saved: Library) {
+// `saved` is all that the file holds, now that it has this entry.
+pub fn App.finish_handing_in(edit self, entry: Entry, saved: Library) {
   claim identical(@bench, old @bench) and @title == old @title and @keeps_marks_honest(old self)
+  claim entry.is_current(saved.menu()) or @notice == uncounted_notice
 
   @bring_in(saved)
-  (@student, @dialog) = (student, none)
-  @notice = "Handed in as {student}."
+  (@student, @dialog) = (entry.student, none)
+
+  // This copy's own menu won't do, since it keeps a challenge that has left the file.
+  @notice = if entry.outcome(saved.menu()) is :other_terms {
+    uncounted_notice
+  } else {
+    "Handed in as {entry.student}."
+  }
 }
 
 // Lists the chosen challenge's entries. The menu becomes what it would be if the program were

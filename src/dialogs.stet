@@ -245,7 +245,8 @@ fn hand_in(edit app: App, file: Path) {
     return
   }
 
-  saved = library.hand_in(file, app.to_entry(student), app.slip.warned_of.take()) catch e {
+  work = app.to_entry(student)
+  saved = library.hand_in(file, work, app.slip.warned_of.take()) catch e {
     app.slip.problem = match e {
       library.Taken(taken) => {
         app.slip.warned_of = taken.entry
@@ -258,7 +259,7 @@ fn hand_in(edit app: App, file: Path) {
     return
   }
 
-  app.finish_handing_in(student, saved)
+  app.finish_handing_in(work, saved)
 }
 
 fn entry_warning(taken: library.Taken) -> Text {

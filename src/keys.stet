@@ -1,7 +1,7 @@
 // What each key does.
 import extra/term_ui as ui
 import extra/tui { Key }
-import ./app { App }
+import ./app { App, uncounted_notice }
 
 // How many tiles the cursor moves while Shift is held.
 const stride = 5
@@ -58,8 +58,10 @@ pub const explanations: List<(Text, Text)> = [
 pub fn handle(edit app: App) {
   claim never uses files  // Only a dialog reads or writes the saved ponds.
 
-  ui.intercept_keys(_ => {
-    app.notice = none
+  ui.intercept_keys(event => {
+    // A double or held Enter would clear this notice before it was read.
+    is_stray = event is :key(:enter, _) and app.notice == uncounted_notice
+    if not is_stray { app.notice = none }
     false
   })
 

@@ -665,9 +665,11 @@ fn Screen.wait_to_pass(edit self) {
   panic("it didn't pass within 20 seconds")
 }
 
-fn Screen.hand_in(edit self, name: Str) -> ignorable Text {
+const uncounted = "Handed in, but it won't count: this challenge has changed or gone."
+
+fn Screen.hand_in(edit self, name: Str, counts: Bool = true) -> ignorable Text {
   text = @press("v{clear}{name}\r")
-  expect text.contains("Handed in as {name.trim()}.")
+  expect text.contains(if counts { "Handed in as {name.trim()}." } else { uncounted })
   text
 }
 
@@ -801,7 +803,7 @@ test "a hand-in that brings in new terms takes the mark, and the open attempt do
   var in_file = copy screen.app.scenes[0]
   if is_changed and edit in_file.challenge is some(challenge) { challenge.goal.limit = 1 }
   _ = library.save("ponds.json", in_file, none)
-  screen.hand_in("Ann")
+  screen.hand_in("Ann", counts: not is_changed)
   expect screen.wait(100ms).contains("Passed!") and screen.app.scenes[0] == in_file
   expect screen.press("o").contains("passed ✓") == not is_changed
 }
@@ -890,7 +892,7 @@ test "a pass on terms that another copy has since changed is on other terms in b
   first.wait_to_pass()
   second.change("The harbor")
   second.save_over("\t\t{clear}0.1")
-  first.hand_in("Ed")
+  first.hand_in("Ed", counts: false)
   first.wait(100ms)
   expect first.menu_line("The harbor") == "The harbor 0 of 1 passed challenge"
   expect first.class_list("The harbor") == ["Ed Other terms 7"]
@@ -1236,6 +1238,7 @@ test "undoing a tile neither keeps a pass nor brings one back, and undoing a cor
   expect screen.press("lcu").contains("Passed!")
   text = screen.press(each("u", "wu"))
   expect text.contains("Counting in 3 s") and text.contains("0/2")
+  save_warned("ponds.json", screen.app.scenes[0])
   screen.hand_in("Ann")
   expect not saved_entries()[0].has_passed
 }
@@ -1366,8 +1369,6 @@ test "a save warns afresh if another copy has saved that pond since the warning"
   expect a.confirm().contains("Saved.")
   expect saved_ponds() == [built_in("Breakwater"), b.app.to_scene()]
 }
-
-const uncounted = "Handed in, but it won't count: this challenge has changed or gone."
 
 fn status(text: Str) -> Text { text.lines()[21].trim() }
 
