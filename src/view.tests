@@ -1418,3 +1418,40 @@ test "whatever becomes of a challenge, the status line agrees with the entry's r
   expect said
     == if result_rows()[0].contains("Other terms") { uncounted } else { "Handed in as Bo." }
 }
+
+test "a Turkish name in capitals is the same student" {
+  set_time_limit(120s)
+  var screen = Screen.start()
+  screen.open("Breakwater")
+  screen.hand_in("Yılmaz")
+  screen.pass_breakwater()
+  expect screen.press("vYILMAZ\r")
+    .contains("This would replace Yılmaz's entry, which hadn't passed.")
+  screen.confirm()
+  expect result_rows() == ["Breakwater,YILMAZ,Passed,15"]
+}
+
+test "the dot on an I or a second space doesn't make another student, but an accent does" {
+  var screen = Screen.start()
+  screen.open("Breakwater")
+  (first, second) = each(("İpek", "ipek"), ("Ann Lee", "Ann  Lee"))
+  for name in ["Inés", "Ines", first] { screen.hand_in(name) }
+  expect screen.press("v{clear}{second}\r").contains("This would replace {first}'s entry")
+}
+
+test "an older file keeps both entries of one student, and a hand-in replaces just one" {
+  entries = ["Ann Lee", "Ann  Lee"].map(name => entry_for(built_in("Breakwater"), name))
+  Fs.files["ponds.json"] = json.encode(library.Library { ponds: [], entries }).into_bytes()
+  var screen = Screen.start()
+  expect screen.menu_line("Breakwater").contains("0 of 2 passed")
+  expect screen.class_list("Breakwater").size == 2
+  screen.open("Breakwater")
+  screen.press_at("w", [(20, 0)])
+  expect screen.press("vANN  LEE\r").contains("replace Ann  Lee's entry")
+  screen.confirm()
+  expect result_rows() == ["Breakwater,Ann Lee,Not yet,0", "Breakwater,ANN  LEE,Not yet,1"]
+  screen.press_at("w", [(20, 1)])
+  expect screen.press("v{clear}Ann   Lee\r").contains("replace Ann Lee's entry")
+  screen.confirm()
+  expect result_rows() == ["Breakwater,ANN  LEE,Not yet,1", "Breakwater,Ann   Lee,Not yet,2"]
+}
