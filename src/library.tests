@@ -276,3 +276,42 @@ test "a crash, a failing disk or a power cut doesn't lose an entry" {
   Disk.restart(Sim.below(9))
   expect students() == ["a", "b"] or (students() == ["a"] and not Log.lines.has("handed in"))
 }
+
+// Each row has ways to type one part of a name. The rows are in the order that names are listed.
+const spellings: List<List<Text>> = [
+  [" ", "  ", "\u{a0}", "\t\u{3000} "],
+  ["e", "E"],
+  ["i", "I", "ı", "İ", "I\u{307}", "i\u{307}"],
+  ["ii", "ıİ"],
+  ["l"],
+  ["ss", "ß"],
+  [""],
+  ["é", "E\u{301}"],
+  ["í", "Í", "ı\u{301}", "İ\u{301}"],
+  ["ė"],
+  ["\u{456}"],  // a Cyrillic look-alike of i
+  ["ị", "İ\u{323}"],
+  ["\u{200b}"],
+]
+
+test "names are matched and sorted by their letters, however each is typed" {
+  set_time_limit(120s)
+  made = entry_for(breakwater(), "Ann")
+  (row, other_row) = (each(0..spellings.size), each(0..spellings.size))
+  for part in spellings[row] {
+    for other_part in spellings[other_row] {
+      first = Entry { ..made, student: "Li{part}z" }
+      second = Entry { ..made, student: "LI{other_part}Z" }
+      var library = Library { ponds: [], entries: [first] }
+      if row == other_row {
+        expect library.add_entry(second, none) fails Taken { .. }
+      } else {
+        library.add_entry(second, none)
+        expect library.entries == [first, second]
+      }
+
+      top = Markbook.new([], [first, second]).rows[0].entry.student
+      expect top == if row <= other_row { first.student } else { second.student }
+    }
+  }
+}
