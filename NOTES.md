@@ -44,11 +44,11 @@ None.
 - The terms that a challenge "has now" are those in the file, or else the built-in ones. The menu's counts and the class list are as of the last time that this copy read the file: at the start, a save, a hand-in or `c`. If `c` can't read the file, the status line says why, and there's no list.
 - The warning before a hand-in is about one entry, and says if it was a pass, a pass on other terms, or no pass. If another copy replaces that entry before my second Enter, I'm warned again. Any edit of the name, or closing the form, withdraws the warning.
 - The message that a hand-in won't count lasts until any key but Enter. Other messages in the status line go at Enter too.
-- A student's name is counted in characters as a person sees them, and may begin with a letter or digit of any script. An accent makes another name, however it's typed, and accented letters sort after z.
+- A student's name is counted in characters as a person sees them, and may begin with a letter or digit of any script. An accent makes another name, however it's typed, and accented letters sort after z. A dot above an i or an I isn't an accent. Two entries by one student that tie in the list keep their order in the file.
 - The number of pieces laid is what counts against those given, so a dipper on a student's shelf is two.
 - An entry opens with the corks that it was handed in with, in place of the challenge's.
 - A challenge has gone if no pond has its name, or that pond has no lily. In `--results`, those that have gone are in order of name, ignoring case.
 - In `--results`, a challenge's name that begins with `=`, `+`, `-` or `@` gets a `'` in front, and no other does. So challenges named "=1" and "'=1" print alike.
 - A challenge with no dipper, or whose lily is already fenced in, isn't saved. Nothing checks that a teacher's challenge can be passed.
-- The program won't start on a file that it can't read in full, and never saves over one. That includes a file with two entries by one student for one challenge, or with a student's name that the form would refuse.
+- The program won't start on a file that it can't read in full, and never saves over one. That includes a file with two entries for one challenge whose names differ only in case, leaving aside ı and İ, or with a student's name that the form would refuse.
 - Corks and the lily bob in place, and don't disturb the water. Each takes up a whole character, so on a small terminal it hides the tile above or below it too. If the corks' graphs don't all fit, those nearest the cursor are shown.

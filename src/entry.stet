@@ -17,6 +17,22 @@ fn is_name(text: Str) -> Bool {
 
 pub fn read_name(typed: Str) -> Student? { Student.of(copy unicode.trim(typed)) }
 
+// Names with the same key are one student's, and students are listed in the order of their keys.
+pub fn student_key(name: Str) -> Text {
+  // In lower case, İ is an i with a combining dot, which may come after another accent.
+  decomposed = unicode.nfd(unicode.name_key(name)).replace("ı", "i")
+  var letters = ""
+  for letter in unicode.graphemes(decomposed) {
+    if letter.starts_with("i") {
+      letters.add(letter.replace("\u{307}", ""))
+    } else {
+      letters.add(letter)
+    }
+  }
+
+  unicode.nfc(unicode.words(letters).join(" "))
+}
+
 // `terms` are those that the student played, whatever has become of the challenge since.
 pub data Entry {
   challenge: Text,
@@ -50,8 +66,13 @@ pub fn Entry.new(challenge: Str, student: Student, attempt: Attempt, corks: [Spo
   }
 }
 
-// No two entries in a file have the same key.
+// No two entries in a file have the same key. It doesn't use `student_key`, since an older file
+// may have an entry for each of two spellings, and still has to open.
 pub fn Entry.key(self) -> (Text, Text) { (@challenge, unicode.name_key(@student)) }
+
+pub fn Entry.may_replace(self, other: Entry) -> Bool {
+  other.challenge == @challenge and student_key(other.student) == student_key(@student)
+}
 
 // These are in the order that they're listed.
 pub table Outcome | title: Str {

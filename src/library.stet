@@ -88,6 +88,12 @@ pub fn hand_in(file: Path, entry: Entry, warned_of: Entry?) -> Library {
   update(file, (edit library) => library.add_entry(entry, warned_of))
 }
 
+spec fn has_distinct_keys(entries: [Entry]) -> Bool {
+  every i, entry in entries {
+    every j, other in entries { i == j or entry.key() != other.key() }
+  }
+}
+
 // Fails with Taken if the student has an entry for the challenge, other than `warned_of`. The whole
 // entry is compared, since another copy may have replaced it since the warning.
 fn Library.add_entry(edit self, entry: Entry, warned_of: Entry?) {
@@ -96,11 +102,19 @@ fn Library.add_entry(edit self, entry: Entry, warned_of: Entry?) {
   claim every other in @entries { other == entry or (old @entries).has(other) }
   claim if succeeds { @entries.has(entry) }
   claim if fails {
-    any other in old @entries { other.key() == entry.key() and warned_of != other }
+    any other in old @entries {
+      (other.key() == entry.key() or entry.may_replace(other)) and warned_of != other
+    }
   }
 
+  // It never makes a pair of entries for which the file would be refused.
+  claim if has_distinct_keys(old @entries) { has_distinct_keys(@entries) }
+
+  // An older file may have several entries by this student. One that's spelled alike goes first.
   key = entry.key()
-  if @entries.find_where(other => other.key() == key) is some(index) {
+  found = @entries.find_where(other => other.key() == key)
+    else @entries.find_where(other => entry.may_replace(other))
+  if found is some(index) {
     earlier = @entries[index]
     if warned_of != earlier {
       fail Taken { entry: earlier, outcome: earlier.outcome(@menu()) }

@@ -277,12 +277,12 @@ test "a crash, a failing disk or a power cut doesn't lose an entry" {
   expect students() == ["a", "b"] or (students() == ["a"] and not Log.lines.has("handed in"))
 }
 
-// Each row has ways to type one part of a name. The rows are in the order that names are listed.
+// Each row has ways to type the middle of "Li…z". The rows are in the order that those are listed.
 const spellings: List<List<Text>> = [
   [" ", "  ", "\u{a0}", "\t\u{3000} "],
   ["e", "E"],
-  ["i", "I", "ı", "İ", "I\u{307}", "i\u{307}"],
   ["ii", "ıİ"],
+  ["i", "I", "ı", "İ", "I\u{307}", "i\u{307}"],
   ["l"],
   ["ss", "ß"],
   [""],
