@@ -1455,3 +1455,32 @@ test "an older file keeps both entries of one student, and a hand-in replaces ju
   screen.confirm()
   expect result_rows() == ["Breakwater,ANN  LEE,Not yet,1", "Breakwater,Ann   Lee,Not yet,2"]
 }
+
+const too_small = "The pond needs a terminal of at least 80 by 24. Enlarge it, or press q."
+
+fn Screen.resize(edit self, columns: Int, rows: Int) -> ignorable Text {
+  @session.resize((columns, rows))
+  @press("")
+}
+
+test "while the terminal is too small, keys don't cost a pass or hand in, and q quits" {
+  set_time_limit(120s)
+  var screen = Screen.start()
+  screen.pass_breakwater()
+  screen.app.cursor = Spot { x: 32, y: 20 }
+  screen.resize(79, 24)
+  screen.press("xuro")
+  text = screen.resize(80, 24)
+  expect text.contains("Passed!") and has_walls_left(text, 1) and not text.contains("Open a pond")
+
+  screen.press("vAnn")
+  expect screen.resize(79, 24).trim() == too_small
+  screen.press("e\r")
+  expect dialog_lines(screen.resize(80, 24)).has("Your name Ann") and Fs.files.is_empty()
+
+  screen.press("\x1b")
+  screen.press("o")
+  screen.resize(79, 24)
+  screen.press("q")
+  expect screen.session.has_quit()
+}
