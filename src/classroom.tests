@@ -60,7 +60,7 @@ test "an Enter that's pressed while the form waits for the file doesn't replace 
 }
 
 type Tenths = Int where 0 <= it <= 25
-type Move = enter | watch(Tenths)
+type Move = enter | watch(Tenths) | shrink(Tenths)
 type Moves = List<Move> where it.size <= 8
 
 test "however Enter is timed, it confirms only a warning that's been shown for a quiet second" (
@@ -81,7 +81,7 @@ test "however Enter is timed, it confirms only a warning that's been shown for a
     mine.press("xv")
     other.keep_file_busy(100ms * busy)
 
-    // This is how long the warning has been seen since the last Enter, to within one glance.
+    // This is how long the warning has been in sight with no Enter, to within one glance.
     var quiet = 0s, text = ""
     for move in [Move.enter] + moves + [:watch(25), :enter, :watch(11), :enter] {
       match move {
@@ -89,6 +89,12 @@ test "however Enter is timed, it confirms only a warning that's been shown for a
         :enter => {
           mine.process.type_text("\r")
           quiet = 0s
+        }
+        :shrink(tenths) => {
+          mine.process.resize(79, 24)
+          mine.press("", wait: 100ms * (tenths + 1))
+          mine.process.resize(80, 24)
+          if not text.contains(prompt) { (quiet, text) = (0s, "") }
         }
         :watch(tenths) => for _ in 0..tenths * 2 {
           if text.contains(warning) { quiet += 50ms }

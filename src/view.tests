@@ -24,14 +24,16 @@ fn Screen.new(size: (Int, Int) = (80, 24)) -> Screen {
   Screen { app: App.new([plain] + gallery.scenes()), session: ui.Session.new(size) }
 }
 
+fn Screen.frame(edit self) -> tui.Frame {
+  @session.render((edit provider) => with ui.View = edit provider {
+    show(edit @app, "ponds.json", @palette)
+  })
+}
+
 // Types the keys, and returns the text that's then on the screen.
 fn Screen.press(edit self, typed: Str) -> ignorable Text {
   @session.send_keys(typed)
-  @session
-    .render((edit provider) => with ui.View = edit provider {
-      show(edit @app, "ponds.json", @palette)
-    })
-    .text()
+  @frame().text()
 }
 
 // Lets this much time pass, a frame at a time.
@@ -1481,6 +1483,31 @@ test "while the terminal is too small, keys don't cost a pass or hand in, and q 
   screen.press("\x1b")
   screen.press("o")
   screen.resize(79, 24)
+  screen.press("q")
+  expect screen.session.has_quit()
+}
+
+test "whatever is open, a small terminal shows only its message, and gives everything back" {
+  set_time_limit(120s)
+  var screen = Screen.after_first_lesson()
+  screen.open("Breakwater")
+
+  // These leave a notice, a mark, the help, either list, a caret within a field, or a warning.
+  screen.press_and_read(
+    each("", "w l", "?", "o\x1b[F", "oc\x1b[B", "oev\t\t\x1b[D", "vAnn\r", "oev\r")
+  )
+  (tank, before, file) = (copy screen.app.tank(), screen.frame(), Fs.files["ponds.json"])
+  (columns, rows) = each((79, 24), (80, 23), (20, 5))
+  screen.resize(columns, rows)
+  for typed in all_keys + ["\x1b[200~pasted\x1b[201~", "\x1b[6~"] {
+    expect screen.press(typed).words().list().join(" ") == too_small
+    expect screen.frame().cursor is none and screen.app.tank() == tank
+  }
+
+  expect screen.resize(80, 24) == before.text() and Fs.files["ponds.json"] == file
+  after = screen.frame()
+  expect after.cursor == before.cursor and ui.highlighted_text(after) == ui.highlighted_text(before)
+  screen.resize(columns, rows)
   screen.press("q")
   expect screen.session.has_quit()
 }
