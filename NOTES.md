@@ -36,6 +36,7 @@ None.
 - In a challenge, a `u` that alters a tile starts the wait and the count again, as a stroke does, so it never brings back a pass or cycles that were counted. One that only moves corks leaves them alone.
 - `u` leaves the graphs of the corks and the lily that it doesn't move. One that comes back starts with a flat graph.
 - Opening a pond, even the same one, to edit it or from an entry, leaves nothing to undo. An entry's pieces aren't changes. `u` does nothing while the menu, the class list or the help is open.
+- Time stands still while the terminal is too small. A warning that hadn't had its second starts it again when it's back in sight, and one that had can be confirmed at once.
 - Nothing is saved until `v`. Opening a pond or quitting drops the one on the screen without asking.
 - An Enter that comes before a warning has had its second does nothing but start that second again, and doesn't read the file. If the one that confirms it fails, as on a busy file, the reason takes the warning's place, and the next Enter warns afresh.
 - Saving under a name that's in the menu or the file brings one warning, and no more if it's in both. That writes nothing, and says whether the name is a built-in one's. Any edit of the name, or closing the form, withdraws the warning, and editing another field doesn't. A saved pond with a built-in one's name takes its place in the menu.

@@ -86,6 +86,7 @@ test "however Enter is timed, it confirms only a warning that's been shown for a
     for move in [Move.enter] + moves + [:watch(25), :enter, :watch(11), :enter] {
       match move {
         :enter if text.contains(prompt) => break
+        :enter if quiet >= 1s => {}  // The prompt is due, and may come before this would be read.
         :enter => {
           mine.process.type_text("\r")
           quiet = 0s
@@ -94,7 +95,10 @@ test "however Enter is timed, it confirms only a warning that's been shown for a
           mine.process.resize(79, 24)
           mine.press("", wait: 100ms * (tenths + 1))
           mine.process.resize(80, 24)
-          if not text.contains(prompt) { (quiet, text) = (0s, "") }
+          had_prompt = text.contains(prompt)
+          text = mine.press("", wait: 50ms)
+          expect if text.contains(prompt) { quiet >= 950ms } else { not had_prompt }
+          if not text.contains(prompt) { quiet = 0s }
         }
         :watch(tenths) => for _ in 0..tenths * 2 {
           if text.contains(warning) { quiet += 50ms }
@@ -121,5 +125,31 @@ test "a held Enter doesn't confirm a warning while the program is held up" with 
     mine.process.signal(:cont)
     expect not mine.press("", wait: 900ms).contains(prompt) and is_wall_saved()
     expect mine.press("", wait: 200ms).contains(prompt)
+  })
+}
+
+test "q and Ctrl-C end the program from a form that a small terminal hides" with scenarios {
+  scenarios.run(main.main, autostart: false, () => {
+    var mine = Seat.start()
+    mine.press("v")
+    mine.process.resize(79, 24)
+    expect mine.press("").contains("Enlarge it")
+    (key, code) = each(("q", 0), ("\x03", 130))
+    mine.process.type_text(key)
+    expect mine.process.wait_for_exit(1s) == code
+  })
+}
+
+test "a key that comes just after a resize goes by the new size" with scenarios {
+  scenarios.run(main.main, autostart: false, () => {
+    var mine = Seat.start()
+    mine.press("pw")
+    mine.process.signal(:stop)
+    mine.process.resize(79, 24)
+    mine.press("x")
+    mine.process.signal(:cont)
+    mine.press("")
+    mine.process.resize(80, 24)
+    expect mine.press("").contains("30,20: wall")
   })
 }

@@ -91,6 +91,14 @@ pub fn handle(edit app: App) {
   if is_typed('q') { ui.quit() }
 }
 
+// Keeps every key from the dialogs, but leaves the event loop those that stop it or redraw.
+pub fn handle_only_quit() {
+  ui.intercept_keys(event => {
+    if event is :key(:char('q'), :plain) { ui.quit() }
+    event is not :key(:char('c' | 'z' | 'l'), :ctrl)
+  })
+}
+
 fn handle_moves(edit app: App) {
   for way in directions {
     if ui.is_pressed(way.arrow) or is_typed(way.letter) { app.move_cursor(way.right, way.down) }

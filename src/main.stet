@@ -28,7 +28,7 @@ fn run_on_screen(edit app: App, file: Path) -> ui.Ending {
   (ending, received) = terminal.full_screen(time_to_stop, screen => with ScreenIo = screen.io() {
     options = ui.Options { uses_mouse: false, uses_alt: false }
     ui.run(edit app, options, (edit draft, edit provider) => with ui.View = edit provider {
-      view.show(edit draft, file, palette)
+      view.show(edit draft, file, palette, ScreenIo.size())
     })
   })
 

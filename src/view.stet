@@ -18,28 +18,40 @@ const warning = Style { color: :yellow, bold: true }
 
 // This runs again after every key or timer, so change the state only inside a handler, such as
 // `if ui.is_pressed(…)` or `if ui.every(…)`.
-pub fn show(edit app: App, file: Path, palette: ColorSupport) {
-  ui.with_size((columns, rows) => {
-    zoom = Zoom.fitting(columns - min_panel_columns, rows - text_rows)
-      else return ui.text("The pond needs a terminal of at least 80 by 24. Enlarge it, or press q.")
+//
+// `size` is the terminal's at this moment. `ui.with_size` would still give the old one for a key
+// that comes just after a resize.
+pub fn show(edit app: App, file: Path, palette: ColorSupport, size: (Int, Int)) {
+  (columns, rows) = size
+  zoom = Zoom.fitting(columns - min_panel_columns, rows - text_rows)
+    else return ask_to_enlarge(edit app, file)
 
-    heading(app)
-    ui.row(height: :fixed(zoom.rows()), () => {
-      ui.canvas(
-        width: :fixed(zoom.width),
-        (edit frame) => picture.draw(edit frame, app, zoom, palette),
-      )
-      panel.show(app)
-    })
-
-    status_line(app)
-    for entries in keys.reminders { key_row(entries) }
-    if not app.is_paused and ui.every("frame", 1s / frames_per_second) { app.advance_frame() }
+  heading(app)
+  ui.row(height: :fixed(zoom.rows()), () => {
+    ui.canvas(
+      width: :fixed(zoom.width),
+      (edit frame) => picture.draw(edit frame, app, zoom, palette),
+    )
+    panel.show(app)
   })
 
+  status_line(app)
+  for entries in keys.reminders { key_row(entries) }
+  if not app.is_paused and ui.every("frame", 1s / frames_per_second) { app.advance_frame() }
   keys.handle(edit app)
   dialogs.show(edit app, file)
   if app.has_warning() { app.countdown.run() }
+}
+
+// Any dialog stays beneath the message, or it would forget its focus, its caret and how far it's
+// scrolled. An empty one takes the focus meanwhile, so that no caret shows through.
+fn ask_to_enlarge(edit app: App, file: Path) {
+  keys.handle_only_quit()
+  dialogs.show(edit app, file)
+  ui.dialog("cover", "", () => {})
+  ui.overlay(:top_left, width: :fill, height: :fill, () => {
+    ui.text("The pond needs a terminal of at least 80 by 24. Enlarge it, or press q.")
+  })
 }
 
 fn heading(app: App) {

@@ -15,18 +15,23 @@ import ./water
 
 with Fs, Disk, FileInfo, FileControl = FakeDisk.new()
 
-type Screen { app: App, session: ui.Session, palette: ColorSupport = :true_color }
+type Screen {
+  app: App,
+  session: ui.Session,
+  size: (Int, Int) = (80, 24),
+  palette: ColorSupport = :true_color,
+}
 
 fn Screen.new(size: (Int, Int) = (80, 24)) -> Screen {
   var pond = Layout.new()
   pond.lay(:dipper, [Spot { x: 12, y: 20 }])
   plain = Scene { name: "One dipper", hint: "Watch it.", rhythm: 15, layout: pond }
-  Screen { app: App.new([plain] + gallery.scenes()), session: ui.Session.new(size) }
+  Screen { app: App.new([plain] + gallery.scenes()), session: ui.Session.new(size), size }
 }
 
 fn Screen.frame(edit self) -> tui.Frame {
   @session.render((edit provider) => with ui.View = edit provider {
-    show(edit @app, "ponds.json", @palette)
+    show(edit @app, "ponds.json", @palette, @size)
   })
 }
 
@@ -642,7 +647,7 @@ test "whatever is typed, corks stay afloat and what's saved can be read" (
 ) {
   set_time_limit(120s)
   var screen = if is_challenge { Screen.with_challenge(limit: 10) } else { Screen.new() }
-  if is_large { screen.session.resize((107, 31)) }
+  if is_large { screen.resize(107, 31) }
   for press in presses {
     screen.session.advance(1s / frames_per_second)
     screen.press(all_keys[press % all_keys.size])
@@ -1461,7 +1466,8 @@ test "an older file keeps both entries of one student, and a hand-in replaces ju
 const too_small = "The pond needs a terminal of at least 80 by 24. Enlarge it, or press q."
 
 fn Screen.resize(edit self, columns: Int, rows: Int) -> ignorable Text {
-  @session.resize((columns, rows))
+  @size = (columns, rows)
+  @session.resize(@size)
   @press("")
 }
 
