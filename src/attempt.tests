@@ -1,4 +1,4 @@
-import ./stroke { Stroke }
+import ./samples { line }
 
 const lily = Spot { x: 25, y: 20 }
 const dipper = Spot { x: 10, y: 20 }
@@ -11,10 +11,6 @@ fn attempt_with(limit: Int) -> Attempt {
   setup.lay(:wall, [rock])
   kit = Kit { walls: 10, shelves: 4, dippers: 1 }
   Attempt.new(Challenge { lily, goal: Goal { limit, cycles: 2 }, kit }, setup, 20)
-}
-
-fn line(x: Int, y: Int, to_x: Int, to_y: Int) -> List<Spot> {
-  Stroke { shape: :line, from: Spot { x, y }, to: Spot { x: to_x, y: to_y } }.spots()
 }
 
 fn Attempt.passes_within(edit self, steps: Int) -> Bool {

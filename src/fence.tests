@@ -1,4 +1,4 @@
-import ./stroke { Stroke }
+import ./samples { line }
 
 const lily = Spot { x: 40, y: 20 }
 
@@ -6,9 +6,9 @@ const lily = Spot { x: 40, y: 20 }
 fn pond_with_wall(corners: [(Int, Int)]) -> Layout {
   var pond = Layout.new()
   pond.lay(:dipper, [Spot { x: 10, y: 20 }])
-  spots = corners.map(((x, y)) => Spot { x, y })
-  for i in 1..spots.size {
-    pond.lay(:wall, Stroke { shape: :line, from: spots[i - 1], to: spots[i] }.spots())
+  for i in 1..corners.size {
+    ((x, y), (to_x, to_y)) = (corners[i - 1], corners[i])
+    pond.lay(:wall, line(x, y, to_x, to_y))
   }
 
   pond

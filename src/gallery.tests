@@ -1,5 +1,6 @@
 import ./attempt { Attempt }
 import ./motor { steps_per_second }
+import ./samples { attempt_at }
 import ./trial { per_hundredth }
 
 // One way to pass each challenge.
@@ -15,9 +16,8 @@ fn solution(name: Str) -> List<Move> {
 }
 
 // Returns the attempt once these moves have had 20 seconds to work.
-fn attempt_at(scene: Scene, moves: [Move]) -> Attempt {
-  challenge = scene.challenge else panic("it's a challenge")
-  var attempt = Attempt.new(challenge, scene.layout, scene.rhythm)
+fn played_out(scene: Scene, moves: [Move]) -> Attempt {
+  var attempt = attempt_at(scene)
   for move in moves { attempt.lay(move.piece, move.stroke.spots()) }
   for _ in 0..20 * steps_per_second { attempt.step() }
   attempt
@@ -25,13 +25,13 @@ fn attempt_at(scene: Scene, moves: [Move]) -> Attempt {
 
 test "no challenge is passed by doing nothing" {
   set_time_limit(120s)
-  expect not attempt_at(each(challenges()), []).is_passed()
+  expect not played_out(each(challenges()), []).is_passed()
 }
 
 test "every challenge can be passed, and not just in a lull" {
   set_time_limit(120s)
   scene = each(challenges())
-  var attempt = attempt_at(scene, solution(scene.name))
+  var attempt = played_out(scene, solution(scene.name))
   expect attempt.is_passed()
 
   Challenge { lily, goal, .. } = attempt.challenge

@@ -1,10 +1,15 @@
-// Challenges and entries for the tests of other modules.
+// Lines, challenges and entries for the tests of other modules.
 import ./attempt { Attempt }
 import ./entry { Entry }
 import ./gallery
 import ./layout { Spot }
 import ./library { Clash, Library }
 import ./scene { Scene }
+import ./stroke { Stroke }
+
+pub fn line(x: Int, y: Int, to_x: Int, to_y: Int) -> List<Spot> {
+  Stroke { shape: :line, from: Spot { x, y }, to: Spot { x: to_x, y: to_y } }.spots()
+}
 
 pub fn built_in(name: Str) -> Scene {
   gallery.scenes().first_where(scene => scene.name == name) else panic("it's built in")

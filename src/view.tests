@@ -1,4 +1,5 @@
 // A Session runs the view with no terminal.
+import io
 import json
 import system { FakeDisk }
 import tasks
@@ -9,7 +10,6 @@ import ./layout { Layout, Piece, Spot }
 import ./library
 import ./samples { built_in, entry_for, save_warned }
 import ./scene { Scene }
-import ./stroke { Stroke }
 import ./trial { Goal }
 import ./water
 
@@ -22,7 +22,8 @@ type Screen {
   palette: ColorSupport = :true_color,
 }
 
-fn Screen.new(size: (Int, Int) = (80, 24)) -> Screen {
+// Starts in a plain pond named One dipper, which comes first in the menu. It doesn't read the file.
+fn Screen.with_one_dipper(size: (Int, Int) = (80, 24)) -> Screen {
   var pond = Layout.new()
   pond.lay(:dipper, [Spot { x: 12, y: 20 }])
   plain = Scene { name: "One dipper", hint: "Watch it.", rhythm: 15, layout: pond }
@@ -57,13 +58,13 @@ fn saved_ponds() -> List<Scene> { library.load("ponds.json").ponds }
 fn Screen.level(self, x: Int, y: Int) -> Int { @app.tank().water.level_at(Spot { x, y }) }
 
 test "the cursor moves by arrows or letters, and further with Shift" {
-  var screen = Screen.new()
+  var screen = Screen.with_one_dipper()
   expect screen.press("\x1b[C\x1b[Bll").contains("33,21: deep water, 16 mm")
   expect screen.press("K\x1b[1;2D").contains("28,16:")
 }
 
 test "walls and shelves are laid and erased at the cursor" {
-  var screen = Screen.new()
+  var screen = Screen.with_one_dipper()
   expect screen.press("w").contains("30,20: wall")
   expect screen.press("ls").contains("31,20: shelf, 9 mm")
   expect screen.press("a").contains("31,20: shallows, 4 mm")
@@ -72,14 +73,14 @@ test "walls and shelves are laid and erased at the cursor" {
 }
 
 test "a terminal that's too small says so, and can still quit" {
-  var screen = Screen.new(each((79, 24), (80, 23)))
+  var screen = Screen.with_one_dipper(each((79, 24), (80, 23)))
   expect screen.press("").contains("at least 80 by 24")
   screen.press("q")
   expect screen.session.has_quit()
 }
 
 test "ripples spread by themselves, until the pond is paused" {
-  var screen = Screen.new()
+  var screen = Screen.with_one_dipper()
   screen.wait(1s)
   before = screen.level(20, 20)
   expect before != 0 and screen.level(55, 20) == 0
@@ -91,7 +92,7 @@ test "ripples spread by themselves, until the pond is paused" {
 }
 
 test "stilled water stays still while the motor is off" {
-  var screen = Screen.new()
+  var screen = Screen.with_one_dipper()
   screen.wait(500ms)
   expect screen.press("mr").contains("Motor off")
   screen.wait(500ms)
@@ -119,25 +120,25 @@ test "a second on the clock is a second in the pond, for the lily too" {
 }
 
 test "the rhythm changes by tenths, within its range" {
-  var screen = Screen.new()
+  var screen = Screen.with_one_dipper()
   expect screen.press("++-").contains("1.6 Hz")
   expect screen.press("+".repeat(20)).contains("2.5 Hz")
   expect screen.press("-".repeat(20)).contains("0.8 Hz")
 }
 
 test "a second d makes a dipper lag" {
-  var screen = Screen.new()
+  var screen = Screen.with_one_dipper()
   expect screen.press("d").contains("dipper in deep water")
   expect screen.press("dd").contains("dipper, 2/4 of a cycle late")
 }
 
 test "b lays a bar" {
-  var screen = Screen.new()
+  var screen = Screen.with_one_dipper()
   expect screen.press("b").contains("30,20: bar in deep water")
 }
 
 test "a wall is laid from the mark to the cursor, and a gap is cut in it" {
-  var screen = Screen.new()
+  var screen = Screen.with_one_dipper()
   expect screen.press(" JJ").contains("Marked line, 11 tiles")
   screen.press("wKx")
   for y in 0..40 {
@@ -147,14 +148,14 @@ test "a wall is laid from the mark to the cursor, and a gap is cut in it" {
 }
 
 test "Tab changes the marked shape, and Esc drops it" {
-  var screen = Screen.new()
+  var screen = Screen.with_one_dipper()
   expect screen.press(" lljj\t").contains("Marked box, 9 tiles")
   expect screen.press("\t").contains("Marked wedge, 6 tiles")
   expect not screen.press("\x1b").contains("Marked")
 }
 
 test "a cork graphs the water beneath it, and c picks it up again" {
-  var screen = Screen.new()
+  var screen = Screen.with_one_dipper()
   screen.press("HHcLLLLLLLc")
   text = screen.wait(1s)
   expect screen.app.corks[0].levels.last() == screen.level(20, 20)
@@ -164,27 +165,27 @@ test "a cork graphs the water beneath it, and c picks it up again" {
 }
 
 test "a cork and a wall never share a tile" {
-  var screen = Screen.new()
+  var screen = Screen.with_one_dipper()
   expect not screen.press("cw").contains("Cork 1")
   expect screen.press("c").contains("can't float on a wall")
   expect screen.press("l").contains("31,20: deep water")
 }
 
 test "erasing picks up the corks that it reaches" {
-  var screen = Screen.new()
+  var screen = Screen.with_one_dipper()
   screen.press("clclcl hhx")
   expect screen.app.corks.map(cork => cork.spot) == [Spot { x: 30, y: 20 }]
 }
 
 test "if there's no room for every graph, the corks near the cursor have one" {
-  var screen = Screen.new()
+  var screen = Screen.with_one_dipper()
   text = screen.press("cl".repeat(12))
   expect text.contains("123456789ooo") and text.contains("Cork 12") and not text.contains("Cork 2")
   expect screen.press("HHH").contains("Cork 2")
 }
 
 test "e switches to the long exposure, which is already developed" {
-  var screen = Screen.new()
+  var screen = Screen.with_one_dipper()
   screen.wait(1s)
   expect screen.press("e").contains("Long exposure")
   expect screen.app.exposure.roughness(30, 40) > 0
@@ -192,7 +193,7 @@ test "e switches to the long exposure, which is already developed" {
 }
 
 test "the menu opens a pond with its corks and its hint" {
-  var screen = Screen.new()
+  var screen = Screen.with_one_dipper()
   expect screen.press("wo").contains("A lens")
   text = screen.press("\x1b[B\r")
   expect text.contains("Ripple Pond: Two dippers")
@@ -202,14 +203,14 @@ test "the menu opens a pond with its corks and its hint" {
 }
 
 test "keys don't reach the pond through the menu, and Esc leaves the pond as it was" {
-  var screen = Screen.new()
+  var screen = Screen.with_one_dipper()
   screen.press("wox\x1b[B\x1b")
   expect screen.press("").contains("30,20: wall")
 }
 
 // The lily is at 18,20, with the cursor on it, and moves by about 0.6 mm in the open.
 fn Screen.with_challenge(limit: Int) -> Screen {
-  var screen = Screen.new()
+  var screen = Screen.with_one_dipper()
   screen.app.scenes[0].challenge = Challenge {
     lily: Spot { x: 18, y: 20 },
     goal: Goal { limit, cycles: 2 },
@@ -271,11 +272,11 @@ fn diamond(x: Int) -> List<(Int, Int)> {
 
 test "a pen with a pinhole doesn't pass Breakwater, and closing it is a fence" {
   set_time_limit(120s)
-  var screen = Screen.new()
+  var screen = Screen.with_one_dipper()
   screen.open("Breakwater")
   text = screen.press_at("w", diamond(34))
   expect text.contains("Gap too narrow")
-  expect text.lines().any(line => line.contains("Wall left") and line.trim().ends_with(" 9"))
+  expect has_walls_left(text, 9)
   expect screen.wait(20s).contains("0/8") and not screen.press("o").contains("passed")
   expect screen.press("\x1b").contains("Gap too narrow")
   expect screen.press_at("w", [(36, 20)]).contains("Fenced in")
@@ -283,7 +284,7 @@ test "a pen with a pinhole doesn't pass Breakwater, and closing it is a fence" {
 
 test "the wait starts once the pen's gap is wide enough" {
   set_time_limit(120s)
-  var screen = Screen.new()
+  var screen = Screen.with_one_dipper()
   screen.open("Breakwater")
   screen.press_at("w", diamond(34))
   expect screen.press_at("x", [(35, 19)]).contains("Gap too narrow")
@@ -292,7 +293,7 @@ test "the wait starts once the pen's gap is wide enough" {
 }
 
 test "a pinhole is too narrow in The harbor too, and when it faces the bar" {
-  var screen = Screen.new()
+  var screen = Screen.with_one_dipper()
   screen.open("The harbor")
   expect screen.press_at("w", diamond(46)).contains("Gap too narrow")
   expect screen.press_at("x", [(44, 20)]).contains("Gap too narrow")
@@ -309,7 +310,7 @@ fn Screen.save_and_open_challenge(edit self) {
 }
 
 test "a wall can come to within two tiles of the pond's edge" {
-  var screen = Screen.new()
+  var screen = Screen.with_one_dipper()
   screen.save_and_open_challenge()
   expect screen.lay_wall((20, 0), (20, 37)).contains("Counting in")
   expect screen.press_at("w", [(20, 38)]).contains("Gap too narrow")
@@ -317,14 +318,14 @@ test "a wall can come to within two tiles of the pond's edge" {
 }
 
 test "a pen around the dipper is too narrow as well" {
-  var screen = Screen.new()
+  var screen = Screen.with_one_dipper()
   screen.save_and_open_challenge()
   pen = [(12, 20), (11, 19), (11, 21), (10, 18), (10, 22), (9, 19), (9, 21)]
   expect screen.press_at("w", pen).contains("Gap too narrow")
 }
 
 test "a teacher's pinhole saves and opens, and is open until a student's wall touches it" {
-  var screen = Screen.new()
+  var screen = Screen.with_one_dipper()
   screen.lay_wall((20, 0), (20, 39))
   screen.press_at("x", [(20, 20)])
   screen.save_and_open_challenge()
@@ -340,9 +341,7 @@ test "a challenge says why it refuses a key" {
   expect screen.press("w").contains("part of the challenge")
   expect screen.press("+").contains("sets the rhythm") and screen.app.tank().motor.rhythm == 15
   expect screen.press("l Jw").contains("don't have that much wall")
-  expect screen.press("kkw")
-    .lines()
-    .any(line => line.contains("Wall left") and line.trim().ends_with(" 0"))
+  expect has_walls_left(screen.press("kkw"), 0)
 }
 
 test "the panel counts down each kind of piece" {
@@ -351,9 +350,9 @@ test "the panel counts down each kind of piece" {
     challenge.kit = Kit { walls: 9, shelves: 8, dippers: 7 }
   }
 
-  lines = screen.press("o\rwlslaldldlb").lines()
+  text = screen.press("o\rwlslaldldlb")
   (title, left) = each(("Wall left", 8), ("Shelf left", 6), ("Dippers left", 4))
-  expect lines.any(line => line.contains(title) and line.trim().ends_with(" {left}"))
+  expect has_count(text, title, left)
 }
 
 test "a wall that skips the lily's tile leaves the cork that's there" {
@@ -366,10 +365,14 @@ const clear = "\x15"
 
 const prompt = "Press Enter again to replace it."
 
+// How long each stage of a warning's countdown takes. A stage's timer only starts in the pass after
+// the one before has fired, so one jump of the clock would get through just the first.
+const countdown_stages = [1ms, 1s, 20ms]
+
 // Types the keys, and gives any warning its second. The pond skips most of those frames.
-fn Screen.press_and_read(edit self, typed: Str) -> ignorable Text {
+fn Screen.press_and_count_down(edit self, typed: Str) -> ignorable Text {
   var text = @press(typed)
-  for time in [1ms, 1s, 20ms] {
+  for time in countdown_stages {
     @session.advance(time)
     text = @press("")
   }
@@ -378,12 +381,12 @@ fn Screen.press_and_read(edit self, typed: Str) -> ignorable Text {
 }
 
 fn Screen.confirm(edit self) -> ignorable Text {
-  expect @press_and_read("").contains(prompt)
+  expect @press_and_count_down("").contains(prompt)
   @press("\r")
 }
 
 test "a pond with a lily is saved as a challenge, which can then be played" {
-  var screen = Screen.new()
+  var screen = Screen.with_one_dipper()
   expect screen.press("+kcjyv").contains("Save this challenge")
   expect screen.press("{clear}Mine\t Now!\t{clear}0.2\t{clear}3\t{clear}7\r").contains("Saved.")
   [saved] = saved_ponds() else panic("one was saved")
@@ -400,7 +403,7 @@ test "a pond with a lily is saved as a challenge, which can then be played" {
 }
 
 test "replacing a saved pond takes a second Enter, for that name" {
-  var screen = Screen.new()
+  var screen = Screen.with_one_dipper()
   screen.press("v{clear}a\rv{clear}b\r")
   expect screen.press("wv\r").contains("b is already saved")
   expect screen.press("{clear}a\r").contains("a is already saved")
@@ -410,31 +413,31 @@ test "replacing a saved pond takes a second Enter, for that name" {
 }
 
 test "changing the name or closing the form withdraws the warning, even if the name comes back" {
-  var screen = Screen.new()
-  expect screen.press_and_read("v{clear}a\rwv\r").contains("Enter again")
+  var screen = Screen.with_one_dipper()
+  expect screen.press_and_count_down("v{clear}a\rwv\r").contains("Enter again")
   (away, back) = each(("b", "\x7f"), (" ", "\x7f"), (clear, "a"), ("\x1b", "v"))
   expect not screen.press(away).contains("Enter again")
-  expect screen.press_and_read("{back}\r").contains("Enter again")
+  expect screen.press_and_count_down("{back}\r").contains("Enter again")
   expect screen.press("\tA hint.\r").contains("Saved.")
 }
 
 test "the warning is withdrawn however quickly the name is changed back" {
-  var screen = Screen.new()
-  expect screen.press_and_read("v{clear}a\rwv\r").contains("Enter again")
-  expect screen.press_and_read("b\x7f\r").contains("Enter again")
+  var screen = Screen.with_one_dipper()
+  expect screen.press_and_count_down("v{clear}a\rwv\r").contains("Enter again")
+  expect screen.press_and_count_down("b\x7f\r").contains("Enter again")
 }
 
 test "replacing a built-in pond takes a second Enter, and no more once it's saved too" {
-  var screen = Screen.new()
+  var screen = Screen.with_one_dipper()
   screen.open("Two dippers")
-  text = screen.press_and_read("wv\r")
+  text = screen.press_and_count_down("wv\r")
   expect text.contains("Save this pond") and text.contains("Two dippers is a built-in pond's name")
   expect text.contains("Press Enter again to replace it.") and Fs.files.is_empty()
   expect screen.press("\r").contains("Saved.")
   first = saved_ponds()
   expect first == [screen.app.to_scene()]
 
-  again = screen.press_and_read("lwv\r")
+  again = screen.press_and_count_down("lwv\r")
   expect again.contains("built-in") and again.contains("already saved")
   expect again.contains("Press Enter again to replace it.") and saved_ponds() == first
   expect screen.press("\r").contains("Saved.")
@@ -442,7 +445,7 @@ test "replacing a built-in pond takes a second Enter, and no more once it's save
 }
 
 test "a saved pond that's gone from the file, but is still in the menu, takes a second Enter" {
-  var screen = Screen.new()
+  var screen = Screen.with_one_dipper()
   expect screen.press("v{clear}a\r").contains("Saved.")
   _ = Fs.files.swap_remove("ponds.json")
   expect screen.press("wv\r").contains("a is already in the menu") and Fs.files.is_empty()
@@ -450,7 +453,7 @@ test "a saved pond that's gone from the file, but is still in the menu, takes a 
 }
 
 test "each built-in name has its own warning, and a new name needs none" {
-  var screen = Screen.new()
+  var screen = Screen.with_one_dipper()
   screen.open("Breakwater")
   expect screen.press("oev\r").contains("Breakwater is a built-in")
   expect screen.press("{clear}The harbor\r").contains("The harbor is a built-in")
@@ -482,7 +485,7 @@ test "Enter saves exactly when it would replace nothing but what was warned of" 
   steps: SaveSteps,
 ) {
   set_time_limit(120s)
-  var screen = Screen.new(), name = first, is_warned = false
+  var screen = Screen.with_one_dipper(), name = first, is_warned = false
   var in_menu = Set.of([Name.demo, :challenge]), in_file = Set<Name>()
   var warned_of: Scene? = none
   screen.press("v{clear}{name.text}")
@@ -491,7 +494,7 @@ test "Enter saves exactly when it would replace nothing but what was warned of" 
       :enter => {
         (menu, file) = (screen.app.scenes, saved_ponds())
         mine = screen.app.to_scene()
-        text = screen.press_and_read("\r")
+        text = screen.press_and_count_down("\r")
         at_stake = copy file.first_where(pond => pond.name == name.text)
         is_news = at_stake is not none and at_stake != warned_of
         words = if is_warned {
@@ -539,13 +542,13 @@ test "Enter saves exactly when it would replace nothing but what was warned of" 
 }
 
 test "the form says why it didn't save" {
-  var screen = Screen.new()
+  var screen = Screen.with_one_dipper()
   expect screen.press("yv\t\t\t.5\r").contains("the cycles must be a whole number")
   screen.press("{clear}5\x1b")
   expect screen.press("hwlkwljwhjwv\r").contains("a wall already parts the lily")
   screen.press("\x1b")
   Fs.free_bytes = 0
-  screen.press_and_read("xv\r")
+  screen.press_and_count_down("xv\r")
   expect screen.press("\r").contains("Not saved") and not Fs.files.has("ponds.json")
 }
 
@@ -587,14 +590,14 @@ test "a mark outlasts the saving of another pond, unless that brings in new term
 }
 
 test "the lily only floats on open water" {
-  var screen = Screen.new()
+  var screen = Screen.with_one_dipper()
   expect screen.press("ys").contains("✿")
   expect not screen.press(each("w", "d")).contains("✿")
   expect screen.press("y").contains("needs open water")
 }
 
 test "the reminders and the help fit on the smallest screen, and the help repeats the hint" {
-  var screen = Screen.new()
+  var screen = Screen.with_one_dipper()
   text = screen.press("l")
   expect text.contains("x erase") and text.contains("q quit")
   help = screen.press("?")
@@ -605,17 +608,17 @@ test "the reminders and the help fit on the smallest screen, and the help repeat
 }
 
 test "the help says how wide a gap has to be, and fits with the hint of any built-in pond" {
-  var screen = Screen.new()
+  var screen = Screen.with_one_dipper()
   scene = each(gallery.scenes())
   screen.open(scene.name)
   help = screen.press("?")
-  words = help.lines().filter_map(line => line.split_text("│").get(1)?.trim()).join(" ")
+  words = dialog_lines(help).join(" ")
   expect words.contains("3 tiles wide between your walls, or 2 by the teacher's or the edge.")
   expect words.ends_with(scene.hint) and help.contains("╭ Help") and help.contains("╰")
 }
 
 test "without colors, the pond is drawn in symbols" {
-  var screen = Screen.new()
+  var screen = Screen.with_one_dipper()
   screen.palette = each(:no_color, :ansi16)
   screen.press("wjwl")
   row = screen.wait(500ms).lines()[11]
@@ -646,7 +649,12 @@ test "whatever is typed, corks stay afloat and what's saved can be read" (
   is_challenge: Bool,
 ) {
   set_time_limit(120s)
-  var screen = if is_challenge { Screen.with_challenge(limit: 10) } else { Screen.new() }
+  var screen = if is_challenge {
+    Screen.with_challenge(limit: 10)
+  } else {
+    Screen.with_one_dipper()
+  }
+
   if is_large { screen.resize(107, 31) }
   for press in presses {
     screen.session.advance(1s / frames_per_second)
@@ -658,11 +666,16 @@ test "whatever is typed, corks stay afloat and what's saved can be read" (
 }
 
 // Starts a copy of the program on the file as it is now.
-fn Screen.start() -> Screen {
+fn Screen.from_file() -> Screen {
   Screen { app: App.start(library.load("ponds.json")), session: ui.Session.new((80, 24)) }
 }
 
 fn saved_entries() -> List<Entry> { library.load("ponds.json").entries }
+
+// Replaces the file, with none of the checks that a save or a hand-in makes.
+fn write_by_hand(ponds: [Scene], entries: [Entry]) {
+  io.save("ponds.json", json.encode(library.Library { ponds, entries }))
+}
 
 fn Screen.wait_to_pass(edit self) {
   for _ in 0..20 {
@@ -690,10 +703,7 @@ fn write_first_lesson() {
     Work { student: "Cy", has_passed: false, walls: [(20, 0, 20, 4)] },
   ] {
     var made = entry_for(built_in("Breakwater"), work.student, work.has_passed)
-    for (x, y, to_x, to_y) in work.walls {
-      line = Stroke { shape: :line, from: Spot { x, y }, to: Spot { x: to_x, y: to_y } }
-      made.pieces.lay(:wall, line.spots())
-    }
+    for (x, y, to_x, to_y) in work.walls { made.pieces.lay(:wall, samples.line(x, y, to_x, to_y)) }
 
     _ = library.hand_in("ponds.json", made, none)
   }
@@ -701,17 +711,14 @@ fn write_first_lesson() {
 
 test "in the first lesson, three students hand in Breakwater" {
   set_time_limit(120s)
-  var screen = Screen.start()
+  var screen = Screen.from_file()
   screen.open("Breakwater")
   screen.lay_wall((31, 20), (34, 17))
   screen.lay_wall((31, 20), (34, 23))
   screen.wait_to_pass()
   expect screen.hand_in(" Ann ").contains("Passed!")
 
-  screen.open("Breakwater")
-  screen.lay_wall((32, 20), (39, 13))
-  screen.lay_wall((32, 20), (39, 27))
-  screen.wait_to_pass()
+  screen.pass_breakwater()
   expect screen.press("v").contains("Your name") and screen.app.slip.name == ""
   for name in [" ", "=1", "abcdefghijklmnopqrstu"] {
     expect screen.press("{clear}{name}\r").contains("A name has 1 to 20 characters")
@@ -730,7 +737,7 @@ test "in the first lesson, three students hand in Breakwater" {
 }
 
 test "an attempt carries on undisturbed, and its name is filled in once it's been handed in" {
-  var screen = Screen.start()
+  var screen = Screen.from_file()
   screen.open("Breakwater")
   screen.press("wlc")
   screen.wait(500ms)
@@ -761,7 +768,7 @@ test "the warning says whether the entry was a pass, and names the student as la
   )
 
   // This copy has never seen the entry.
-  var screen = Screen.start()
+  var screen = Screen.from_file()
   screen.open("Breakwater")
   _ = library.hand_in("ponds.json", earlier, none)
   expect screen.press("vANN\r").contains(words) and saved_entries() == [earlier]
@@ -769,10 +776,10 @@ test "the warning says whether the entry was a pass, and names the student as la
 }
 
 test "the warning about an entry is withdrawn by an edit, by Esc, or if the entry changes" {
-  var screen = Screen.start()
+  var screen = Screen.from_file()
   screen.open("Breakwater")
   screen.hand_in("Ann")
-  expect screen.press_and_read("wv\r").contains("Enter again")
+  expect screen.press_and_count_down("wv\r").contains("Enter again")
   match each(0..3) {
     0 => screen.press("x\x7f")
     1 => {
@@ -786,12 +793,12 @@ test "the warning about an entry is withdrawn by an edit, by Esc, or if the entr
   }
 
   before = saved_entries()
-  expect screen.press_and_read("\r").contains("Enter again") and saved_entries() == before
+  expect screen.press_and_count_down("\r").contains("Enter again") and saved_entries() == before
   expect screen.press("\r").contains("Handed in") and saved_entries()[0].pieces.piece_count() == 1
 }
 
 test "the form stays open and says why it didn't hand in" {
-  var screen = Screen.start()
+  var screen = Screen.from_file()
   screen.open("Breakwater")
   (room, is_damaged) = (Fs.free_bytes, each(false, true))
   if is_damaged { Fs.files["ponds.json"] = copy "milk".bytes } else { Fs.free_bytes = 0 }
@@ -843,7 +850,7 @@ fn Screen.menu_line(edit self, name: Str) -> Text {
 
 fn Screen.after_first_lesson() -> Screen {
   write_first_lesson()
-  Screen.start()
+  Screen.from_file()
 }
 
 const first_list: List<Text> = ["Ann Passed 7", "Bo Passed 15", "Cy Not yet 5"]
@@ -893,7 +900,7 @@ test "entries are on other terms while the limit differs, and count again once i
 
 test "a pass on terms that another copy has since changed is on other terms in both" {
   set_time_limit(120s)
-  var first = Screen.after_first_lesson(), second = Screen.start()
+  var first = Screen.after_first_lesson(), second = Screen.from_file()
   first.open("The harbor")
   first.lay_wall((49, 17), (49, 23))
   first.wait_to_pass()
@@ -911,7 +918,7 @@ test "two copies that hand in at the same moment both get into the list" {
   var teacher = Screen.after_first_lesson()
   simulate(only: [], () => {
     _ = tasks.map(["Flo", "Gus"], name => {
-      var screen = Screen.start()
+      var screen = Screen.from_file()
       screen.open("Breakwater")
       screen.hand_in(name).size
     })
@@ -923,14 +930,13 @@ test "two copies that hand in at the same moment both get into the list" {
 
 test "c brings back a built-in challenge whose eased version has left the file" {
   set_time_limit(120s)
-  var screen = Screen.start()
+  var screen = Screen.from_file()
   screen.change("Breakwater")
   screen.save_over("\t\t{clear}9")
   screen.open("Breakwater")
   screen.wait_to_pass()
   screen.hand_in("Di")
-  Fs.files["ponds.json"] =
-    json.encode(library.Library { ponds: [], entries: saved_entries() }).into_bytes()
+  write_by_hand([], saved_entries())
   expect screen.class_list("Breakwater") == ["Di Other terms 0"]
   screen.wait(100ms)
   expect screen.app.scenes == gallery.scenes() and screen.app.passed.is_empty()
@@ -949,8 +955,8 @@ test "each of forty entries with the widest names can be reached at 80 by 24" {
   set_time_limit(120s)
   names = List.filled_by(40, i => "{"李".repeat(18)}{i + 10}")
   entries = names.map(name => entry_for(Scene { ..built_in("Breakwater"), rhythm: 9 }, name))
-  Fs.files["ponds.json"] = json.encode(library.Library { ponds: [], entries }).into_bytes()
-  var screen = Screen.start()
+  write_by_hand([], entries)
+  var screen = Screen.from_file()
   screen.choose("Breakwater")
   var text = screen.press("c")
   for index, name in names {
@@ -968,9 +974,12 @@ fn Screen.open_entry(edit self, student: Str) -> ignorable Text {
   @press("\x1b[B".repeat(position) + "\r")
 }
 
-fn has_walls_left(text: Str, count: Int) -> Bool {
-  text.lines().any(line => line.contains("Wall left") and line.trim().ends_with(" {count}"))
+// Whether the panel shows this number beside this title.
+fn has_count(text: Str, title: Str, count: Int) -> Bool {
+  text.lines().any(line => line.contains(title) and line.trim().ends_with(" {count}"))
 }
+
+fn has_walls_left(text: Str, count: Int) -> Bool { has_count(text, "Wall left", count) }
 
 test "an entry opens as a new attempt, whose pieces are still the student's" {
   set_time_limit(120s)
@@ -1027,7 +1036,7 @@ test "an entry that no longer fits doesn't open, and the list says why" {
   screen.press_at("y", [(34, 20)])
   screen.save_over()
   expect screen.menu_line("Breakwater") == "Breakwater"
-  expect library.load("ponds.json").markbook().to_csv().lines()[1..] == [
+  expect result_rows() == [
     "Breakwater,Cy,Other terms,5",
     "Breakwater,Ann,Other terms,7",
     "Breakwater,Bo,Other terms,15",
@@ -1044,7 +1053,7 @@ test "the entries of a challenge that has just gone are listed, and don't open" 
 test "so are those of a saved challenge that has left the file" {
   mine = Scene { ..built_in("Breakwater"), name: "Mine" }
   entries: List<Entry> = [entry_for(mine, "Ann", has_passed: true)]
-  Fs.files["ponds.json"] = json.encode(library.Library { ponds: [], entries }).into_bytes()
+  write_by_hand([], entries)
   var screen = Screen { app: App.new(gallery.scenes() + [mine]), session: ui.Session.new((80, 24)) }
   screen.choose("Mine")
   expect entry_lines(screen.press("c")) == ["Ann Other terms 0"]
@@ -1053,7 +1062,7 @@ test "so are those of a saved challenge that has left the file" {
 }
 
 test "an entry opens with its own corks, but for any that would be on a wall" {
-  var screen = Screen.start()
+  var screen = Screen.from_file()
   screen.open("Breakwater")
   screen.press_at("c", [(5, 5), (6, 5)])
   screen.hand_in("Ann")
@@ -1068,7 +1077,7 @@ test "a name with a comma and quotes goes from the form to the CSV" {
   var screen = Screen.after_first_lesson()
   screen.open("The harbor")
   screen.hand_in(`Li, "Jo"`)
-  expect library.load("ponds.json").markbook().to_csv().lines() == [
+  expect results().lines() == [
     "challenge,student,result,pieces",
     "Breakwater,Ann,Passed,7",
     "Breakwater,Bo,Passed,15",
@@ -1078,7 +1087,7 @@ test "a name with a comma and quotes goes from the form to the CSV" {
 }
 
 test "names that begin like formulas are disarmed in the CSV, and nowhere else" {
-  var screen = Screen.start()
+  var screen = Screen.from_file()
   names: List<Text> = ["=1+1", "-a, b"]
   screen.open("Empty pond")
   screen.press_at("d", [(10, 20)])
@@ -1094,7 +1103,7 @@ test "names that begin like formulas are disarmed in the CSV, and nowhere else" 
 
   expect saved_ponds().map(scene => scene.name) == names
   expect saved_entries().map(entry => entry.challenge) == names
-  expect library.load("ponds.json").markbook().to_csv() == """
+  expect results() == """
     challenge,student,result,pieces
     '=1+1,Ann,Not yet,0
     "'-a, b",Ann,Not yet,0
@@ -1113,7 +1122,7 @@ test "no key in the class list or the form for handing in changes an entry or gi
 }
 
 fn Screen.in_empty_pond() -> Screen {
-  var screen = Screen.start()
+  var screen = Screen.from_file()
   screen.open("Empty pond")
   screen
 }
@@ -1170,7 +1179,7 @@ test "u takes back a dipper's lag a quarter at a time, and leaves its ripples an
 }
 
 test "u gives back the count of pieces, and skips presses that were refused or altered nothing" {
-  var screen = Screen.start()
+  var screen = Screen.from_file()
   screen.open("Breakwater")
   expect has_walls_left(screen.lay_wall((20, 0), (20, 4)), 11)
   screen.press_at(" ", [(20, 0)])
@@ -1204,7 +1213,7 @@ test "u is a letter in the form, and after a save it changes the pond but not th
 }
 
 test "the help lists u, and still has room at 80 by 24 for a hint of four lines" {
-  var screen = Screen.new()
+  var screen = Screen.with_one_dipper()
   screen.app.form.hint = "Watch the water. ".repeat(15) + "Then stop."
   lines = dialog_lines(screen.press("?"))
   expect lines.has("x u erase; undo the latest change, and then the one before")
@@ -1212,7 +1221,7 @@ test "the help lists u, and still has room at 80 by 24 for a hint of four lines"
 }
 
 test "u leaves the water, the switches, the cursor, the mark and the graphs that it didn't move" {
-  var screen = Screen.new()
+  var screen = Screen.with_one_dipper()
   screen.press("HHclyLw")
   screen.wait(1s)
   screen.press("+mepj ll\t")
@@ -1259,7 +1268,7 @@ test "u opens a fence, and puts one back" {
 }
 
 test "a hand-in isn't undone, and what came before it can be" {
-  var screen = Screen.start()
+  var screen = Screen.from_file()
   screen.open("Breakwater")
   screen.press("wlw")
   screen.hand_in("Lulu")
@@ -1284,7 +1293,7 @@ test "there's nothing to undo once a pond is opened, to be played or edited or f
 }
 
 test "u doesn't reach the pond through a dialog, and still works after one" {
-  var screen = Screen.start()
+  var screen = Screen.from_file()
   screen.open("Breakwater")
   screen.press("w{each("?", "o", "oc", "v")}u")
   screen.press("\x1b")
@@ -1306,7 +1315,12 @@ test "whatever is typed, u retraces each pond that there has been" (
   is_challenge: Bool,
 ) {
   set_time_limit(120s)
-  var screen = if is_challenge { Screen.with_challenge(limit: 10) } else { Screen.new() }
+  var screen = if is_challenge {
+    Screen.with_challenge(limit: 10)
+  } else {
+    Screen.with_one_dipper()
+  }
+
   var ponds: List<Pond> = [screen.pond()]
   for press in presses {
     key = pond_keys[press % pond_keys.size]
@@ -1335,14 +1349,15 @@ fn Screen.pass_breakwater(edit self) {
   @wait_to_pass()
 }
 
-// Returns what --results would print after its first line.
-fn result_rows() -> List<Text> {
-  library.load("ponds.json").markbook().to_csv().lines()[1..].map(line => copy line)
-}
+// Returns what --results would print.
+fn results() -> Text { library.load("ponds.json").markbook().to_csv() }
+
+// Returns the lines of that after the first.
+fn result_rows() -> List<Text> { results().lines()[1..].map(line => copy line) }
 
 test "a double or held Enter doesn't replace a pass" {
   set_time_limit(120s)
-  var screen = Screen.start()
+  var screen = Screen.from_file()
   screen.pass_breakwater()
   screen.hand_in("Ann")
   file = Fs.files["ponds.json"]
@@ -1360,7 +1375,7 @@ test "a double or held Enter doesn't replace a pass" {
 }
 
 test "a save warns afresh if another copy has saved that pond since the warning" {
-  var a = Screen.start(), b = Screen.start()
+  var a = Screen.from_file(), b = Screen.from_file()
   a.change("Breakwater")
   expect a.press("v\r").contains("Breakwater is a built-in pond's name.")
   b.change("Breakwater")
@@ -1381,7 +1396,7 @@ fn status(text: Str) -> Text { text.lines()[21].trim() }
 
 test "a student is told that a pass on old terms won't count, and can carry on from it" {
   set_time_limit(120s)
-  var a = Screen.start(), b = Screen.start()
+  var a = Screen.from_file(), b = Screen.from_file()
   b.change("Breakwater")
   b.save_over("\t\t{clear}0.20")
   a.pass_breakwater()
@@ -1403,12 +1418,12 @@ test "whatever becomes of a challenge, the status line agrees with the entry's r
   set_time_limit(120s)
   played = Scene { ..built_in("Breakwater"), name: each("Breakwater", "Mine"), rhythm: each(20, 9) }
   save_warned("ponds.json", played)
-  var screen = Screen.start(), now = played
+  var screen = Screen.from_file(), now = played
   screen.open(played.name)
 
   // The change may come as late as between a warning and its Enter.
   if each(false, true) { screen.press("vBo\rv\r") } else { screen.press("vBo") }
-  screen.press_and_read("")
+  screen.press_and_count_down("")
   version = each(Version.all)
   match version {
     :same | :nothing => {}
@@ -1419,8 +1434,7 @@ test "whatever becomes of a challenge, the status line agrees with the entry's r
   }
 
   ponds: List<Scene> = if version is :nothing { [] } else { [now] }
-  Fs.files["ponds.json"] =
-    json.encode(library.Library { ponds, entries: saved_entries() }).into_bytes()
+  write_by_hand(ponds, saved_entries())
   said = status(screen.press("\r"))
   expect said
     == if result_rows()[0].contains("Other terms") { uncounted } else { "Handed in as Bo." }
@@ -1428,7 +1442,7 @@ test "whatever becomes of a challenge, the status line agrees with the entry's r
 
 test "a Turkish name in capitals is the same student" {
   set_time_limit(120s)
-  var screen = Screen.start()
+  var screen = Screen.from_file()
   screen.open("Breakwater")
   screen.hand_in("Yılmaz")
   screen.pass_breakwater()
@@ -1439,7 +1453,7 @@ test "a Turkish name in capitals is the same student" {
 }
 
 test "the dot on an I or a second space doesn't make another student, but an accent does" {
-  var screen = Screen.start()
+  var screen = Screen.from_file()
   screen.open("Breakwater")
   (first, second) = each(("İpek", "ipek"), ("Ann Lee", "Ann  Lee"))
   for name in ["Inés", "Ines", first] { screen.hand_in(name) }
@@ -1448,8 +1462,8 @@ test "the dot on an I or a second space doesn't make another student, but an acc
 
 test "an older file keeps both entries of one student, and a hand-in replaces just one" {
   entries = ["Ann Lee", "Ann  Lee"].map(name => entry_for(built_in("Breakwater"), name))
-  Fs.files["ponds.json"] = json.encode(library.Library { ponds: [], entries }).into_bytes()
-  var screen = Screen.start()
+  write_by_hand([], entries)
+  var screen = Screen.from_file()
   expect screen.menu_line("Breakwater").contains("0 of 2 passed")
   expect screen.class_list("Breakwater").size == 2
   screen.open("Breakwater")
@@ -1473,7 +1487,7 @@ fn Screen.resize(edit self, columns: Int, rows: Int) -> ignorable Text {
 
 test "while the terminal is too small, keys don't cost a pass or hand in, and q quits" {
   set_time_limit(120s)
-  var screen = Screen.start()
+  var screen = Screen.from_file()
   screen.pass_breakwater()
   screen.app.cursor = Spot { x: 32, y: 20 }
   screen.resize(79, 24)
@@ -1499,7 +1513,7 @@ test "whatever is open, a small terminal shows only its message, and gives every
   screen.open("Breakwater")
 
   // These leave a notice, a mark, the help, either list, a caret within a field, or a warning.
-  screen.press_and_read(
+  screen.press_and_count_down(
     each("", "w l", "?", "o\x1b[F", "oc\x1b[B", "oev\t\t\x1b[D", "vAnn\r", "oev\r")
   )
   (tank, before, file) = (copy screen.app.tank(), screen.frame(), Fs.files["ponds.json"])

@@ -1,11 +1,7 @@
-import ./stroke { Stroke }
+import ./samples { line }
 
 const lily = Spot { x: 30, y: 20 }
 const dipper = Spot { x: 10, y: 20 }
-
-fn line(x: Int, y: Int, to_x: Int, to_y: Int) -> List<Spot> {
-  Stroke { shape: :line, from: Spot { x, y }, to: Spot { x: to_x, y: to_y } }.spots()
-}
 
 fn is_open(laid: [Spot], teachers: [Spot] = [], dippers: [Spot] = [dipper]) -> Bool {
   var setup = Layout.new()
