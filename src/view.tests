@@ -1,6 +1,3 @@
-// A Session runs the view with no terminal.
-import io
-import json
 import system { FakeDisk }
 import tasks
 import ./attempt { Challenge, Kit }
@@ -12,50 +9,13 @@ import ./samples { built_in, entry_for, save_warned }
 import ./scene { Scene }
 import ./trial { Goal }
 import ./water
+import ./screen_tests/helpers {
+  Presses, Screen, all_keys, clear, dialog_lines, entry_lines, first_list, has_count,
+  has_walls_left, prompt, result_rows, results, saved_entries, saved_ponds, status, uncounted,
+  write_by_hand, write_first_lesson,
+}
 
 with Fs, Disk, FileInfo, FileControl = FakeDisk.new()
-
-type Screen {
-  app: App,
-  session: ui.Session,
-  size: (Int, Int) = (80, 24),
-  palette: ColorSupport = :true_color,
-}
-
-// Starts in a plain pond named One dipper, which comes first in the menu. It doesn't read the file.
-fn Screen.with_one_dipper(size: (Int, Int) = (80, 24)) -> Screen {
-  var pond = Layout.new()
-  pond.lay(:dipper, [Spot { x: 12, y: 20 }])
-  plain = Scene { name: "One dipper", hint: "Watch it.", rhythm: 15, layout: pond }
-  Screen { app: App.new([plain] + gallery.scenes()), session: ui.Session.new(size), size }
-}
-
-fn Screen.frame(edit self) -> tui.Frame {
-  @session.render((edit provider) => with ui.View = edit provider {
-    show(edit @app, "ponds.json", @palette, @size)
-  })
-}
-
-// Types the keys, and returns the text that's then on the screen.
-fn Screen.press(edit self, typed: Str) -> ignorable Text {
-  @session.send_keys(typed)
-  @frame().text()
-}
-
-// Lets this much time pass, a frame at a time.
-fn Screen.wait(edit self, time: Duration) -> ignorable Text {
-  var text = @press("")
-  for _ in 0..time.ms() * frames_per_second / 1000 {
-    @session.advance(1s / frames_per_second)
-    text = @press("")
-  }
-
-  text
-}
-
-fn saved_ponds() -> List<Scene> { library.load("ponds.json").ponds }
-
-fn Screen.level(self, x: Int, y: Int) -> Int { @app.tank().water.level_at(Spot { x, y }) }
 
 test "the cursor moves by arrows or letters, and further with Shift" {
   var screen = Screen.with_one_dipper()
@@ -208,19 +168,6 @@ test "keys don't reach the pond through the menu, and Esc leaves the pond as it 
   expect screen.press("").contains("30,20: wall")
 }
 
-// The lily is at 18,20, with the cursor on it, and moves by about 0.6 mm in the open.
-fn Screen.with_challenge(limit: Int) -> Screen {
-  var screen = Screen.with_one_dipper()
-  screen.app.scenes[0].challenge = Challenge {
-    lily: Spot { x: 18, y: 20 },
-    goal: Goal { limit, cycles: 2 },
-    kit: Kit { walls: 4, shelves: 0, dippers: 0 },
-  }
-
-  screen.press("o\rHHhh")
-  screen
-}
-
 test "a challenge counts down, counts cycles, and is then marked as passed" {
   var screen = Screen.with_challenge(limit: 100)
   expect screen.press("").contains("Counting in 3 s") and screen.press("").contains("✿")
@@ -237,32 +184,6 @@ test "a challenge says why it isn't being passed" {
   expect screen.press("m").contains("Start the motor")
   expect screen.press("mhwlkwljwhjw").contains("Fenced in")
   expect not screen.press("o").contains("passed")
-}
-
-// Opens the menu and selects the pond.
-fn Screen.choose(edit self, name: Str) {
-  @press("o")
-  @app.chosen = @app.scenes.find_where(scene => scene.name == name) else panic("it's in the menu")
-}
-
-fn Screen.open(edit self, name: Str) -> ignorable Text {
-  @choose(name)
-  @press("\r")
-}
-
-// Types the key on each of these tiles.
-fn Screen.press_at(edit self, key: Str, tiles: [(Int, Int)]) -> ignorable Text {
-  for (x, y) in tiles {
-    @app.cursor = Spot { x, y }
-    @press(key)
-  }
-
-  @press("")
-}
-
-fn Screen.lay_wall(edit self, from: (Int, Int), to: (Int, Int)) -> ignorable Text {
-  @press_at(" ", [from])
-  @press_at("w", [to])
 }
 
 // Seven walls around this tile of row 20, with the right tip left out.
@@ -358,31 +279,6 @@ test "the panel counts down each kind of piece" {
 test "a wall that skips the lily's tile leaves the cork that's there" {
   var screen = Screen.with_challenge(limit: 10)
   expect screen.press("ck jjw").contains("Cork 1")
-}
-
-// In a form, Ctrl-U clears a field.
-const clear = "\x15"
-
-const prompt = "Press Enter again to replace it."
-
-// How long each stage of a warning's countdown takes. A stage's timer only starts in the pass after
-// the one before has fired, so one jump of the clock would get through just the first.
-const countdown_stages = [1ms, 1s, 20ms]
-
-// Types the keys, and gives any warning its second. The pond skips most of those frames.
-fn Screen.press_and_count_down(edit self, typed: Str) -> ignorable Text {
-  var text = @press(typed)
-  for time in countdown_stages {
-    @session.advance(time)
-    text = @press("")
-  }
-
-  text
-}
-
-fn Screen.confirm(edit self) -> ignorable Text {
-  expect @press_and_count_down("").contains(prompt)
-  @press("\r")
 }
 
 test "a pond with a lily is saved as a challenge, which can then be played" {
@@ -625,12 +521,6 @@ test "without colors, the pond is drawn in symbols" {
   expect row.contains("@") and row.contains("░") and row.contains("█X")
 }
 
-const all_keys: List<Text> = [
-  "h", "j", "k", "l", "H", "J", "K", "L", " ", "\t", "\r", "\x1b", "\x1b[A", "\x1b[B", "\x1b[F",
-  "\x15", "w", "s", "a", "d", "b", "x", "c", "y", "+", "-", "m", "e", "p", ".", "r", "o", "v", "?",
-  "7", "u",
-]
-
 test "no key gives a mark, or takes one from another challenge" {
   var screen = Screen.with_challenge(limit: 10)
   screen.app.passed = Set.of(["Breakwater"])
@@ -640,8 +530,6 @@ test "no key gives a mark, or takes one from another challenge" {
   screen.press(each(all_keys))
   expect screen.app.passed == Set.of(["Breakwater"])
 }
-
-type Presses = List<u8> where it.size <= 40
 
 test "whatever is typed, corks stay afloat and what's saved can be read" (
   presses: Presses,
@@ -663,50 +551,6 @@ test "whatever is typed, corks stay afloat and what's saved can be read" (
   }
 
   expect library.load("ponds.json") succeeds
-}
-
-// Starts a copy of the program on the file as it is now.
-fn Screen.from_file() -> Screen {
-  Screen { app: App.start(library.load("ponds.json")), session: ui.Session.new((80, 24)) }
-}
-
-fn saved_entries() -> List<Entry> { library.load("ponds.json").entries }
-
-// Replaces the file, with none of the checks that a save or a hand-in makes.
-fn write_by_hand(ponds: [Scene], entries: [Entry]) {
-  io.save("ponds.json", json.encode(library.Library { ponds, entries }))
-}
-
-fn Screen.wait_to_pass(edit self) {
-  for _ in 0..20 {
-    if @wait(1s).contains("Passed!") { return }
-  }
-
-  panic("it didn't pass within 20 seconds")
-}
-
-const uncounted = "Handed in, but it won't count: this challenge has changed or gone."
-
-fn Screen.hand_in(edit self, name: Str, counts: Bool = true) -> ignorable Text {
-  text = @press("v{clear}{name}\r")
-  expect text.contains(if counts { "Handed in as {name.trim()}." } else { uncounted })
-  text
-}
-
-data Work { student: Text, has_passed: Bool, walls: List<(Int, Int, Int, Int)> }
-
-// Writes the file that the first lesson, below, leaves.
-fn write_first_lesson() {
-  for work in [
-    Work { student: "Ann", has_passed: true, walls: [(31, 20, 34, 17), (31, 20, 34, 23)] },
-    Work { student: "Bo", has_passed: true, walls: [(32, 20, 39, 13), (32, 20, 39, 27)] },
-    Work { student: "Cy", has_passed: false, walls: [(20, 0, 20, 4)] },
-  ] {
-    var made = entry_for(built_in("Breakwater"), work.student, work.has_passed)
-    for (x, y, to_x, to_y) in work.walls { made.pieces.lay(:wall, samples.line(x, y, to_x, to_y)) }
-
-    _ = library.hand_in("ponds.json", made, none)
-  }
 }
 
 test "in the first lesson, three students hand in Breakwater" {
@@ -822,39 +666,6 @@ test "a hand-in that brings in new terms takes the mark, and the open attempt do
   expect screen.press("o").contains("passed ✓") == not is_changed
 }
 
-// Returns the lines within a dialog's frame, with one space between words.
-fn dialog_lines(text: Str) -> List<Text> {
-  text.lines().filter_map(line => line.split_text("│").get(1)?.words().list().join(" "))
-}
-
-fn entry_lines(text: Str) -> List<Text> {
-  dialog_lines(text)
-    .filter(line => ["Passed", "Not yet", "Other terms"].any(title => line.contains(title)))
-}
-
-// These two look at a dialog, and then go back to the pond.
-fn Screen.class_list(edit self, name: Str) -> List<Text> {
-  @choose(name)
-  lines = entry_lines(@press("c"))
-  expect @press("\x1b").contains("Open a pond")
-  @press("\x1b")
-  lines
-}
-
-fn Screen.menu_line(edit self, name: Str) -> Text {
-  @choose(name)
-  lines = dialog_lines(@press(""))
-  @press("\x1b")
-  lines.first_where(line => line.starts_with(name)) else panic("it's selected")
-}
-
-fn Screen.after_first_lesson() -> Screen {
-  write_first_lesson()
-  Screen.from_file()
-}
-
-const first_list: List<Text> = ["Ann Passed 7", "Bo Passed 15", "Cy Not yet 5"]
-
 test "after a restart, the menu counts the first lesson's passes, and c lists them" {
   var screen = Screen.after_first_lesson()
   expect screen.menu_line("Breakwater") == "Breakwater 2 of 3 passed challenge"
@@ -864,18 +675,6 @@ test "after a restart, the menu counts the first lesson's passes, and c lists th
   expect screen.class_list("The harbor") == []
   expect screen.menu_line("Breakwater") == "Breakwater 2 of 3 passed passed ✓"
   expect not screen.press("o\x1b[Hc").contains("lass list")
-}
-
-// Opens a challenge to be changed, and types the keys in the pond.
-fn Screen.change(edit self, name: Str, typed: Str = "") {
-  @choose(name)
-  @press("e{typed}")
-}
-
-// Types the keys in the form, and saves under the same name.
-fn Screen.save_over(edit self, typed: Str = "") {
-  @press("v{typed}\r")
-  expect @confirm().contains("Saved.")
 }
 
 test "entries are on other terms while the limit differs, and count again once it's put back" {
@@ -966,20 +765,6 @@ test "each of forty entries with the widest names can be reached at 80 by 24" {
     text = screen.press("\x1b[B")
   }
 }
-
-fn Screen.open_entry(edit self, student: Str) -> ignorable Text {
-  @choose("Breakwater")
-  position =
-    entry_lines(@press("c")).find_where(line => line.starts_with(student)) else panic("it's listed")
-  @press("\x1b[B".repeat(position) + "\r")
-}
-
-// Whether the panel shows this number beside this title.
-fn has_count(text: Str, title: Str, count: Int) -> Bool {
-  text.lines().any(line => line.contains(title) and line.trim().ends_with(" {count}"))
-}
-
-fn has_walls_left(text: Str, count: Int) -> Bool { has_count(text, "Wall left", count) }
 
 test "an entry opens as a new attempt, whose pieces are still the student's" {
   set_time_limit(120s)
@@ -1119,12 +904,6 @@ test "no key in the class list or the form for handing in changes an entry or gi
   screen.press(each("c", "c\rv"))
   screen.press(each(all_keys))
   expect Fs.files["ponds.json"] == before and screen.app.passed.is_empty()
-}
-
-fn Screen.in_empty_pond() -> Screen {
-  var screen = Screen.from_file()
-  screen.open("Empty pond")
-  screen
 }
 
 // Returns the pond that has only this piece in it, on these tiles.
@@ -1342,19 +1121,6 @@ test "whatever is typed, u retraces each pond that there has been" (
   expect screen.app.notice == "Nothing to undo." and Fs.files.is_empty()
 }
 
-fn Screen.pass_breakwater(edit self) {
-  @open("Breakwater")
-  @lay_wall((32, 20), (39, 13))
-  @lay_wall((32, 20), (39, 27))
-  @wait_to_pass()
-}
-
-// Returns what --results would print.
-fn results() -> Text { library.load("ponds.json").markbook().to_csv() }
-
-// Returns the lines of that after the first.
-fn result_rows() -> List<Text> { results().lines()[1..].map(line => copy line) }
-
 test "a double or held Enter doesn't replace a pass" {
   set_time_limit(120s)
   var screen = Screen.from_file()
@@ -1391,8 +1157,6 @@ test "a save warns afresh if another copy has saved that pond since the warning"
   expect a.confirm().contains("Saved.")
   expect saved_ponds() == [built_in("Breakwater"), b.app.to_scene()]
 }
-
-fn status(text: Str) -> Text { text.lines()[21].trim() }
 
 test "a student is told that a pass on old terms won't count, and can carry on from it" {
   set_time_limit(120s)
@@ -1478,12 +1242,6 @@ test "an older file keeps both entries of one student, and a hand-in replaces ju
 }
 
 const too_small = "The pond needs a terminal of at least 80 by 24. Enlarge it, or press q."
-
-fn Screen.resize(edit self, columns: Int, rows: Int) -> ignorable Text {
-  @size = (columns, rows)
-  @session.resize(@size)
-  @press("")
-}
 
 test "while the terminal is too small, keys don't cost a pass or hand in, and q quits" {
   set_time_limit(120s)
