@@ -3,6 +3,7 @@
 import extra/tui
 import server/scenarios { HostProcess, read_file, set_disk_fault, start_command }
 import ./main
+import ./screen_tests/helpers { prompt }
 
 // A running copy, and what its terminal shows.
 type Seat { process: HostProcess, pane: tui.Pane, bytes_shown: Size = 0 }
@@ -40,8 +41,6 @@ fn is_wall_saved() -> Bool { scenarios.holds(read_file("ponds.json"), "#") }
 // These keys open a pond from the menu, and pause it.
 const open_empty_pond = "o\x1b[H" + "\x1b[B".repeat(6) + "\rp"
 const open_breakwater = "o\x1b[H" + "\x1b[B".repeat(7) + "\rp"
-
-const prompt = "Press Enter again to replace it."
 
 test "an Enter that's pressed while the form waits for the file doesn't replace a pond"
     with scenarios {
