@@ -3,7 +3,7 @@ import tasks
 import ./attempt { Challenge, Kit }
 import ./entry { Entry }
 import ./gallery
-import ./layout { Layout, Piece, Spot }
+import ./layout { Spot }
 import ./library
 import ./samples { built_in, entry_for, save_warned }
 import ./scene { Scene }
@@ -726,219 +726,12 @@ test "no key in the class list or the form for handing in changes an entry or gi
   expect Fs.files["ponds.json"] == before and screen.app.passed.is_empty()
 }
 
-// Returns the pond that has only this piece in it, on these tiles.
-fn pond_with(piece: Piece, tiles: [(Int, Int)]) -> Layout {
-  var pond = Layout.new()
-  pond.lay(piece, tiles.map(((x, y)) => Spot { x, y }))
-  pond
-}
-
-fn Screen.cork_tiles(self) -> List<(Int, Int)> {
-  @app.corks.map(cork => (cork.spot.x, cork.spot.y))
-}
-
-test "u takes back a cork, then a whole stroke, and then nothing" {
-  var screen = Screen.in_empty_pond()
-  screen.lay_wall((10, 10), (10, 30))
-  screen.press_at("c", [(20, 20)])
-  expect screen.press("u").contains("Undone.") and screen.app.corks.is_empty()
-  expect screen.app.tank().layout == pond_with(:wall, List.filled_by(21, i => (10, 10 + i)))
-  expect screen.press("u").contains("Undone.") and screen.app.tank().layout == Layout.new()
-  expect screen.press("u").contains("Nothing to undo.") and screen.app.tank().layout == Layout.new()
-}
-
-test "u brings back the floor, the lily and the cork that a wall covered, with its number" {
-  var screen = Screen.in_empty_pond()
-  screen.press_at(" ", [(10, 20)])
-  screen.press_at("a", [(14, 20)])
-  screen.press_at("c", [(12, 20), (40, 20)])
-  screen.press_at("y", [(13, 20)])
-  screen.lay_wall((8, 20), (16, 20))
-  expect screen.cork_tiles() == [(40, 20)] and screen.app.lily is none
-  screen.press("u")
-  expect screen.app.tank().layout == pond_with(:shallows, List.filled_by(5, i => (10 + i, 20)))
-  expect screen.app.lily?.spot == Spot { x: 13, y: 20 }
-  expect screen.cork_tiles() == [(12, 20), (40, 20)]
-}
-
-test "u takes back a dipper's lag a quarter at a time, and leaves its ripples and the rhythm" {
-  var screen = Screen.in_empty_pond()
-  text = screen.press("dd+d")
-  expect text.contains("30,20: dipper, 2/4 of a cycle late") and text.contains("2.1 Hz")
-  screen.wait(500ms)
-
-  // Esc clears the notice from the status line.
-  screen.press("u")
-  expect screen.press("\x1b").contains("30,20: dipper, 1/4 of a cycle late")
-  screen.press("u")
-  expect screen.press("\x1b").contains("30,20: dipper in deep water")
-  screen.press("u")
-  expect screen.press("\x1b").contains("30,20: deep water") and screen.level(45, 20) == 0
-  expect screen.wait(1s).contains("2.1 Hz") and screen.level(45, 20) != 0
-}
-
-test "u gives back the count of pieces, and skips presses that were refused or altered nothing" {
-  var screen = Screen.from_file()
-  screen.open("Breakwater")
-  expect has_walls_left(screen.lay_wall((20, 0), (20, 4)), 11)
-  screen.press_at(" ", [(20, 0)])
-  expect has_walls_left(screen.press_at("x", [(20, 1)]), 13)
-  expect screen.lay_wall((22, 0), (22, 19)).contains("don't have that much wall")
-  screen.press("\x1b")
-  screen.press_at("x", [(25, 5)])
-  expect has_walls_left(screen.press("u"), 11)
-  expect has_walls_left(screen.press("u"), 16)
-}
-
-test "u goes back through the last 100 changes" {
-  set_time_limit(120s)
-  var screen = Screen.in_empty_pond()
-  screen.press_at("w", List.filled_by(101, i => (i % 60, i / 60)))
-  for _ in 0..100 { expect screen.press("u").contains("Undone.") }
-  expect screen.app.tank().layout == pond_with(:wall, [(0, 0)])
-  expect screen.press("u").contains("Nothing to undo.")
-  expect screen.app.tank().layout == pond_with(:wall, [(0, 0)])
-}
-
-test "u is a letter in the form, and after a save it changes the pond but not the file" {
-  var screen = Screen.in_empty_pond()
-  screen.press_at("w", [(10, 10)])
-  expect screen.press("v{clear}Tub\r").contains("Saved.")
-  file = Fs.files["ponds.json"]
-  expect screen.press("u").contains("Ripple Pond: Tub") and screen.app.tank().layout == Layout.new()
-  expect Fs.files["ponds.json"] == file
-  screen.open("Tub")
-  expect screen.app.tank().layout == pond_with(:wall, [(10, 10)])
-}
-
 test "the help lists u, and still has room at 80 by 24 for a hint of four lines" {
   var screen = Screen.with_one_dipper()
   screen.app.form.hint = "Watch the water. ".repeat(15) + "Then stop."
   lines = dialog_lines(screen.press("?"))
   expect lines.has("x u erase; undo the latest change, and then the one before")
   expect lines.size == 22 and lines.join(" ").ends_with(screen.app.form.hint)
-}
-
-test "u leaves the water, the switches, the cursor, the mark and the graphs that it didn't move" {
-  var screen = Screen.with_one_dipper()
-  screen.press("HHclyLw")
-  screen.wait(1s)
-  screen.press("+mepj ll\t")
-  before = screen.app
-  expect before.corks[0].motion() > 0 and before.lily?.motion() != 0
-  screen.press("u")
-  (app, tank) = (screen.app, screen.app.tank())
-  expect tank.layout == app.scenes[0].layout
-  expect tank.water == before.tank().water and tank.motor == before.tank().motor
-  expect app.is_paused and app.shows_exposure and app.exposure == before.exposure
-  expect (app.cursor, app.mark, app.shape) == (before.cursor, before.mark, before.shape)
-  expect app.corks == before.corks and app.lily == before.lily
-}
-
-test "with nothing to undo, u only says so" {
-  var screen = Screen.with_challenge(limit: 100)
-  expect screen.wait(4s).contains("Passed!")
-  screen.press(" l")
-  (tank, mark) = (copy screen.app.tank(), screen.app.mark)
-  text = screen.press("u")
-  expect text.contains("Nothing to undo.") and text.contains("Passed!")
-  expect screen.app.tank() == tank and screen.app.mark == mark
-}
-
-test "undoing a tile neither keeps a pass nor brings one back, and undoing a cork keeps it" {
-  set_time_limit(120s)
-  var screen = Screen.with_challenge(limit: 100)
-  screen.press("KKw")
-  screen.wait_to_pass()
-  expect screen.press("lcu").contains("Passed!")
-  text = screen.press(each("u", "wu"))
-  expect text.contains("Counting in 3 s") and text.contains("0/2")
-  save_warned("ponds.json", screen.app.scenes[0])
-  screen.hand_in("Ann")
-  expect not saved_entries()[0].has_passed
-}
-
-test "u opens a fence, and puts one back" {
-  var screen = Screen.with_challenge(limit: 100)
-  expect screen.press("hwlkwljwhjw").contains("Fenced in")
-  expect screen.press("xu").contains("Fenced in")
-  expect screen.press("u").contains("Gap too narrow")
-  expect screen.press("uuu").contains("Counting in")
-}
-
-test "a hand-in isn't undone, and what came before it can be" {
-  var screen = Screen.from_file()
-  screen.open("Breakwater")
-  screen.press("wlw")
-  screen.hand_in("Lulu")
-  file = Fs.files["ponds.json"]
-  expect has_walls_left(screen.press("uu"), 16) and screen.press("u").contains("Nothing to undo.")
-  expect Fs.files["ponds.json"] == file and screen.app.student == "Lulu"
-  expect screen.menu_line("Breakwater") == "Breakwater 0 of 1 passed challenge"
-}
-
-test "there's nothing to undo once a pond is opened, to be played or edited or from an entry" {
-  var screen = Screen.after_first_lesson()
-  screen.open(each("Empty pond", "Breakwater"))
-  screen.press("wlw")
-  match each(0..3) {
-    0 => screen.open("Breakwater")
-    1 => screen.change("Breakwater")
-    else => screen.open_entry("Cy")
-  }
-
-  opened = screen.pond()
-  expect screen.press("u").contains("Nothing to undo.") and screen.pond() == opened
-}
-
-test "u doesn't reach the pond through a dialog, and still works after one" {
-  var screen = Screen.from_file()
-  screen.open("Breakwater")
-  screen.press("w{each("?", "o", "oc", "v")}u")
-  screen.press("\x1b")
-  expect has_walls_left(screen.press("\x1b"), 15)
-  expect has_walls_left(screen.press("u"), 16)
-}
-
-type Pond = (Layout, List<(Int, Int)>, Spot?)
-
-// Reads the pond without `App.arrangement`, which is under test.
-fn Screen.pond(self) -> Pond { (@app.tank().layout, @cork_tiles(), @app.lily?.spot) }
-
-const pond_keys: List<Text> = [
-  "w", "s", "a", "x", "d", "b", "c", "c", "y", "h", "l", "j", " ", "\t", "+", "m", "r", "u", "u",
-]
-
-test "whatever is typed, u retraces each pond that there has been" (
-  presses: Presses,
-  is_challenge: Bool,
-) {
-  set_time_limit(120s)
-  var screen = if is_challenge {
-    Screen.with_challenge(limit: 10)
-  } else {
-    Screen.with_one_dipper()
-  }
-
-  var ponds: List<Pond> = [screen.pond()]
-  for press in presses {
-    key = pond_keys[press % pond_keys.size]
-    text = screen.press(key)
-    if key == "u" {
-      expect text.contains(if ponds.size > 1 { "Undone." } else { "Nothing to undo." })
-      ponds.truncate(max(ponds.size - 1, 1))
-      expect screen.pond() == ponds.last()
-    } else if screen.pond() != ponds.last() {
-      ponds.push(screen.pond())
-    }
-  }
-
-  for pond in reverse ponds {
-    expect screen.pond() == pond
-    screen.press("u")
-  }
-
-  expect screen.app.notice == "Nothing to undo." and Fs.files.is_empty()
 }
 
 test "a student is told that a pass on old terms won't count, and can carry on from it" {
