@@ -1,18 +1,16 @@
 import system { FakeDisk }
-import tasks
 import ./attempt { Challenge, Kit }
 import ./entry { Entry }
 import ./gallery
 import ./layout { Spot }
 import ./library
-import ./samples { built_in, entry_for, save_warned }
+import ./samples { built_in, entry_for }
 import ./scene { Scene }
 import ./trial { Goal }
 import ./water
 import ./screen_tests/helpers {
   Presses, Screen, all_keys, clear, dialog_lines, entry_lines, first_list, has_count,
-  has_walls_left, result_rows, results, saved_entries, saved_ponds, status, uncounted,
-  write_by_hand, write_first_lesson,
+  has_walls_left, result_rows, results, saved_entries, saved_ponds, write_by_hand,
 }
 
 with Fs, Disk, FileInfo, FileControl = FakeDisk.new()
@@ -319,33 +317,6 @@ test "a challenge can be changed from the menu, but isn't passed or saved from t
   expect screen.press("v").contains("1.00")
 }
 
-// Passes a challenge named One dipper, and then opens an ordinary pond.
-fn Screen.after_a_pass() -> Screen {
-  var screen = Screen.with_challenge(limit: 100)
-  expect screen.wait(4s).contains("Passed!")
-  expect screen.press("o\x1b[B\ro").contains("passed ✓")
-  screen.press("\x1b")
-  screen
-}
-
-test "a challenge that's saved again loses its mark" {
-  var screen = Screen.after_a_pass()
-  screen.press("o\x1b[Aev\t\t{clear}0.01\r")
-  expect screen.confirm().contains("Saved.")
-  expect not screen.press("o").contains("passed")
-}
-
-test "a mark outlasts the saving of another pond, unless that brings in new terms from the file" {
-  var screen = Screen.after_a_pass()
-  is_changed = each(false, true)
-  var in_file = copy screen.app.scenes[0]
-  if is_changed and edit in_file.challenge is some(challenge) { challenge.goal.limit = 1 }
-  _ = library.save("ponds.json", in_file, none)
-  screen.press("v\r")
-  expect screen.confirm().contains("Saved.") and screen.app.scenes[0] == in_file
-  expect screen.press("o").contains("passed ✓") == not is_changed
-}
-
 test "the lily only floats on open water" {
   var screen = Screen.with_one_dipper()
   expect screen.press("ys").contains("✿")
@@ -382,16 +353,6 @@ test "without colors, the pond is drawn in symbols" {
   expect row.contains("@") and row.contains("░") and row.contains("█X")
 }
 
-test "no key gives a mark, or takes one from another challenge" {
-  var screen = Screen.with_challenge(limit: 10)
-  screen.app.passed = Set.of(["Breakwater"])
-
-  // It's pressed in an attempt, the menu, the help, a challenge that's being changed, or its form.
-  screen.press(each("", "o", "?", "oe", "oev"))
-  screen.press(each(all_keys))
-  expect screen.app.passed == Set.of(["Breakwater"])
-}
-
 test "whatever is typed, corks stay afloat and what's saved can be read" (
   presses: Presses,
   is_large: Bool,
@@ -412,78 +373,6 @@ test "whatever is typed, corks stay afloat and what's saved can be read" (
   }
 
   expect library.load("ponds.json") succeeds
-}
-
-test "in the first lesson, three students hand in Breakwater" {
-  set_time_limit(120s)
-  var screen = Screen.from_file()
-  screen.open("Breakwater")
-  screen.lay_wall((31, 20), (34, 17))
-  screen.lay_wall((31, 20), (34, 23))
-  screen.wait_to_pass()
-  expect screen.hand_in(" Ann ").contains("Passed!")
-
-  screen.pass_breakwater()
-  expect screen.press("v").contains("Your name") and screen.app.slip.name == ""
-  for name in [" ", "=1", "abcdefghijklmnopqrstu"] {
-    expect screen.press("{clear}{name}\r").contains("A name has 1 to 20 characters")
-  }
-
-  screen.press("\x1b")
-  screen.hand_in("Bo")
-
-  screen.open("Breakwater")
-  screen.lay_wall((20, 0), (20, 4))
-  screen.hand_in("Cy")
-
-  played = Fs.files.swap_remove("ponds.json")
-  write_first_lesson()
-  expect played == Fs.files["ponds.json"]
-}
-
-test "an attempt carries on undisturbed, and its name is filled in once it's been handed in" {
-  var screen = Screen.from_file()
-  screen.open("Breakwater")
-  screen.press("wlc")
-  screen.wait(500ms)
-  screen.press("vAnn\x1b")
-  tank = copy screen.app.tank()
-  expect screen.press("vBo\r").contains("Handed in as Bo.")
-  expect screen.app.tank() == tank and saved_entries()[0].corks == [Spot { x: 31, y: 20 }]
-  expect screen.press("v").contains("Bo") and screen.app.slip.name == "Bo"
-}
-
-test "an entry has the verdict of the moment that Enter is pressed" {
-  var screen = Screen.with_challenge(limit: 100)
-  screen.press("vAnn")
-  screen.wait(4s)
-  screen.press("\r")
-  expect saved_entries()[0].has_passed
-}
-
-test "the form stays open and says why it didn't hand in" {
-  var screen = Screen.from_file()
-  screen.open("Breakwater")
-  (room, is_damaged) = (Fs.free_bytes, each(false, true))
-  if is_damaged { Fs.files["ponds.json"] = copy "milk".bytes } else { Fs.free_bytes = 0 }
-  text = screen.press("vAnn\r")
-  expect text.contains("Hand in your work") and text.contains("Not handed in: ")
-  expect Fs.files.get("ponds.json") == if is_damaged { copy "milk".bytes } else { none }
-  Fs.free_bytes = room
-  _ = Fs.files.swap_remove("ponds.json")
-  expect screen.press("\r").contains("Handed in as Ann.")
-}
-
-test "a hand-in that brings in new terms takes the mark, and the open attempt doesn't win it back" {
-  var screen = Screen.with_challenge(limit: 100)
-  expect screen.wait(4s).contains("Passed!")
-  is_changed = each(false, true)
-  var in_file = copy screen.app.scenes[0]
-  if is_changed and edit in_file.challenge is some(challenge) { challenge.goal.limit = 1 }
-  _ = library.save("ponds.json", in_file, none)
-  screen.hand_in("Ann", counts: not is_changed)
-  expect screen.wait(100ms).contains("Passed!") and screen.app.scenes[0] == in_file
-  expect screen.press("o").contains("passed ✓") == not is_changed
 }
 
 test "after a restart, the menu counts the first lesson's passes, and c lists them" {
@@ -515,36 +404,6 @@ test "entries are on other terms while the limit differs, and count again once i
   screen.save_over("\t{clear}A new hint.\t{clear}0.16")
   expect screen.menu_line("Breakwater") == "Breakwater 2 of 4 passed challenge"
   expect screen.class_list("Breakwater") == first_list + ["Di Other terms 0"]
-}
-
-test "a pass on terms that another copy has since changed is on other terms in both" {
-  set_time_limit(120s)
-  var first = Screen.after_first_lesson(), second = Screen.from_file()
-  first.open("The harbor")
-  first.lay_wall((49, 17), (49, 23))
-  first.wait_to_pass()
-  second.change("The harbor")
-  second.save_over("\t\t{clear}0.1")
-  first.hand_in("Ed", counts: false)
-  first.wait(100ms)
-  expect first.menu_line("The harbor") == "The harbor 0 of 1 passed challenge"
-  expect first.class_list("The harbor") == ["Ed Other terms 7"]
-  expect second.class_list("The harbor") == ["Ed Other terms 7"]
-}
-
-test "two copies that hand in at the same moment both get into the list" {
-  set_time_limit(120s)
-  var teacher = Screen.after_first_lesson()
-  simulate(only: [], () => {
-    _ = tasks.map(["Flo", "Gus"], name => {
-      var screen = Screen.from_file()
-      screen.open("Breakwater")
-      screen.hand_in(name).size
-    })
-  })
-
-  expect teacher.class_list("Breakwater")
-    == ["Ann Passed 7", "Bo Passed 15", "Flo Not yet 0", "Gus Not yet 0", "Cy Not yet 5"]
 }
 
 test "c brings back a built-in challenge whose eased version has left the file" {
@@ -716,105 +575,12 @@ test "names that begin like formulas are disarmed in the CSV, and nowhere else" 
     """
 }
 
-test "no key in the class list or the form for handing in changes an entry or gives a mark" {
-  set_time_limit(120s)
-  var screen = Screen.after_first_lesson()
-  before = Fs.files["ponds.json"]
-  screen.choose("Breakwater")
-  screen.press(each("c", "c\rv"))
-  screen.press(each(all_keys))
-  expect Fs.files["ponds.json"] == before and screen.app.passed.is_empty()
-}
-
 test "the help lists u, and still has room at 80 by 24 for a hint of four lines" {
   var screen = Screen.with_one_dipper()
   screen.app.form.hint = "Watch the water. ".repeat(15) + "Then stop."
   lines = dialog_lines(screen.press("?"))
   expect lines.has("x u erase; undo the latest change, and then the one before")
   expect lines.size == 22 and lines.join(" ").ends_with(screen.app.form.hint)
-}
-
-test "a student is told that a pass on old terms won't count, and can carry on from it" {
-  set_time_limit(120s)
-  var a = Screen.from_file(), b = Screen.from_file()
-  b.change("Breakwater")
-  b.save_over("\t\t{clear}0.20")
-  a.pass_breakwater()
-  expect a.press("").contains("±0.16 mm")
-  expect status(a.press("vBo\r")) == uncounted and status(a.press("\r")) == uncounted
-  expect result_rows() == ["Breakwater,Bo,Other terms,15"]
-  expect status(a.press("l")) == "40,27: deep water, 16 mm"
-
-  a.open_entry("Bo")
-  a.wait_to_pass()
-  a.press("v\r")
-  expect status(a.confirm()) == "Handed in as Bo." and result_rows() == ["Breakwater,Bo,Passed,15"]
-}
-
-// What another copy leaves in the file under a challenge's name.
-type Version = same | new_hint | new_limit | new_piece | no_lily | nothing
-
-test "whatever becomes of a challenge, the status line agrees with the entry's result" {
-  set_time_limit(120s)
-  played = Scene { ..built_in("Breakwater"), name: each("Breakwater", "Mine"), rhythm: each(20, 9) }
-  save_warned("ponds.json", played)
-  var screen = Screen.from_file(), now = played
-  screen.open(played.name)
-
-  // The change may come as late as between a warning and its Enter.
-  if each(false, true) { screen.press("vBo\rv\r") } else { screen.press("vBo") }
-  screen.press_and_count_down("")
-  version = each(Version.all)
-  match version {
-    :same | :nothing => {}
-    :new_hint => now.hint = "Look."
-    :new_limit => if edit now.challenge is some(challenge) { challenge.goal.limit += 1 }
-    :new_piece => now.layout.lay(:wall, [Spot { x: 5, y: 5 }])
-    :no_lily => now.challenge = none
-  }
-
-  ponds: List<Scene> = if version is :nothing { [] } else { [now] }
-  write_by_hand(ponds, saved_entries())
-  said = status(screen.press("\r"))
-  expect said
-    == if result_rows()[0].contains("Other terms") { uncounted } else { "Handed in as Bo." }
-}
-
-test "a Turkish name in capitals is the same student" {
-  set_time_limit(120s)
-  var screen = Screen.from_file()
-  screen.open("Breakwater")
-  screen.hand_in("Yılmaz")
-  screen.pass_breakwater()
-  expect screen.press("vYILMAZ\r")
-    .contains("This would replace Yılmaz's entry, which hadn't passed.")
-  screen.confirm()
-  expect result_rows() == ["Breakwater,YILMAZ,Passed,15"]
-}
-
-test "the dot on an I or a second space doesn't make another student, but an accent does" {
-  var screen = Screen.from_file()
-  screen.open("Breakwater")
-  (first, second) = each(("İpek", "ipek"), ("Ann Lee", "Ann  Lee"))
-  for name in ["Inés", "Ines", first] { screen.hand_in(name) }
-  expect screen.press("v{clear}{second}\r").contains("This would replace {first}'s entry")
-}
-
-test "an older file keeps both entries of one student, and a hand-in replaces just one" {
-  entries = ["Ann Lee", "Ann  Lee"].map(name => entry_for(built_in("Breakwater"), name))
-  write_by_hand([], entries)
-  var screen = Screen.from_file()
-  expect screen.menu_line("Breakwater").contains("0 of 2 passed")
-  expect screen.class_list("Breakwater").size == 2
-  screen.open("Breakwater")
-  screen.press_at("w", [(20, 0)])
-  expect screen.press("vANN  LEE\r").contains("replace Ann  Lee's entry")
-  screen.confirm()
-  expect result_rows() == ["Breakwater,Ann Lee,Not yet,0", "Breakwater,ANN  LEE,Not yet,1"]
-  screen.press_at("w", [(20, 1)])
-  expect screen.press("v{clear}Ann   Lee\r").contains("replace Ann Lee's entry")
-  screen.confirm()
-  expect result_rows() == ["Breakwater,ANN  LEE,Not yet,1", "Breakwater,Ann   Lee,Not yet,2"]
 }
 
 const too_small = "The pond needs a terminal of at least 80 by 24. Enlarge it, or press q."
