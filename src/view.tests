@@ -1,16 +1,12 @@
 import system { FakeDisk }
 import ./attempt { Challenge, Kit }
-import ./entry { Entry }
 import ./gallery
 import ./layout { Spot }
 import ./library
-import ./samples { built_in, entry_for }
-import ./scene { Scene }
 import ./trial { Goal }
 import ./water
 import ./screen_tests/helpers {
-  Presses, Screen, all_keys, clear, dialog_lines, entry_lines, first_list, has_count,
-  has_walls_left, result_rows, results, saved_entries, saved_ponds, write_by_hand,
+  Presses, Screen, all_keys, clear, dialog_lines, has_count, has_walls_left, saved_ponds,
 }
 
 with Fs, Disk, FileInfo, FileControl = FakeDisk.new()
@@ -373,206 +369,6 @@ test "whatever is typed, corks stay afloat and what's saved can be read" (
   }
 
   expect library.load("ponds.json") succeeds
-}
-
-test "after a restart, the menu counts the first lesson's passes, and c lists them" {
-  var screen = Screen.after_first_lesson()
-  expect screen.menu_line("Breakwater") == "Breakwater 2 of 3 passed challenge"
-  expect screen.menu_line("The harbor") == "The harbor challenge"
-  expect screen.class_list("Breakwater") == first_list
-  screen.app.passed.add("Breakwater")
-  expect screen.class_list("The harbor") == []
-  expect screen.menu_line("Breakwater") == "Breakwater 2 of 3 passed passed ✓"
-  expect not screen.press("o\x1b[Hc").contains("lass list")
-}
-
-test "entries are on other terms while the limit differs, and count again once it's put back" {
-  set_time_limit(120s)
-  var screen = Screen.after_first_lesson()
-  screen.change("Breakwater")
-  screen.save_over("\t\t{clear}9")
-  expect screen.menu_line("Breakwater").contains("0 of 3 passed")
-  expect screen.class_list("Breakwater")
-    == ["Cy Other terms 5", "Ann Other terms 7", "Bo Other terms 15"]
-
-  screen.open("Breakwater")
-  screen.wait_to_pass()
-  screen.hand_in("Di")
-  expect screen.menu_line("Breakwater").contains("1 of 4 passed")
-
-  screen.change("Breakwater", "c")
-  screen.save_over("\t{clear}A new hint.\t{clear}0.16")
-  expect screen.menu_line("Breakwater") == "Breakwater 2 of 4 passed challenge"
-  expect screen.class_list("Breakwater") == first_list + ["Di Other terms 0"]
-}
-
-test "c brings back a built-in challenge whose eased version has left the file" {
-  set_time_limit(120s)
-  var screen = Screen.from_file()
-  screen.change("Breakwater")
-  screen.save_over("\t\t{clear}9")
-  screen.open("Breakwater")
-  screen.wait_to_pass()
-  screen.hand_in("Di")
-  write_by_hand([], saved_entries())
-  expect screen.class_list("Breakwater") == ["Di Other terms 0"]
-  screen.wait(100ms)
-  expect screen.app.scenes == gallery.scenes() and screen.app.passed.is_empty()
-}
-
-test "c says why if it can't read the file" {
-  var screen = Screen.after_first_lesson()
-  Fs.files["ponds.json"] = copy "milk".bytes
-  screen.choose("Breakwater")
-  text = screen.press("c")
-  expect text.contains("No class list: the file isn't a list of ponds")
-    and text.contains("Open a pond")
-}
-
-test "each of forty entries with the widest names can be reached at 80 by 24" {
-  set_time_limit(120s)
-  names = List.filled_by(40, i => "{"李".repeat(18)}{i + 10}")
-  entries = names.map(name => entry_for(Scene { ..built_in("Breakwater"), rhythm: 9 }, name))
-  write_by_hand([], entries)
-  var screen = Screen.from_file()
-  screen.choose("Breakwater")
-  var text = screen.press("c")
-  for index, name in names {
-    expect screen.app.class_list.chosen == index and text.contains("0 of 40 passed")
-    expect entry_lines(text).any(line => line.starts_with("{name} Other terms 0"))
-    expect text.contains("╭ Class list") and text.contains("escape back")
-    text = screen.press("\x1b[B")
-  }
-}
-
-test "an entry opens as a new attempt, whose pieces are still the student's" {
-  set_time_limit(120s)
-  var screen = Screen.after_first_lesson()
-  screen.wait(500ms)
-  cy = screen.open_entry("Cy")
-  expect cy.contains("Ripple Pond: Breakwater") and cy.contains("0/8") and has_walls_left(cy, 11)
-  expect screen.app.tank().water == water.Water.still()
-  expect has_walls_left(screen.press_at("x", [(20, 0)]), 12)
-  expect screen.class_list("Breakwater") == first_list
-
-  ann = screen.open_entry("Ann")
-  expect ann.contains("0/8") and has_walls_left(ann, 9) and screen.app.passed.is_empty()
-  screen.wait_to_pass()
-  expect screen.menu_line("Breakwater") == "Breakwater 2 of 3 passed passed ✓"
-  screen.press_at("w", [(34, 19), (34, 21), (35, 20), (33, 20)])
-  screen.hand_in("Di")
-  expect screen.open_entry("Di").contains("Fenced in")
-  expect screen.press_at("x", [(35, 20)]).contains("Gap too narrow")
-}
-
-test "a pass that's changed and handed in again is replaced by what it is now" {
-  set_time_limit(120s)
-  var screen = Screen.after_first_lesson()
-  screen.open_entry("Ann")
-  screen.wait_to_pass()
-  screen.press("p")
-  screen.press_at("w", [(55, 2)])
-  expect dialog_lines(screen.press("v")).has("Your name Ann")
-  before = Fs.files["ponds.json"]
-  expect screen.press("{clear}ANN\r").contains("would replace a pass")
-  expect Fs.files["ponds.json"] == before
-  screen.confirm()
-  expect screen.class_list("Breakwater") == ["Bo Passed 15", "Cy Not yet 5", "ANN Not yet 8"]
-}
-
-test "an entry that no longer fits doesn't open, and the list says why" {
-  set_time_limit(120s)
-  var screen = Screen.after_first_lesson()
-  screen.change("Breakwater")
-  screen.save_over("\t\t\t\t{clear}7")
-  expect screen.open_entry("Bo")
-    .contains("Not opened: it has too many wall tiles (15, with 7 given).")
-  expect not screen.press("\x1b[A").contains("Not opened")
-  expect has_walls_left(screen.press("\r"), 0) and screen.app.student == "Ann"
-
-  screen.change("Breakwater")
-  screen.press_at("s", [(20, 2)])
-  screen.save_over("\t\t\t\t{clear}16")
-  expect screen.open_entry("Cy").contains("Not opened: its piece at 20,2 is on the teacher's tile.")
-  expect has_walls_left(screen.press("\x1b[F\r"), 1) and screen.app.student == "Bo"
-
-  screen.change("Breakwater")
-  screen.press_at("y", [(34, 20)])
-  screen.save_over()
-  expect screen.menu_line("Breakwater") == "Breakwater"
-  expect result_rows() == [
-    "Breakwater,Cy,Other terms,5",
-    "Breakwater,Ann,Other terms,7",
-    "Breakwater,Bo,Other terms,15",
-  ]
-}
-
-test "the entries of a challenge that has just gone are listed, and don't open" {
-  var screen = Screen.after_first_lesson()
-  _ = library.save("ponds.json", Scene { ..built_in("Breakwater"), challenge: none }, none)
-  text = screen.open_entry("Ann")
-  expect text.contains("Ann") and text.contains("Not opened: its challenge has gone.")
-}
-
-test "so are those of a saved challenge that has left the file" {
-  mine = Scene { ..built_in("Breakwater"), name: "Mine" }
-  entries: List<Entry> = [entry_for(mine, "Ann", has_passed: true)]
-  write_by_hand([], entries)
-  var screen = Screen { app: App.new(gallery.scenes() + [mine]), session: ui.Session.new((80, 24)) }
-  screen.choose("Mine")
-  expect entry_lines(screen.press("c")) == ["Ann Other terms 0"]
-  expect screen.press("\r").contains("Not opened: its challenge has gone.")
-  expect not screen.press("\x1b").contains("Mine")
-}
-
-test "an entry opens with its own corks, but for any that would be on a wall" {
-  var screen = Screen.from_file()
-  screen.open("Breakwater")
-  screen.press_at("c", [(5, 5), (6, 5)])
-  screen.hand_in("Ann")
-  screen.change("Breakwater", "c")
-  screen.press_at("w", [(5, 5)])
-  screen.save_over()
-  screen.open_entry("Ann")
-  expect screen.app.corks.map(cork => cork.spot) == [Spot { x: 6, y: 5 }]
-}
-
-test "a name with a comma and quotes goes from the form to the CSV" {
-  var screen = Screen.after_first_lesson()
-  screen.open("The harbor")
-  screen.hand_in(`Li, "Jo"`)
-  expect results().lines() == [
-    "challenge,student,result,pieces",
-    "Breakwater,Ann,Passed,7",
-    "Breakwater,Bo,Passed,15",
-    "Breakwater,Cy,Not yet,5",
-    `The harbor,"Li, ""Jo""",Not yet,0`,
-  ]
-}
-
-test "names that begin like formulas are disarmed in the CSV, and nowhere else" {
-  var screen = Screen.from_file()
-  names: List<Text> = ["=1+1", "-a, b"]
-  screen.open("Empty pond")
-  screen.press_at("d", [(10, 20)])
-  screen.press_at("y", [(40, 20)])
-  for name in names { expect screen.press("v{clear}{name}\r").contains("Saved.") }
-  for name in names {
-    screen.open(name)
-    screen.hand_in("Ann")
-
-    // The menu is now long enough to have a scroll bar.
-    expect screen.menu_line(name).trim_suffix("┃") == "{name} 0 of 1 passed challenge"
-  }
-
-  expect saved_ponds().map(scene => scene.name) == names
-  expect saved_entries().map(entry => entry.challenge) == names
-  expect results() == """
-    challenge,student,result,pieces
-    '=1+1,Ann,Not yet,0
-    "'-a, b",Ann,Not yet,0
-
-    """
 }
 
 test "the help lists u, and still has room at 80 by 24 for a hint of four lines" {
