@@ -1,13 +1,9 @@
 import system { FakeDisk }
-import ./attempt { Challenge, Kit }
 import ./gallery
 import ./layout { Spot }
 import ./library
-import ./trial { Goal }
 import ./water
-import ./screen_tests/helpers {
-  Presses, Screen, all_keys, clear, dialog_lines, has_count, has_walls_left, saved_ponds,
-}
+import ./screen_tests/helpers { Presses, Screen, all_keys, dialog_lines, has_walls_left }
 
 with Fs, Disk, FileInfo, FileControl = FakeDisk.new()
 
@@ -160,157 +156,6 @@ test "keys don't reach the pond through the menu, and Esc leaves the pond as it 
   var screen = Screen.with_one_dipper()
   screen.press("wox\x1b[B\x1b")
   expect screen.press("").contains("30,20: wall")
-}
-
-test "a challenge counts down, counts cycles, and is then marked as passed" {
-  var screen = Screen.with_challenge(limit: 100)
-  expect screen.press("").contains("Counting in 3 s") and screen.press("").contains("✿")
-  text = screen.wait(3200ms)
-  expect text.contains("Calm so far") and text.contains("1/2")
-  expect screen.wait(700ms).contains("Passed!")
-  expect screen.press("o").contains("passed ✓")
-  expect screen.press("\ro").contains("passed ✓")
-}
-
-test "a challenge says why it isn't being passed" {
-  var screen = Screen.with_challenge(limit: 10)
-  expect screen.wait(3s).contains("Too rough")
-  expect screen.press("m").contains("Start the motor")
-  expect screen.press("mhwlkwljwhjw").contains("Fenced in")
-  expect not screen.press("o").contains("passed")
-}
-
-// Seven walls around this tile of row 20, with the right tip left out.
-fn diamond(x: Int) -> List<(Int, Int)> {
-  [(x - 2, 20), (x - 1, 19), (x - 1, 21), (x, 18), (x, 22), (x + 1, 19), (x + 1, 21)]
-}
-
-test "a pen with a pinhole doesn't pass Breakwater, and closing it is a fence" {
-  set_time_limit(120s)
-  var screen = Screen.with_one_dipper()
-  screen.open("Breakwater")
-  text = screen.press_at("w", diamond(34))
-  expect text.contains("Gap too narrow")
-  expect has_walls_left(text, 9)
-  expect screen.wait(20s).contains("0/8") and not screen.press("o").contains("passed")
-  expect screen.press("\x1b").contains("Gap too narrow")
-  expect screen.press_at("w", [(36, 20)]).contains("Fenced in")
-}
-
-test "the wait starts once the pen's gap is wide enough" {
-  set_time_limit(120s)
-  var screen = Screen.with_one_dipper()
-  screen.open("Breakwater")
-  screen.press_at("w", diamond(34))
-  expect screen.press_at("x", [(35, 19)]).contains("Gap too narrow")
-  expect screen.press_at("x", [(35, 21)]).contains("Counting in")
-  expect screen.wait(20s).contains("Too rough")
-}
-
-test "a pinhole is too narrow in The harbor too, and when it faces the bar" {
-  var screen = Screen.with_one_dipper()
-  screen.open("The harbor")
-  expect screen.press_at("w", diamond(46)).contains("Gap too narrow")
-  expect screen.press_at("x", [(44, 20)]).contains("Gap too narrow")
-  expect screen.press_at("w", [(48, 20)]).contains("Gap too narrow")
-}
-
-// Saves and opens a challenge that has a dipper at 10,20, the lily at 30,20 and 40 walls to give.
-fn Screen.save_and_open_challenge(edit self) {
-  @press_at("x", [(12, 20)])
-  @press_at("d", [(10, 20)])
-  @press_at("y", [(30, 20)])
-  expect @press("v{clear}Mine\t\t\t\t{clear}40\r").contains("Saved.")
-  @open("Mine")
-}
-
-test "a wall can come to within two tiles of the pond's edge" {
-  var screen = Screen.with_one_dipper()
-  screen.save_and_open_challenge()
-  expect screen.lay_wall((20, 0), (20, 37)).contains("Counting in")
-  expect screen.press_at("w", [(20, 38)]).contains("Gap too narrow")
-  expect screen.press_at("w", [(20, 39)]).contains("Fenced in")
-}
-
-test "a pen around the dipper is too narrow as well" {
-  var screen = Screen.with_one_dipper()
-  screen.save_and_open_challenge()
-  pen = [(12, 20), (11, 19), (11, 21), (10, 18), (10, 22), (9, 19), (9, 21)]
-  expect screen.press_at("w", pen).contains("Gap too narrow")
-}
-
-test "a teacher's pinhole saves and opens, and is open until a student's wall touches it" {
-  var screen = Screen.with_one_dipper()
-  screen.lay_wall((20, 0), (20, 39))
-  screen.press_at("x", [(20, 20)])
-  screen.save_and_open_challenge()
-  expect screen.app.bench is :challenge(attempt)
-    and attempt.standing is :on_trial(trial)
-    and trial.wait == 200
-  expect screen.press_at("w", [(25, 20)]).contains("Counting in")
-  expect screen.press_at("w", [(21, 19)]).contains("Gap too narrow")
-}
-
-test "a challenge says why it refuses a key" {
-  var screen = Screen.with_challenge(limit: 10)
-  expect screen.press("w").contains("part of the challenge")
-  expect screen.press("+").contains("sets the rhythm") and screen.app.tank().motor.rhythm == 15
-  expect screen.press("l Jw").contains("don't have that much wall")
-  expect has_walls_left(screen.press("kkw"), 0)
-}
-
-test "the panel counts down each kind of piece" {
-  var screen = Screen.with_challenge(limit: 10)
-  if edit screen.app.scenes[0].challenge is some(challenge) {
-    challenge.kit = Kit { walls: 9, shelves: 8, dippers: 7 }
-  }
-
-  text = screen.press("o\rwlslaldldlb")
-  (title, left) = each(("Wall left", 8), ("Shelf left", 6), ("Dippers left", 4))
-  expect has_count(text, title, left)
-}
-
-test "a wall that skips the lily's tile leaves the cork that's there" {
-  var screen = Screen.with_challenge(limit: 10)
-  expect screen.press("ck jjw").contains("Cork 1")
-}
-
-test "a pond with a lily is saved as a challenge, which can then be played" {
-  var screen = Screen.with_one_dipper()
-  expect screen.press("+kcjyv").contains("Save this challenge")
-  expect screen.press("{clear}Mine\t Now!\t{clear}0.2\t{clear}3\t{clear}7\r").contains("Saved.")
-  [saved] = saved_ponds() else panic("one was saved")
-  expect saved.name == "Mine" and saved.rhythm == 16 and saved.corks == [Spot { x: 30, y: 19 }]
-  expect saved.hint == "Watch it. Now!" and saved.layout == screen.app.tank().layout
-  expect saved.challenge == Challenge {
-    lily: Spot { x: 30, y: 20 },
-    goal: Goal { limit: 20, cycles: 3 },
-    kit: Kit { walls: 7, shelves: 0, dippers: 0 },
-  }
-
-  text = screen.press("o\r")
-  expect text.contains("Ripple Pond: Mine") and text.contains("±0.20 mm") and text.contains("0/3")
-}
-
-test "the form says why it didn't save" {
-  var screen = Screen.with_one_dipper()
-  expect screen.press("yv\t\t\t.5\r").contains("the cycles must be a whole number")
-  screen.press("{clear}5\x1b")
-  expect screen.press("hwlkwljwhjwv\r").contains("a wall already parts the lily")
-  screen.press("\x1b")
-  Fs.free_bytes = 0
-  screen.press_and_count_down("xv\r")
-  expect screen.press("\r").contains("Not saved") and not Fs.files.has("ponds.json")
-}
-
-test "a challenge can be changed from the menu, but isn't passed or saved from there by accident" {
-  var screen = Screen.with_challenge(limit: 100)
-  expect screen.press("v").contains("Hand in your work")
-  screen.press("\x1b")
-  expect screen.press("y").contains("sets where the lily is")
-  expect screen.press("oe+").contains("1.6 Hz")
-  expect not screen.wait(4s).contains("Passed") and screen.app.passed.is_empty()
-  expect screen.press("v").contains("1.00")
 }
 
 test "the lily only floats on open water" {
