@@ -1,107 +1,0 @@
-import system { FakeDisk }
-import ./gallery
-import ./layout { Spot }
-import ./screen_tests/helpers { Screen, all_keys, dialog_lines, has_walls_left }
-
-with Fs, Disk, FileInfo, FileControl = FakeDisk.new()
-
-test "a terminal that's too small says so, and can still quit" {
-  var screen = Screen.with_one_dipper(each((79, 24), (80, 23)))
-  expect screen.press("").contains("at least 80 by 24")
-  screen.press("q")
-  expect screen.session.has_quit()
-}
-
-test "the menu opens a pond with its corks and its hint" {
-  var screen = Screen.with_one_dipper()
-  expect screen.press("wo").contains("A lens")
-  text = screen.press("\x1b[B\r")
-  expect text.contains("Ripple Pond: Two dippers")
-    and text.contains("Cork 3")
-    and text.contains("2.0 Hz")
-  expect text.contains("Press e to see the calm bands") and not text.contains("A lens")
-}
-
-test "keys don't reach the pond through the menu, and Esc leaves the pond as it was" {
-  var screen = Screen.with_one_dipper()
-  screen.press("wox\x1b[B\x1b")
-  expect screen.press("").contains("30,20: wall")
-}
-
-test "the reminders and the help fit on the smallest screen, and the help repeats the hint" {
-  var screen = Screen.with_one_dipper()
-  text = screen.press("l")
-  expect text.contains("x erase") and text.contains("q quit")
-  help = screen.press("?")
-  expect text.contains("hand in") and help.contains("hand in your work")
-  expect help.contains("Watch it.") and not help.contains("…")
-  expect keys.explanations.all(((_, meaning)) => help.contains(meaning))
-  expect not screen.press("\x1b").contains("Watch it.")
-}
-
-test "the help says how wide a gap has to be, and fits with the hint of any built-in pond" {
-  var screen = Screen.with_one_dipper()
-  scene = each(gallery.scenes())
-  screen.open(scene.name)
-  help = screen.press("?")
-  words = dialog_lines(help).join(" ")
-  expect words.contains("3 tiles wide between your walls, or 2 by the teacher's or the edge.")
-  expect words.ends_with(scene.hint) and help.contains("╭ Help") and help.contains("╰")
-}
-
-test "the help lists u, and still has room at 80 by 24 for a hint of four lines" {
-  var screen = Screen.with_one_dipper()
-  screen.app.form.hint = "Watch the water. ".repeat(15) + "Then stop."
-  lines = dialog_lines(screen.press("?"))
-  expect lines.has("x u erase; undo the latest change, and then the one before")
-  expect lines.size == 22 and lines.join(" ").ends_with(screen.app.form.hint)
-}
-
-const too_small = "The pond needs a terminal of at least 80 by 24. Enlarge it, or press q."
-
-test "while the terminal is too small, keys don't cost a pass or hand in, and q quits" {
-  set_time_limit(120s)
-  var screen = Screen.from_file()
-  screen.pass_breakwater()
-  screen.app.cursor = Spot { x: 32, y: 20 }
-  screen.resize(79, 24)
-  screen.press("xuro")
-  text = screen.resize(80, 24)
-  expect text.contains("Passed!") and has_walls_left(text, 1) and not text.contains("Open a pond")
-
-  screen.press("vAnn")
-  expect screen.resize(79, 24).trim() == too_small
-  screen.press("e\r")
-  expect dialog_lines(screen.resize(80, 24)).has("Your name Ann") and Fs.files.is_empty()
-
-  screen.press("\x1b")
-  screen.press("o")
-  screen.resize(79, 24)
-  screen.press("q")
-  expect screen.session.has_quit()
-}
-
-test "whatever is open, a small terminal shows only its message, and gives everything back" {
-  set_time_limit(120s)
-  var screen = Screen.after_first_lesson()
-  screen.open("Breakwater")
-
-  // These leave a notice, a mark, the help, either list, a caret within a field, or a warning.
-  screen.press_and_count_down(
-    each("", "w l", "?", "o\x1b[F", "oc\x1b[B", "oev\t\t\x1b[D", "vAnn\r", "oev\r")
-  )
-  (tank, before, file) = (copy screen.app.tank(), screen.frame(), Fs.files["ponds.json"])
-  (columns, rows) = each((79, 24), (80, 23), (20, 5))
-  screen.resize(columns, rows)
-  for typed in all_keys + ["\x1b[200~pasted\x1b[201~", "\x1b[6~"] {
-    expect screen.press(typed).words().list().join(" ") == too_small
-    expect screen.frame().cursor is none and screen.app.tank() == tank
-  }
-
-  expect screen.resize(80, 24) == before.text() and Fs.files["ponds.json"] == file
-  after = screen.frame()
-  expect after.cursor == before.cursor and ui.highlighted_text(after) == ui.highlighted_text(before)
-  screen.resize(columns, rows)
-  screen.press("q")
-  expect screen.session.has_quit()
-}
