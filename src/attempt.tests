@@ -248,3 +248,26 @@ test "pieces are resumed up to the number given of each kind, and no further" {
   pieces.lay(piece, line(0, 0, 0, 0))
   expect Attempt.resume(terms, pieces) fails Misfit.too_many(_, _, _)
 }
+
+test "with too many of several kinds, walls are named first, and then shelves" {
+  (walls, shelves, refusal, message) = each<(Int, Int, Refusal, Str)>(
+    (11, 5, :too_many_walls, "it has too many wall tiles (11, with 10 given)"),
+    (10, 5, :too_many_shelves, "it has too many shelf tiles (5, with 4 given)"),
+    (10, 4, :too_many_dippers, "it has too many dippers (2, with 1 given)"),
+  )
+
+  var attempt = attempt_with(limit: 10), pieces = Layout.new(), pond = attempt.setup
+  for y, (piece, count) in [(Piece.wall, walls), (Piece.shelf, shelves), (Piece.bar, 2)] {
+    pieces.lay(piece, line(1, y, count, y))
+    pond.lay(piece, line(1, y, count, y))
+  }
+
+  attempt.rearrange(pond) catch e { expect e == refusal }
+  expect attempt.tank.layout == attempt.setup
+  _ = Attempt.resume(attempt.terms(), pieces) catch e {
+    expect e.message() == message
+    return
+  }
+
+  panic("it opened")
+}

@@ -54,6 +54,21 @@ test "c brings back a built-in challenge whose eased version has left the file" 
   expect screen.app.scenes == gallery.scenes() and screen.app.passed.is_empty()
 }
 
+test "a pond that has left the file stays in the menu through a save and a hand-in, until c" {
+  var screen = Screen.in_empty_pond()
+  screen.press("v{clear}Tub\r")
+  _ = Fs.files.swap_remove("ponds.json")
+  screen.press("v{clear}Pool\r")
+  screen.open("Breakwater")
+  screen.hand_in("Ann")
+  names = gallery.scenes().map(scene => scene.name)
+  expect screen.app.scenes.map(scene => scene.name) == names + ["Tub", "Pool"]
+  expect screen.class_list("Breakwater") == ["Ann Not yet 0"]
+  expect screen.app.scenes.map(scene => scene.name) == names + ["Pool"]
+  screen.choose("The harbor")
+  expect screen.press("c").contains("Nobody has handed in yet.")
+}
+
 test "c says why if it can't read the file" {
   var screen = Screen.after_first_lesson()
   Fs.files["ponds.json"] = copy "milk".bytes

@@ -5,7 +5,8 @@ import ../layout { Spot }
 import ../samples { built_in, entry_for, save_warned }
 import ../scene { Scene }
 import ./helpers {
-  Screen, clear, result_rows, saved_entries, status, uncounted, write_by_hand, write_first_lesson,
+  Screen, clear, dialog_lines, result_rows, saved_entries, status, uncounted, write_by_hand,
+  write_first_lesson,
 }
 
 with Fs, Disk, FileInfo, FileControl = FakeDisk.new()
@@ -68,6 +69,22 @@ test "the form stays open and says why it didn't hand in" {
   Fs.free_bytes = room
   _ = Fs.files.swap_remove("ponds.json")
   expect screen.press("\r").contains("Handed in as Ann.")
+}
+
+test "a failure goes at an edit of the name, and the name goes when the form is closed" {
+  var screen = Screen.from_file()
+  screen.open("Breakwater")
+  failure = "A name has 1 to 20 characters"
+  expect screen.press("v\r").contains(failure) and not screen.press("A").contains(failure)
+  screen.press("\x1b")
+  expect dialog_lines(screen.press("v")).has("Your name")
+}
+
+test "Enter clears the notice of a hand-in that counts" {
+  var screen = Screen.from_file()
+  screen.open("Breakwater")
+  expect status(screen.hand_in("Ann")) == "Handed in as Ann."
+  expect status(screen.press("\r")) == "30,20: deep water, 16 mm"
 }
 
 test "two copies that hand in at the same moment both get into the list" {
@@ -181,4 +198,10 @@ test "an older file keeps both entries of one student, and a hand-in replaces ju
   expect screen.press("v{clear}Ann   Lee\r").contains("replace Ann Lee's entry")
   screen.confirm()
   expect result_rows() == ["Breakwater,ANN  LEE,Not yet,1", "Breakwater,Ann   Lee,Not yet,2"]
+}
+
+test "an older file's two entries for one student keep its order if they tie" {
+  names = each(["Yılmaz", "YILMAZ"], ["YILMAZ", "Yılmaz"])
+  write_by_hand([], names.map(name => entry_for(built_in("Breakwater"), name)))
+  expect result_rows() == names.map(name => "Breakwater,{name},Not yet,0")
 }

@@ -2,7 +2,7 @@
 import system { FakeDisk }
 import ../gallery
 import ../keys
-import ./helpers { Screen, dialog_lines }
+import ./helpers { Screen, clear, dialog_lines }
 
 with Fs, Disk, FileInfo, FileControl = FakeDisk.new()
 
@@ -49,4 +49,12 @@ test "the help lists u, and still has room at 80 by 24 for a hint of four lines"
   lines = dialog_lines(screen.press("?"))
   expect lines.has("x u erase; undo the latest change, and then the one before")
   expect lines.size == 22 and lines.join(" ").ends_with(screen.app.form.hint)
+}
+
+test "the help ends with a hint that's typed but not saved, and q only closes it" {
+  var screen = Screen.in_empty_pond()
+  screen.press("v\t{clear}Look.\x1b")
+  expect dialog_lines(screen.press("?")).last() == "Look."
+  expect not screen.press("q").contains("╭ Help") and not screen.session.has_quit()
+  expect screen.press("=").contains("2.1 Hz") and Fs.files.is_empty()
 }

@@ -3,7 +3,7 @@ import system { FakeDisk }
 import ../attempt { Challenge, Kit }
 import ../layout { Spot }
 import ../trial { Goal }
-import ./helpers { Screen, clear, saved_ponds }
+import ./helpers { Screen, clear, dialog_lines, saved_ponds }
 
 with Fs, Disk, FileInfo, FileControl = FakeDisk.new()
 
@@ -43,4 +43,14 @@ test "a challenge can be changed from the menu, but isn't passed or saved from t
   expect screen.press("oe+").contains("1.6 Hz")
   expect not screen.wait(4s).contains("Passed") and screen.app.passed.is_empty()
   expect screen.press("v").contains("1.00")
+}
+
+test "a failure outlasts an edit of the name, and the name outlasts closing the form" {
+  var screen = Screen.from_file()
+  screen.change("Breakwater")
+  failure = "Not saved: a pond needs a name."
+  expect screen.press("v{clear}\r").contains(failure) and screen.press("A").contains(failure)
+  screen.press("\x1b")
+  text = screen.press("v")
+  expect not text.contains(failure) and dialog_lines(text).has("Name A")
 }

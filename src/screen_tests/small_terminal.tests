@@ -61,3 +61,13 @@ test "whatever is open, a small terminal shows only its message, and gives every
   screen.press("q")
   expect screen.session.has_quit()
 }
+
+test "time stands still while the terminal is too small" {
+  set_time_limit(120s)
+  var screen = Screen.from_file()
+  screen.open("Breakwater")
+  screen.resize(79, 24)
+  screen.wait(8s)
+  expect screen.resize(80, 24).contains("Counting in")
+  expect screen.wait(8s).contains("Too rough")
+}

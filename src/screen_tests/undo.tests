@@ -112,6 +112,23 @@ test "u leaves the water, the switches, the cursor, the mark and the graphs that
   expect app.corks == before.corks and app.lily == before.lily
 }
 
+fn is_first_cork_still(text: Str) -> Bool {
+  line = text.lines().first_where(row => row.contains("Cork 1")) else panic("it has a graph")
+  line.contains("±0.00 mm")
+}
+
+test "a cork that u brings back starts with a flat graph" {
+  set_time_limit(120s)
+  var screen = Screen.in_empty_pond()
+  screen.press("d")
+  screen.press_at("c", [(35, 20)])
+  screen.wait(2s)
+  expect not is_first_cork_still(screen.press("p"))
+  expect not screen.press("c").contains("Cork 1") and is_first_cork_still(screen.press("u"))
+  screen.press("p")
+  expect not is_first_cork_still(screen.wait(1s))
+}
+
 test "with nothing to undo, u only says so" {
   var screen = Screen.with_challenge(limit: 100)
   expect screen.wait(4s).contains("Passed!")

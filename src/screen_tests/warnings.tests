@@ -226,3 +226,28 @@ test "a double or held Enter doesn't replace a pass" {
   screen.confirm()
   expect result_rows() == ["Breakwater,Ann,Not yet,0"]
 }
+
+test "a failure takes a warning's place, and the next Enter warns afresh" {
+  set_time_limit(120s)
+  (pond, failure, warning) = each(
+    ("Empty pond", "Not saved: ", "Jo is already saved."),
+    ("Breakwater", "Not handed in: ", "This would replace Jo's entry, which hadn't passed."),
+  )
+
+  var screen = Screen.from_file()
+  screen.open(pond)
+  screen.press("wv{clear}Jo\r")
+  expect screen.press_and_count_down("xv\r").contains(prompt)
+  file = Fs.files["ponds.json"]
+  Fs.files["ponds.json"] = copy "milk".bytes
+  failed = screen.press("\r")
+  expect failed.contains("{failure}the file isn't a list of ponds") and not failed.contains(warning)
+  expect not screen.press_and_count_down("").contains(prompt)
+
+  Fs.files["ponds.json"] = file
+  warned = screen.press("\r")
+  expect warned.contains(warning) and not warned.contains(prompt) and Fs.files["ponds.json"] == file
+  screen.confirm()
+  expect saved_ponds().map(scene => scene.layout) + saved_entries().map(entry => entry.pieces)
+    == [Layout.new()]
+}
