@@ -2,10 +2,9 @@
 import ./attempt { Attempt }
 import ./bench { Bench }
 import ./cork { Cork }
-import ./countdown { Countdown }
 import ./entry { Entry, Student }
 import ./exposure { Exposure }
-import ./form { Form }
+import ./form { Form, Slip }
 import ./history { Arrangement, History }
 import ./layout { Piece, Spot }
 import ./library { Library }
@@ -22,10 +21,6 @@ pub const uncounted_notice = "Handed in, but it won't count: this challenge has 
 
 pub type Dialog = menu | save | hand_in | class_list | help
 
-// The form for handing in. `problem` is why the last try didn't, and `warned_of` is the entry that
-// the student has been warned it would replace.
-pub data Slip { name: Text = "", problem: Text? = none, warned_of: Entry? = none }
-
 // The challenge whose entries are listed, the position of the one that's selected, and why that
 // didn't open.
 pub data ClassList { challenge: Text = "", chosen: Size = 0, problem: Text? = none }
@@ -41,8 +36,6 @@ pub data App {
   dialog: Dialog? = none,
   form: Form,
   slip: Slip = Slip {},
-  // This times the warning in whichever of those two forms is open.
-  countdown: Countdown = Countdown.new(),
   class_list: ClassList = ClassList {},
   title: Text,
   // Whose attempt this is, if that's known.
@@ -314,26 +307,8 @@ pub fn App.still_the_water(edit self) {
 }
 
 pub fn App.begin_saving(edit self) {
-  if @bench is :challenge(_) {
-    @slip = Slip { name: @student else "" }
-    @dialog = :hand_in
-    return
-  }
-
-  (@form.problem, @form.warned_of) = (none, none)
+  @form.feedback.clear()
   @dialog = :save
-}
-
-pub fn App.has_warning(self) -> Bool {
-  (@dialog == :save and @form.warned_of is not none)
-    or (@dialog == :hand_in and @slip.warned_of is not none)
-}
-
-// Returns whether the open form may act on an Enter. Either way, a warning's second starts again.
-pub fn App.accept_enter(edit self) -> Bool {
-  is_early = @has_warning() and not @countdown.is_over()
-  @countdown.restart()
-  not is_early
 }
 
 // Returns the pond as it would be saved, or fails with a mistake in the form.
@@ -351,7 +326,8 @@ pub fn App.to_scene(self) -> Scene {
 // `saved` is all that the file holds, now that it has the pond with this name.
 pub fn App.finish_saving(edit self, name: Str, saved: Library) {
   // A save never takes the name of a pond in the menu without a warning about that name.
-  proved require @form.warned_of?.name == name or every scene in @scenes { scene.name != name }
+  proved require @form.feedback.warned_of()?.name == name
+    or every scene in @scenes { scene.name != name }
 
   claim not @passed.has(name) and @keeps_marks_honest(old self)
 
@@ -381,6 +357,12 @@ fn App.bring_in(edit self, saved: Library) {
   @markbook = saved.markbook()
 }
 
+pub fn App.begin_handing_in(edit self) {
+  @slip.name = @student else ""
+  @slip.feedback.clear()
+  @dialog = :hand_in
+}
+
 // Returns the attempt as it would be handed in at this moment.
 pub fn App.to_entry(self, student: Student) -> Entry {
   claim result.challenge == @title and result.student == student
@@ -396,6 +378,7 @@ pub fn App.finish_handing_in(edit self, entry: Entry, saved: Library) {
   claim entry.is_current(saved.menu()) or @notice == uncounted_notice
 
   @bring_in(saved)
+  @slip.feedback.clear()
   (@student, @dialog) = (entry.student, none)
 
   // This copy's own menu won't do, since it keeps a challenge that has left the file.

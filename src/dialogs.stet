@@ -1,20 +1,20 @@
 // The boxes that open over the pond. While one is open, it takes every key.
-import io
 import extra/term_ui as ui
 import extra/tui { Style }
 import ./app { App }
-import ./entry { longest_name, read_name }
-import ./form
+import ./entry { Student, longest_name, read_name }
+import ./feedback { Feedback }
 import ./gallery
 import ./keys
-import ./library
+import ./library { Clash, Taken }
 
-pub fn show(edit app: App, file: Path) {
+// A dialog is out of sight while the terminal is too small.
+pub fn show(edit app: App, file: Path, is_in_sight: Bool) {
   match app.dialog {
     none => {}
     some(:menu) => menu(edit app, file)
-    some(:save) => save_form(edit app, file)
-    some(:hand_in) => hand_in_form(edit app, file)
+    some(:save) => save_form(edit app, file, is_in_sight)
+    some(:hand_in) => hand_in_form(edit app, file, is_in_sight)
     some(:class_list) => class_list(edit app)
     some(:help) => help(edit app)
   }
@@ -76,11 +76,7 @@ fn menu(edit app: App, file: Path) {
 
 fn read_class_list(edit app: App, file: Path) {
   saved = library.load(file) catch e {
-    app.notice = match e {
-      library.Problem(problem) => "No class list: {problem.message()}."
-      io.Error(reason) => "No class list: {reason}."
-    }
-
+    app.notice = "No class list: {e}."
     return
   }
 
@@ -129,7 +125,7 @@ fn class_list(edit app: App) {
   })
 }
 
-fn save_form(edit app: App, file: Path) {
+fn save_form(edit app: App, file: Path, is_in_sight: Bool) {
   title = if app.lily is none { "Save this pond" } else { "Save this challenge" }
   ui.dialog("save", title, width: :fixed(70), gap: 1, () => {
     var is_entered = false
@@ -144,9 +140,9 @@ fn save_form(edit app: App, file: Path) {
       field("Dippers given", edit app.form.dippers, edit is_entered)
     })
 
-    if ui.has_changed("name", app.form.name) { app.form.withdraw_warning() }
+    if ui.has_changed("name", app.form.name) { app.form.feedback.withdraw_warning() }
     if is_entered { save(edit app, file) }
-    if app.form.problem is some(problem) { show_problem(app, problem) }
+    show_feedback(edit app.form.feedback, is_in_sight)
     if ui.is_pressed(:escape) { app.dialog = none }
     ui.label("enter save  tab next  ctrl-u clear  escape back", style: Style { dim: true })
   })
@@ -159,48 +155,38 @@ fn field(title: Str, edit value: Text, edit is_entered: Bool) {
   })
 }
 
-fn show_problem(app: App, problem: Str) {
-  can_confirm = app.has_warning() and app.countdown.is_over()
-  prompt = if can_confirm { "\nPress Enter again to replace it." } else { "" }
-  ui.text("{problem}{prompt}", style: Style { color: :yellow })
+fn show_feedback<T: Copy>(edit feedback: Feedback<T>, is_in_sight: Bool) {
+  if feedback.words() is some(words) { ui.text(words, style: Style { color: :yellow }) }
+  if is_in_sight { feedback.count_down() }
 }
 
 // If it can't be saved, the form stays open and says why.
 fn save(edit app: App, file: Path) {
-  require app.dialog == :save
-
   // Only a warning that has had its second lets its pond be replaced, and the next needs its own.
   claim before library.save(_, _, warned_of, _) {
-    warned_of is none or (warned_of == old app.form.warned_of and (old app.countdown).is_over())
+    warned_of is none
+      or (warned_of == (old app.form.feedback).warned_of()
+        and (old app.form.feedback).has_had_its_second())
   }
 
-  claim not app.countdown.is_over()
+  claim not app.form.feedback.has_had_its_second()
 
-  if not app.accept_enter() { return }
-  name = app.form.trimmed_name()
-  saved = library.save(file, app.to_scene(), app.form.warned_of, menu: app.scenes) catch e {
-    was_warned = app.form.warned_of.take() is not none
-    app.form.problem = match e {
-      library.Clash(clash) => {
-        app.form.warned_of = clash
-        if was_warned {
-          "Another copy has just saved {name}."
-        } else {
-          warning(name, is_saved: clash.pond is not none)
-        }
-      }
-      library.Problem(problem) => "Not saved: {problem.message()}."
-      form.Mistake(mistake) => "Not saved: {mistake.message}."
-      io.Error(reason) => "Not saved: {reason}."
-    }
+  if not app.form.feedback.accept_enter() { return }
+  save_or_warn(edit app, file) catch e { app.form.feedback.report_failure("Not saved: {e}.") }
+}
 
-    return
+fn save_or_warn(edit app: App, file: Path) {
+  (name, earlier) = (app.form.trimmed_name(), app.form.feedback.warned_of())
+  saved = library.save(file, app.to_scene(), earlier, menu: app.scenes) catch Clash(clash) {
+    return app.form.feedback.warn(pond_warning(clash, was_warned: earlier is not none), clash)
   }
 
   app.finish_saving(name, saved)
 }
 
-fn warning(name: Str, is_saved: Bool) -> Text {
+fn pond_warning(clash: Clash, was_warned: Bool) -> Text {
+  (name, is_saved) = (clash.name, clash.pond is not none)
+  if was_warned { return "Another copy has just saved {name}." }
   is_built_in = gallery.scenes().any(scene => scene.name == name)
   reason = match (is_built_in, is_saved) {
     (true, true) => "a built-in pond's name, and is already saved"
@@ -212,16 +198,13 @@ fn warning(name: Str, is_saved: Bool) -> Text {
   "{name} is {reason}."
 }
 
-fn hand_in_form(edit app: App, file: Path) {
+fn hand_in_form(edit app: App, file: Path, is_in_sight: Bool) {
   ui.dialog("hand in", "Hand in your work", width: :fixed(70), gap: 1, () => {
     var is_entered = false
     field("Your name", edit app.slip.name, edit is_entered)
-    if ui.has_changed("student", app.slip.name) {
-      (app.slip.problem, app.slip.warned_of) = (none, none)
-    }
-
+    if ui.has_changed("student", app.slip.name) { app.slip.feedback.clear() }
     if is_entered { hand_in(edit app, file) }
-    if app.slip.problem is some(problem) { show_problem(app, problem) }
+    show_feedback(edit app.slip.feedback, is_in_sight)
     if ui.is_pressed(:escape) { app.dialog = none }
     ui.label("enter hand in  ctrl-u clear  escape back", style: Style { dim: true })
   })
@@ -229,40 +212,35 @@ fn hand_in_form(edit app: App, file: Path) {
 
 // If it can't be handed in, the form stays open and says why.
 fn hand_in(edit app: App, file: Path) {
-  require app.dialog == :hand_in
-
   // Only a warning that has had its second lets its entry be replaced, and the next needs its own.
   claim before library.hand_in(_, _, warned_of) {
-    warned_of is none or (warned_of == old app.slip.warned_of and (old app.countdown).is_over())
+    warned_of is none
+      or (warned_of == (old app.slip.feedback).warned_of()
+        and (old app.slip.feedback).has_had_its_second())
   }
 
-  claim not app.countdown.is_over()
+  claim not app.slip.feedback.has_had_its_second()
 
-  if not app.accept_enter() { return }
-  student = read_name(app.slip.name) else {
-    app.slip.problem =
-      "A name has 1 to {longest_name} characters, and begins with a letter or a digit."
-    return
+  if not app.slip.feedback.accept_enter() { return }
+  student = read_name(app.slip.name) else return app.slip.feedback.report_failure(
+    "A name has 1 to {longest_name} characters, and begins with a letter or a digit."
+  )
+
+  hand_in_or_warn(edit app, file, student) catch e {
+    app.slip.feedback.report_failure("Not handed in: {e}.")
   }
+}
 
+fn hand_in_or_warn(edit app: App, file: Path, student: Student) {
   work = app.to_entry(student)
-  saved = library.hand_in(file, work, app.slip.warned_of.take()) catch e {
-    app.slip.problem = match e {
-      library.Taken(taken) => {
-        app.slip.warned_of = taken.entry
-        entry_warning(taken)
-      }
-      library.Problem(problem) => "Not handed in: {problem.message()}."
-      io.Error(reason) => "Not handed in: {reason}."
-    }
-
-    return
+  saved = library.hand_in(file, work, app.slip.feedback.warned_of()) catch Taken(taken) {
+    return app.slip.feedback.warn(entry_warning(taken), taken.entry)
   }
 
   app.finish_handing_in(work, saved)
 }
 
-fn entry_warning(taken: library.Taken) -> Text {
+fn entry_warning(taken: Taken) -> Text {
   student = taken.entry.student
   lost = match (taken.entry.has_passed, taken.outcome) {
     (false, _) => "{student}'s entry, which hadn't passed"

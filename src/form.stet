@@ -1,11 +1,17 @@
-// What the teacher has typed about the pond that she's saving.
+// What has been typed in the two forms.
 import unicode
 import ./attempt { Challenge, Kit }
+import ./entry { Entry }
+import ./feedback { Feedback }
 import ./layout { Spot }
 import ./library { Clash }
 import ./scene { Scene }
 import ./trial { Goal, Positive }
 
+// The form for handing in.
+pub data Slip { name: Text = "", feedback: Feedback<Entry> = Feedback.new() }
+
+// The form for saving a pond.
 pub data Form {
   name: Text,
   hint: Text,
@@ -15,16 +21,17 @@ pub data Form {
   walls: Text = "20",
   shelves: Text = "0",
   dippers: Text = "0",
-  // Why the last try didn't save it.
-  problem: Text? = none,
-  // The pond that she's been warned she would replace.
-  warned_of: Clash? = none,
+  feedback: Feedback<Clash> = Feedback.new(),
 }
 
 pub table Mistake | message: Str {
   limit           | "the limit must be 0.01 or more, with at most two decimals"
   cycles          | "the cycles must be a whole number, 1 or more"
   kit             | "each count of pieces must be a whole number, 0 or more"
+}
+
+pub Mistake is Shown {
+  fn text(self) -> Text { @message }
 }
 
 type Millimeters = Decimal(2)
@@ -44,11 +51,6 @@ pub fn Form.new(scene: Scene) -> Form {
 }
 
 pub fn Form.trimmed_name(self) -> Text { unicode.trim(@name) }
-
-// Any other problem stays on show.
-pub fn Form.withdraw_warning(edit self) {
-  if @warned_of is not none { (@problem, @warned_of) = (none, none) }
-}
 
 pub fn Form.challenge(self, lily: Spot) -> Challenge {
   millimeters = Millimeters.read(@limit.trim()) else fail Mistake.limit

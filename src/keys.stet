@@ -85,7 +85,10 @@ pub fn handle(edit app: App) {
   if is_typed('e') { app.shows_exposure = not app.shows_exposure }
   if is_typed('p') { app.is_paused = not app.is_paused }
   if app.is_paused and is_typed('.') { app.advance_frame() }
-  if is_typed('v') { app.begin_saving() }
+  if is_typed('v') {
+    if app.bench is :challenge(_) { app.begin_handing_in() } else { app.begin_saving() }
+  }
+
   if is_typed('o') { app.dialog = :menu }
   if is_typed('?') { app.dialog = :help }
   if is_typed('q') { ui.quit() }

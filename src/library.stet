@@ -11,10 +11,16 @@ Library is Json { is_saved = true }
 
 pub type Problem = unreadable(Text) | flawed(name: Text, Flaw)
 
-pub fn Problem.message(self) -> Text {
-  match self {
-    :unreadable(reason) => "the file isn't a list of ponds: {reason}"
-    :flawed(name, flaw) => if name.is_blank() { flaw.message } else { "in {name}, {flaw.message}" }
+pub Problem is Shown {
+  fn text(self) -> Text {
+    match self {
+      :unreadable(reason) => "the file isn't a list of ponds: {reason}"
+      :flawed(name, flaw) => if name.is_blank() {
+        flaw.message
+      } else {
+        "in {name}, {flaw.message}"
+      }
+    }
   }
 }
 

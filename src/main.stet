@@ -42,7 +42,7 @@ pub fn main() -> u8 {
   file = options.file?.path() else "ponds.json"
   saved = library.load(file) catch e {
     reason: LogLine = match e {
-      library.Problem(problem) => "{file}: {system.unquoted_line(problem.message())}"
+      library.Problem(problem) => "{file}: {system.unquoted_line(problem.text())}"
       io.Error(error) => "{error}"
     }
 

@@ -39,15 +39,14 @@ pub fn show(edit app: App, file: Path, palette: ColorSupport, size: (Int, Int)) 
   for entries in keys.reminders { key_row(entries) }
   if not app.is_paused and ui.every("frame", 1s / frames_per_second) { app.advance_frame() }
   keys.handle(edit app)
-  dialogs.show(edit app, file)
-  if app.has_warning() { app.countdown.run() }
+  dialogs.show(edit app, file, is_in_sight: true)
 }
 
 // Any dialog stays beneath the message, or it would forget its focus, its caret and how far it's
 // scrolled. An empty one takes the focus meanwhile, so that no caret shows through.
 fn ask_to_enlarge(edit app: App, file: Path) {
   keys.handle_only_quit()
-  dialogs.show(edit app, file)
+  dialogs.show(edit app, file, is_in_sight: false)
   ui.dialog("cover", "", () => {})
   ui.overlay(:top_left, width: :fill, height: :fill, () => {
     ui.text("The pond needs a terminal of at least 80 by 24. Enlarge it, or press q.")
