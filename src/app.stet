@@ -29,7 +29,8 @@ pub data App {
   // What the menu lists, and the position of the one that it has selected.
   scenes: List<Scene>,
   chosen: Size = 0,
-  // The names of the challenges that have been passed since the program started.
+  // The names of the challenges that have been passed since the program started. Each has a
+  // tick in the menu, which reads "passed ✓".
   passed: Set<Text> = Set(),
   // The entries, as they were when the file was last read.
   markbook: Markbook = Markbook.new([], []),
@@ -103,7 +104,7 @@ pub fn App.advance_frame(edit self) {
   claim @bench.has_rules_of(old @bench) and @title == old @title
   claim @is_arranged_as(old self) and identical(@history, old @history)
 
-  // The open challenge gets a mark if it's passed on the terms that the menu has for it, and
+  // The open challenge gets a tick if it's passed on the terms that the menu has for it, and
   // nothing else gains or loses one.
   claim every name: Text {
     @passed.has(name)
@@ -270,7 +271,7 @@ pub fn App.undo(edit self) {
     return
   }
 
-  @bench.rearrange(earlier.layout) catch _ { panic("this attempt has had that pond before") }
+  @bench.set_layout(earlier.layout) catch _ { panic("this attempt has had that pond before") }
   @corks =
     earlier.corks.map(spot => @corks.first_where(cork => cork.spot == spot) else Cork.new(spot))
   if @lily?.spot != earlier.lily { @lily = earlier.lily.map(spot => Cork.new(spot)) }
@@ -329,7 +330,7 @@ pub fn App.finish_saving(edit self, name: Str, saved: Library) {
   proved require @form.feedback.warned_of()?.name == name
     or every scene in @scenes { scene.name != name }
 
-  claim not @passed.has(name) and @keeps_marks_honest(old self)
+  claim not @passed.has(name) and @keeps_ticks_honest(old self)
 
   _ = @passed.swap_remove(name)
   @bring_in(saved)
@@ -338,16 +339,16 @@ pub fn App.finish_saving(edit self, name: Str, saved: Library) {
   @notice = "Saved. Press o to open it."
 }
 
-// No mark is gained, and none moves to a challenge other than the one that earned it.
-spec fn App.keeps_marks_honest(self, before: App) -> Bool {
-  (every marked in @passed { before.passed.has(marked) }) and every scene in @scenes {
+// No tick is gained, and none moves to a challenge other than the one that earned it.
+spec fn App.keeps_ticks_honest(self, before: App) -> Bool {
+  (every name in @passed { before.passed.has(name) }) and every scene in @scenes {
     if @passed.has(scene.name) { before.scenes.has(scene) }
   }
 }
 
 // Takes in what the file holds. Another copy of the program may have replaced ponds there.
 fn App.bring_in(edit self, saved: Library) {
-  claim @keeps_marks_honest(old self)
+  claim @keeps_ticks_honest(old self)
 
   for scene in saved.ponds {
     if not @scenes.has(scene) { _ = @passed.swap_remove(scene.name) }
@@ -374,7 +375,7 @@ pub fn App.to_entry(self, student: Student) -> Entry {
 
 // `saved` is all that the file holds, now that it has this entry.
 pub fn App.finish_handing_in(edit self, entry: Entry, saved: Library) {
-  claim identical(@bench, old @bench) and @title == old @title and @keeps_marks_honest(old self)
+  claim identical(@bench, old @bench) and @title == old @title and @keeps_ticks_honest(old self)
   claim entry.is_current(saved.menu()) or @notice == uncounted_notice
 
   @bring_in(saved)
@@ -392,7 +393,7 @@ pub fn App.finish_handing_in(edit self, entry: Entry, saved: Library) {
 // Lists the chosen challenge's entries. The menu becomes what it would be if the program were
 // started on `saved`, so that an entry opens on the terms that its result was worked out from.
 pub fn App.open_class_list(edit self, saved: Library) {
-  claim identical(@bench, old @bench) and @title == old @title and @keeps_marks_honest(old self)
+  claim identical(@bench, old @bench) and @title == old @title and @keeps_ticks_honest(old self)
   claim @markbook.is_true_to(@scenes, saved.entries)
 
   (name, menu) = (@scenes[@chosen].name, saved.menu())

@@ -5,7 +5,7 @@ import ./layout { Layout, Piece, Spot, Tile, all_spots }
 import ./motor { Rhythm }
 import ./tank { Tank }
 import ./trial { Goal, Reading, Trial }
-import ./wait { is_the_wait, steps_to_wait }
+import ./wait { is_the_wait, whole_wait }
 import ./water { Water }
 import ./way { are_ways_clear, has_clear_ways, has_laid_wall }
 
@@ -180,7 +180,7 @@ fn new_standing(challenge: Challenge, setup: Layout, tank: Tank) -> Standing {
   claim if result is :gap_too_narrow { has_laid_wall(setup, tank.layout) }
 
   proof way.a_fence_leaves_no_way(setup, tank.layout, challenge.lily)
-  wait = steps_to_wait(tank.layout, challenge.lily) else return :fenced_in
+  wait = whole_wait(tank.layout, challenge.lily) else return :fenced_in
   if not are_ways_clear(setup, tank.layout, challenge.lily) { return :gap_too_narrow }
   :on_trial(Trial.new(challenge.goal, tank.motor.rhythm, wait))
 }
@@ -252,11 +252,11 @@ pub fn Attempt.lay(edit self, piece: Piece, spots: [Spot]) {
 
   var changed = @tank.layout
   changed.lay(piece, clear)
-  @rearrange(changed)
+  @set_layout(changed)
 }
 
 // Makes this the pond, under the water as it is, or fails with a Refusal.
-pub fn Attempt.rearrange(edit self, take pond: Layout) {
+pub fn Attempt.set_layout(edit self, take pond: Layout) {
   claim if @tank.layout != old @tank.layout { @is_starting() }
   claim if fails or @tank.layout == old @tank.layout { identical(self, old self) }
   claim @tank.water == old @tank.water and @tank.motor == old @tank.motor

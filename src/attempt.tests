@@ -175,10 +175,10 @@ test "an earlier pond is put back under the same ripples, and has to be passed a
   attempt.lay(:wall, line(0, 0, 3, 0))
   expect attempt.passes_within(steps_to_pass)
   tank = attempt.tank
-  attempt.rearrange(tank.layout)
+  attempt.set_layout(tank.layout)
   expect attempt.is_passed()
 
-  attempt.rearrange(earlier)
+  attempt.set_layout(earlier)
   expect attempt.tank == Tank { ..tank, layout: earlier } and attempt.pieces_left().walls == 10
   expect not attempt.passes_within(steps_to_pass - 1)
   expect attempt.passes_within(1)
@@ -194,7 +194,7 @@ test "a whole pond is refused if it alters a fixed tile, or has more pieces than
   )
 
   pond.lay(piece, spots)
-  attempt.rearrange(pond) catch e {
+  attempt.set_layout(pond) catch e {
     expect e == refusal and attempt.tank.layout == attempt.setup
     return
   }
@@ -262,7 +262,7 @@ test "with too many of several kinds, walls are named first, and then shelves" {
     pond.lay(piece, line(1, y, count, y))
   }
 
-  attempt.rearrange(pond) catch e { expect e == refusal }
+  attempt.set_layout(pond) catch e { expect e == refusal }
   expect attempt.tank.layout == attempt.setup
   _ = Attempt.resume(attempt.terms(), pieces) catch e {
     expect e.message() == message

@@ -86,13 +86,13 @@ pub fn Bench.lay(edit self, piece: Piece, spots: [Spot]) {
   }
 }
 
-pub fn Bench.rearrange(edit self, take pond: Layout) {
+pub fn Bench.set_layout(edit self, take pond: Layout) {
   claim @has_rules_of(old self)
   claim if succeeds { @tank() == Tank { ..(old self).tank(), layout: old pond } }
 
   match edit self {
     :free(tank) => tank.layout = pond
-    :challenge(attempt) => attempt.rearrange(pond)
+    :challenge(attempt) => attempt.set_layout(pond)
   }
 }
 

@@ -28,13 +28,13 @@ pub fn show(app: App) {
 fn progress(attempt: Attempt, lily: Cork) {
   (goal, kit, left) = (attempt.challenge.goal, attempt.challenge.kit, attempt.pieces_left())
   cycles = if attempt.standing is :on_trial(trial) { trial.calm_cycles() } else { 0 }
-  entry("Limit", "±{hundredths_as_mm(goal.limit)}")
-  entry("Calm cycles", "{cycles}/{goal.cycles}")
+  readout("Limit", "±{hundredths_as_mm(goal.limit)}")
+  readout("Calm cycles", "{cycles}/{goal.cycles}")
   (words, color) = verdict(attempt, lily)
   ui.label(words, style: Style { color, bold: true, reverse: true }, align: :center)
-  if kit.walls > 0 { entry("Wall left", "{left.walls}") }
-  if kit.shelves > 0 { entry("Shelf left", "{left.shelves}") }
-  if kit.dippers > 0 { entry("Dippers left", "{left.dippers}") }
+  if kit.walls > 0 { readout("Wall left", "{left.walls}") }
+  if kit.shelves > 0 { readout("Shelf left", "{left.shelves}") }
+  if kit.dippers > 0 { readout("Dippers left", "{left.dippers}") }
 }
 
 fn verdict(attempt: Attempt, lily: Cork) -> (Text, Color) {
@@ -46,8 +46,8 @@ fn verdict(attempt: Attempt, lily: Cork) -> (Text, Color) {
   }
 
   if not attempt.tank.motor.is_running { return ("Start the motor", :red) }
-  if trial.steps_to_wait() > 0 {
-    return ("Counting in {trial.steps_to_wait().ceil_div(steps_per_second)} s", :cyan)
+  if trial.wait_left() > 0 {
+    return ("Counting in {trial.wait_left().ceil_div(steps_per_second)} s", :cyan)
   }
 
   is_rough = trial.calm_cycles() == 0 and lily.motion() / per_hundredth >= trial.goal.limit
@@ -80,13 +80,13 @@ fn scale_for(motion: Int) -> Int {
 
 fn motion_graph(title: Str, cork: Cork, scale: Int, columns: Size, rows: Size, color: Color) {
   // This rounds down, so a motion that's shown as below a limit really is.
-  entry(title, "±{hundredths_as_mm(cork.motion() / per_hundredth)}", strong)
+  readout(title, "±{hundredths_as_mm(cork.motion() / per_hundredth)}", strong)
   for row in graph.rows_of(cork.levels, scale, columns, rows) {
     ui.label(row, style: Style { color })
   }
 }
 
-fn entry(title: Str, value: Str, style: Style = Style {}) {
+fn readout(title: Str, value: Str, style: Style = Style {}) {
   ui.row(() => {
     ui.label(title, style: style, width: :fill)
     ui.label(value)

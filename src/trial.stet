@@ -72,7 +72,8 @@ pub fn Trial.record(edit self, reading: Reading) {
   @readings = proof_only(@readings + [reading])
 }
 
-pub fn Trial.steps_to_wait(self) -> Size { max(@wait - @running_steps, 0) }
+// Returns how many more steps the dippers have to run before cycles count.
+pub fn Trial.wait_left(self) -> Size { max(@wait - @running_steps, 0) }
 
 // Returns how many whole cycles in a row have counted so far.
 pub fn Trial.calm_cycles(self) -> Int {

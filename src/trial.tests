@@ -40,7 +40,7 @@ test "touching the limit for one step, up or down, starts the cycles again" {
 test "stopping the dippers for one step starts the wait again too" {
   var trial = one_step_short()
   trial.record(Reading { level: 0, is_running: false })
-  expect trial.steps_to_wait() == 10 and steps_to_pass(trial) == 100
+  expect trial.wait_left() == 10 and steps_to_pass(trial) == 100
 }
 
 test "a pass is kept" {

@@ -36,7 +36,7 @@ pub fn show(edit app: App, file: Path, palette: ColorSupport, size: (Int, Int)) 
   })
 
   status_line(app)
-  for entries in keys.reminders { key_row(entries) }
+  for reminders in keys.reminders { key_row(reminders) }
   if not app.is_paused and ui.every("frame", 1s / frames_per_second) { app.advance_frame() }
   keys.handle(edit app)
   dialogs.show(edit app, file, is_in_sight: true)
@@ -87,9 +87,9 @@ fn describe(tile: Tile) -> Text {
   }
 }
 
-fn key_row(entries: [(Text, Text)]) {
+fn key_row(reminders: [(Text, Text)]) {
   var runs = List<Run>()
-  for (key, meaning) in entries {
+  for (key, meaning) in reminders {
     runs.push(Run { text: " {key} ", style: Style { color: :cyan, bold: true } })
     runs.push(Run { text: "{meaning} " })
   }

@@ -36,7 +36,7 @@ pub spec fn is_the_wait(pond: Layout, lily: Spot, steps: Int) -> Bool {
 
 // Returns as many steps as a ripple could take to come from the farthest dipper, and then a few
 // more for its echoes. It's none if the lily is fenced in.
-pub fn steps_to_wait(pond: Layout, lily: Spot) -> Size? {
+pub fn whole_wait(pond: Layout, lily: Spot) -> Size? {
   claim (result is none) == is_fenced(pond, lily)
   claim if result is some(steps) { is_the_wait(pond, lily, steps) }
 

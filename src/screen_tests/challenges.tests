@@ -5,7 +5,7 @@ import ./helpers { Screen, clear, has_count, has_walls_left }
 
 with Fs, Disk, FileInfo, FileControl = FakeDisk.new()
 
-test "a challenge counts down, counts cycles, and is then marked as passed" {
+test "a challenge counts down, counts cycles, and then gets its tick" {
   var screen = Screen.with_challenge(limit: 100)
   expect screen.press("").contains("Counting in 3 s") and screen.press("").contains("✿")
   text = screen.wait(3200ms)

@@ -14,14 +14,14 @@ fn Screen.after_a_pass() -> Screen {
   screen
 }
 
-test "a challenge that's saved again loses its mark" {
+test "a challenge that's saved again loses its tick" {
   var screen = Screen.after_a_pass()
   screen.press("o\x1b[Aev\t\t{clear}0.01\r")
   expect screen.confirm().contains("Saved.")
   expect not screen.press("o").contains("passed")
 }
 
-test "a mark outlasts the saving of another pond, unless that brings in new terms from the file" {
+test "a tick outlasts the saving of another pond, unless that brings in new terms from the file" {
   var screen = Screen.after_a_pass()
   is_changed = each(false, true)
   var in_file = copy screen.app.scenes[0]
@@ -32,7 +32,7 @@ test "a mark outlasts the saving of another pond, unless that brings in new term
   expect screen.press("o").contains("passed ✓") == not is_changed
 }
 
-test "a hand-in that brings in new terms takes the mark, and the open attempt doesn't win it back" {
+test "a hand-in that brings in new terms takes the tick, and the open attempt doesn't win it back" {
   var screen = Screen.with_challenge(limit: 100)
   expect screen.wait(4s).contains("Passed!")
   is_changed = each(false, true)
@@ -44,7 +44,7 @@ test "a hand-in that brings in new terms takes the mark, and the open attempt do
   expect screen.press("o").contains("passed ✓") == not is_changed
 }
 
-test "no key gives a mark, or takes one from another challenge" {
+test "no key gives a tick, or takes one from another challenge" {
   var screen = Screen.with_challenge(limit: 10)
   screen.app.passed = Set.of(["Breakwater"])
 
@@ -54,7 +54,7 @@ test "no key gives a mark, or takes one from another challenge" {
   expect screen.app.passed == Set.of(["Breakwater"])
 }
 
-test "no key in the class list or the form for handing in changes an entry or gives a mark" {
+test "no key in the class list or the form for handing in changes an entry or gives a tick" {
   set_time_limit(120s)
   var screen = Screen.after_first_lesson()
   before = Fs.files["ponds.json"]
