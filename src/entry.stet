@@ -17,8 +17,8 @@ fn is_name(text: Str) -> Bool {
 
 pub fn read_name(typed: Str) -> Student? { Student.of(copy unicode.trim(typed)) }
 
-// Names with the same key are one student's, and students are listed in the order of their keys.
-pub fn student_key(name: Str) -> Text {
+// Names with the same identity are one student's, and students are listed in its order.
+pub fn student_identity(name: Str) -> Text {
   // In lower case, İ is an i with a combining dot, which may come after another accent.
   decomposed = unicode.nfd(unicode.name_key(name)).replace("ı", "i")
   var letters = ""
@@ -66,12 +66,13 @@ pub fn Entry.new(challenge: Str, student: Student, attempt: Attempt, corks: [Spo
   }
 }
 
-// No two entries in a file have the same key. It doesn't use `student_key`, since an older file
-// may have an entry for each of two spellings, and still has to open.
-pub fn Entry.key(self) -> (Text, Text) { (@challenge, unicode.name_key(@student)) }
+// A file with two entries in one slot doesn't open. A slot goes by spelling, ignoring case, and
+// not by `student_identity`, since an older file may have two spellings of one student's name.
+// Of such a pair, a hand-in replaces the one in its own slot.
+pub fn Entry.file_slot(self) -> (Text, Text) { (@challenge, unicode.name_key(@student)) }
 
-pub fn Entry.may_replace(self, other: Entry) -> Bool {
-  other.challenge == @challenge and student_key(other.student) == student_key(@student)
+pub fn Entry.shares_challenge_and_student(self, other: Entry) -> Bool {
+  other.challenge == @challenge and student_identity(other.student) == student_identity(@student)
 }
 
 // These are in the order that they're listed.

@@ -14,10 +14,18 @@ test "a name may be in any script, and an accent isn't a character of its own" {
 
 test "names that differ only in case are one student" {
   scene = built_in("Breakwater")
-  key = entry_for(scene, "Zoë").key()
-  expect entry_for(scene, each("ZOË", "zoe\u{308}")).key() == key
-  expect entry_for(scene, "Zoe").key() != key
-  expect entry_for(built_in("The harbor"), "Zoë").key() != key
+  made = entry_for(scene, "Zoë")
+  expect made.shares_challenge_and_student(entry_for(scene, each("ZOË", "zoe\u{308}")))
+  expect not made.shares_challenge_and_student(entry_for(scene, "Zoe"))
+  expect not made.shares_challenge_and_student(entry_for(built_in("The harbor"), "Zoë"))
+}
+
+test "names that differ only in case have one slot in the file, for each challenge" {
+  scene = built_in("Breakwater")
+  slot = entry_for(scene, "Zoë").file_slot()
+  expect entry_for(scene, each("ZOË", "zoe\u{308}")).file_slot() == slot
+  expect entry_for(scene, "Zoe").file_slot() != slot
+  expect entry_for(built_in("The harbor"), "Zoë").file_slot() != slot
 }
 
 test "an entry has the student's pieces and none of the teacher's" {

@@ -94,9 +94,9 @@ pub fn hand_in(file: Path, entry: Entry, warned_of: Entry?) -> Library {
   update(file, (edit library) => library.add_entry(entry, warned_of))
 }
 
-spec fn has_distinct_keys(entries: [Entry]) -> Bool {
+spec fn has_distinct_slots(entries: [Entry]) -> Bool {
   every i, entry in entries {
-    every j, other in entries { i == j or entry.key() != other.key() }
+    every j, other in entries { i == j or entry.file_slot() != other.file_slot() }
   }
 }
 
@@ -109,17 +109,18 @@ fn Library.add_entry(edit self, entry: Entry, warned_of: Entry?) {
   claim if succeeds { @entries.has(entry) }
   claim if fails {
     any other in old @entries {
-      (other.key() == entry.key() or entry.may_replace(other)) and warned_of != other
+      (other.file_slot() == entry.file_slot() or entry.shares_challenge_and_student(other))
+        and warned_of != other
     }
   }
 
   // It never makes a pair of entries for which the file would be refused.
-  claim if has_distinct_keys(old @entries) { has_distinct_keys(@entries) }
+  claim if has_distinct_slots(old @entries) { has_distinct_slots(@entries) }
 
   // An older file may have several entries by this student. One that's spelled alike goes first.
-  key = entry.key()
-  found = @entries.find_where(other => other.key() == key)
-    else @entries.find_where(other => entry.may_replace(other))
+  slot = entry.file_slot()
+  found = @entries.find_where(other => other.file_slot() == slot)
+    else @entries.find_where(other => entry.shares_challenge_and_student(other))
   if found is some(index) {
     earlier = @entries[index]
     if warned_of != earlier {
@@ -170,9 +171,9 @@ fn parse(contents: [u8]?) -> Library {
     names.add(scene.name)
   }
 
-  var keys = Set<(Text, Text)>()
+  var slots = Set<(Text, Text)>()
   for entry in library.entries {
-    if not keys.add(entry.key()) {
+    if not slots.add(entry.file_slot()) {
       fail Problem.unreadable("{entry.student} has two entries for {entry.challenge}")
     }
   }

@@ -1,7 +1,7 @@
 // Every entry with its result. The menu's counts, the class list and --results all come from here.
 import csv
 import unicode
-import ./entry { Entry, Outcome, student_key }
+import ./entry { Entry, Outcome, student_identity }
 import ./scene { Scene }
 
 // The screen copies its state at every frame, so the entry's two layouts are shared.
@@ -36,7 +36,7 @@ pub fn Markbook.new(menu: [Scene], entries: [Entry]) -> Markbook {
       place_of(row.entry.challenge, menu),
       Int(row.outcome),
       row.pieces,
-      student_key(row.entry.student),
+      student_identity(row.entry.student),
     )
   )
 
