@@ -112,7 +112,7 @@ pub fn App.advance_frame(edit self) {
         or (name == @title
           and @bench is :challenge(attempt)
           and attempt.is_passed()
-          and offers(@scenes, name, attempt.terms())))
+          and offers(@scenes, name, attempt.terms)))
   }
 
   for _ in 0..steps_per_frame {
@@ -127,7 +127,7 @@ pub fn App.advance_frame(edit self) {
   // The menu may have been given other terms since the attempt began.
   if @bench is :challenge(attempt)
       and attempt.is_passed()
-      and has_terms(@scenes, @title, attempt.terms()) {
+      and has_terms(@scenes, @title, attempt.terms) {
     @passed.add(@title)
   }
 }
@@ -416,8 +416,8 @@ pub fn App.open_entry(edit self, entry: Entry) {
     or (@title == entry.challenge
       and @history.earlier.is_empty()
       and @bench is :challenge(attempt)
-      and offers(@scenes, @title, attempt.terms())
-      and attempt.is_start_with(attempt.terms(), entry.pieces))
+      and offers(@scenes, @title, attempt.terms)
+      and attempt.is_start_with(attempt.terms, entry.pieces))
 
   some(index) = @scenes.find_where(scene => scene.name == entry.challenge)
     else return @refuse_entry("its challenge has gone")

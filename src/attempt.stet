@@ -42,38 +42,36 @@ pub fn Misfit.message(self) -> Text {
 // Cycles only count while the lily is on trial.
 pub type Standing = fenced_in | gap_too_narrow | on_trial(Trial)
 
-// `setup` and `rhythm` are as the teacher left them.
 pub type Attempt {
-  pub readonly challenge: Challenge,
-  pub readonly setup: Layout,
-  pub readonly rhythm: Rhythm,
+  pub readonly terms: Terms,
   pub readonly tank: Tank,
   pub readonly standing: Standing,
 }
   // The terms, the teacher's rhythm, her pieces and the lily's own tile never change.
-  claim every method {
-    @challenge == old @challenge and @setup == old @setup and @rhythm == old @rhythm
-  }
-  claim @tank.motor.rhythm == @rhythm
+  claim every method { @terms == old @terms }
+  claim @tank.motor.rhythm == @terms.rhythm
   claim every spot: Spot {
-    if @setup.at(spot) != Tile {} or spot == @challenge.lily {
-      @tank.layout.at(spot) == @setup.at(spot)
+    if @terms.setup.at(spot) != Tile {} or spot == @terms.challenge.lily {
+      @tank.layout.at(spot) == @terms.setup.at(spot)
     }
   }
   // There's always a dipper for the motor to run.
-  claim any spot: Spot { @setup.at(spot).dipper is not none }
+  claim any spot: Spot { @terms.setup.at(spot).dipper is not none }
   // The student never has more pieces in the pond than were given.
-  claim is_within_kit(@setup, @tank.layout, @challenge.kit)
-  claim (@standing is :fenced_in) == is_fenced(@tank.layout, @challenge.lily)
+  claim is_within_kit(@terms.setup, @tank.layout, @terms.challenge.kit)
+  claim (@standing is :fenced_in) == is_fenced(@tank.layout, @terms.challenge.lily)
   // The lily is on trial whenever every dipper has a clear way to it, and on the challenge's terms.
-  claim (@standing is :on_trial(_)) == has_clear_ways(@setup, @tank.layout, @challenge.lily)
+  claim (@standing is :on_trial(_))
+    == has_clear_ways(@terms.setup, @tank.layout, @terms.challenge.lily)
   claim if @standing is :on_trial(trial) {
-    trial.goal == @challenge.goal and trial.rhythm == @rhythm
+    trial.goal == @terms.challenge.goal and trial.rhythm == @terms.rhythm
   }
   // Its wait is the one for the pond as it is now.
-  claim if @standing is :on_trial(trial) { is_the_wait(@tank.layout, @challenge.lily, trial.wait) }
+  claim if @standing is :on_trial(trial) {
+    is_the_wait(@tank.layout, @terms.challenge.lily, trial.wait)
+  }
   // A student who has no wall in the pond is never blamed for one of the teacher's gaps.
-  claim if @standing is :gap_too_narrow { has_laid_wall(@setup, @tank.layout) }
+  claim if @standing is :gap_too_narrow { has_laid_wall(@terms.setup, @tank.layout) }
   // Unless the trial starts again, the water and the motor only move by a step that it's told of,
   // and it's told of nothing else.
   claim every method {
@@ -87,20 +85,32 @@ spec fn is_within_kit(setup: Layout, pond: Layout, kit: Kit) -> Bool {
     and pond.dipper_count() <= setup.dipper_count() + kit.dippers
 }
 
-pub fn Attempt.new(challenge: Challenge, setup: Layout, rhythm: Rhythm) -> Attempt {
-  require not setup.dippers().is_empty()
+pub fn Attempt.new(terms: Terms) -> Attempt {
+  require not terms.setup.dippers().is_empty()
 
-  claim result.challenge == challenge and result.setup == setup and result.rhythm == rhythm
-  claim result.is_starting() and result.tank == Tank.new(setup, rhythm)
+  claim result.terms == terms
+  claim result.is_starting() and result.tank == Tank.new(terms.setup, terms.rhythm)
 
-  prove setup.at(setup.dippers()[0]).dipper is not none
-  tank = Tank.new(setup, rhythm)
-  Attempt { challenge, setup, rhythm, standing: new_standing(challenge, setup, tank), tank }
+  Attempt.start(terms, terms.setup)
+}
+
+// Returns an attempt in still water, in a pond that's known to keep the rules.
+fn Attempt.start(terms: Terms, pond: Layout) -> Attempt {
+  proved require not terms.setup.dippers().is_empty()
+  proved require every spot: Spot {
+    (terms.setup.at(spot) == Tile {} and spot != terms.challenge.lily)
+      or pond.at(spot) == terms.setup.at(spot)
+  }
+
+  proved require is_within_kit(terms.setup, pond, terms.challenge.kit)
+
+  prove terms.setup.at(terms.setup.dippers()[0]).dipper is not none
+  Attempt { terms, tank: Tank.new(pond, terms.rhythm), standing: new_standing(terms, pond) }
 }
 
 // Whether this is a new attempt on these terms, in still water, but for these pieces.
 pub spec fn Attempt.is_start_with(self, terms: Terms, pieces: Layout) -> Bool {
-  @terms() == terms
+  @terms == terms
     and @has_laid(pieces)
     and @is_starting()
     and @tank == Tank.new(@tank.layout, terms.rhythm)
@@ -124,7 +134,7 @@ pub fn Attempt.resume(terms: Terms, pieces: Layout) -> Attempt {
         or (terms.setup.at(spot) == Tile {} and spot != terms.challenge.lily)
     }) and is_within_kit(terms.setup, overlaid(terms.setup, pieces), terms.challenge.kit))
 
-  Terms { challenge, setup, rhythm } = terms
+  Terms { challenge, setup, .. } = terms
   for spot in all_spots() {
     if pieces.at(spot) == Tile {} { continue }
     if setup.at(spot) != Tile {} { fail Misfit.on_teachers_tile(spot) }
@@ -138,9 +148,7 @@ pub fn Attempt.resume(terms: Terms, pieces: Layout) -> Attempt {
   check_count("shelf tiles", added.shelves, kit.shelves)
   check_count("dippers", added.dippers, kit.dippers)
 
-  prove setup.at(setup.dippers()[0]).dipper is not none
-  tank = Tank.new(pond, rhythm)
-  Attempt { challenge, setup, rhythm, standing: new_standing(challenge, setup, tank), tank }
+  Attempt.start(terms, pond)
 }
 
 fn check_count(kind: Str, laid: Size, given: Size) {
@@ -151,7 +159,7 @@ fn check_count(kind: Str, laid: Size, given: Size) {
 // real level and the motor's real state.
 pub spec fn Attempt.follows(self, before: Attempt) -> Bool {
   reading = Reading {
-    level: @tank.water.level_at(@challenge.lily),
+    level: @tank.water.level_at(@terms.challenge.lily),
     is_running: before.tank.motor.is_running,
   }
 
@@ -175,20 +183,23 @@ pub spec fn Attempt.is_starting(self) -> Bool {
   if @standing is :on_trial(trial) { trial.readings.size == 0 } else { true }
 }
 
-fn new_standing(challenge: Challenge, setup: Layout, tank: Tank) -> Standing {
-  claim (result is :on_trial(_)) == has_clear_ways(setup, tank.layout, challenge.lily)
-  claim if result is :gap_too_narrow { has_laid_wall(setup, tank.layout) }
+fn new_standing(terms: Terms, pond: Layout) -> Standing {
+  claim (result is :on_trial(_)) == has_clear_ways(terms.setup, pond, terms.challenge.lily)
+  claim if result is :gap_too_narrow { has_laid_wall(terms.setup, pond) }
 
-  proof way.a_fence_leaves_no_way(setup, tank.layout, challenge.lily)
-  wait = whole_wait(tank.layout, challenge.lily) else return :fenced_in
-  if not are_ways_clear(setup, tank.layout, challenge.lily) { return :gap_too_narrow }
-  :on_trial(Trial.new(challenge.goal, tank.motor.rhythm, wait))
+  Terms { challenge, setup, rhythm } = terms
+  proof way.a_fence_leaves_no_way(setup, pond, challenge.lily)
+  wait = whole_wait(pond, challenge.lily) else return :fenced_in
+  if not are_ways_clear(setup, pond, challenge.lily) { return :gap_too_narrow }
+  :on_trial(Trial.new(challenge.goal, rhythm, wait))
 }
 
 pub fn Attempt.is_passed(self) -> Bool {
   claim result == (@standing is :on_trial(trial) and trial.is_passed())
-  claim if result { not is_fenced(@tank.layout, @challenge.lily) }
-  claim if result { has_clear_ways(@setup, @tank.layout, @challenge.lily) }
+  claim if result { not is_fenced(@tank.layout, @terms.challenge.lily) }
+  claim if result {
+    has_clear_ways(@terms.setup, @tank.layout, @terms.challenge.lily)
+  }
 
   @standing is :on_trial(trial) and trial.is_passed()
 }
@@ -198,7 +209,7 @@ pub fn Attempt.step(edit self) {
 
   @tank.step()
   reading = Reading {
-    level: @tank.water.level_at(@challenge.lily),
+    level: @tank.water.level_at(@terms.challenge.lily),
     is_running: @tank.motor.is_running,
   }
 
@@ -215,16 +226,16 @@ pub fn Attempt.still_the_water(edit self) {
   claim @is_starting() and @tank == Tank { ..old @tank, water: Water.still() }
 
   @tank.water = Water.still()
-  @standing = new_standing(@challenge, @setup, @tank)
+  @standing = new_standing(@terms, @tank.layout)
 }
 
 pub spec fn Attempt.is_clear(self, spot: Spot) -> Bool {
-  @setup.at(spot) == Tile {} and spot != @challenge.lily
+  @terms.setup.at(spot) == Tile {} and spot != @terms.challenge.lily
 }
 
 // Returns those of the spots that the teacher left clear.
 pub fn Attempt.clear_spots(self, spots: [Spot]) -> List<Spot> {
-  spots.filter(spot => @setup.at(spot) == Tile {} and spot != @challenge.lily)
+  spots.filter(spot => @terms.setup.at(spot) == Tile {} and spot != @terms.challenge.lily)
 }
 
 // The pond as a stroke would leave it, if there were no limit on pieces.
@@ -244,7 +255,7 @@ pub fn Attempt.lay(edit self, piece: Piece, spots: [Spot]) {
   // A stroke is laid whenever it has a clear tile and the kit is enough for it.
   claim succeeds
     == (spots.any(spot => @is_clear(spot))
-      and is_within_kit(@setup, (old self).asked_for(piece, spots), @challenge.kit))
+      and is_within_kit(@terms.setup, (old self).asked_for(piece, spots), @terms.challenge.kit))
   claim if succeeds { @tank.layout == (old self).asked_for(piece, spots) }
 
   clear = @clear_spots(spots)
@@ -262,28 +273,24 @@ pub fn Attempt.set_layout(edit self, take pond: Layout) {
   claim @tank.water == old @tank.water and @tank.motor == old @tank.motor
 
   claim succeeds
-    == ((every spot: Spot { @is_clear(spot) or pond.at(spot) == @setup.at(spot) })
-      and is_within_kit(@setup, pond, @challenge.kit))
+    == ((every spot: Spot { @is_clear(spot) or pond.at(spot) == @terms.setup.at(spot) })
+      and is_within_kit(@terms.setup, pond, @terms.challenge.kit))
   claim if succeeds { @tank.layout == pond }
 
   if pond == @tank.layout { return }
 
   for spot in all_spots() {
-    is_fixed = @setup.at(spot) != Tile {} or spot == @challenge.lily
-    if is_fixed and pond.at(spot) != @setup.at(spot) { fail Refusal.only_fixed_tiles }
+    is_fixed = @terms.setup.at(spot) != Tile {} or spot == @terms.challenge.lily
+    if is_fixed and pond.at(spot) != @terms.setup.at(spot) { fail Refusal.only_fixed_tiles }
   }
 
-  added = pieces_added(@setup, pond)
-  if added.walls > @challenge.kit.walls { fail Refusal.too_many_walls }
-  if added.shelves > @challenge.kit.shelves { fail Refusal.too_many_shelves }
-  if added.dippers > @challenge.kit.dippers { fail Refusal.too_many_dippers }
+  added = pieces_added(@terms.setup, pond)
+  if added.walls > @terms.challenge.kit.walls { fail Refusal.too_many_walls }
+  if added.shelves > @terms.challenge.kit.shelves { fail Refusal.too_many_shelves }
+  if added.dippers > @terms.challenge.kit.dippers { fail Refusal.too_many_dippers }
 
   @tank.layout = pond
-  @standing = new_standing(@challenge, @setup, @tank)
-}
-
-pub fn Attempt.terms(self) -> Terms {
-  Terms { challenge: @challenge, setup: @setup, rhythm: @rhythm }
+  @standing = new_standing(@terms, @tank.layout)
 }
 
 // Whether these are all that the student has in the pond, with none of the teacher's.
@@ -297,16 +304,18 @@ pub spec fn Attempt.has_laid(self, pieces: Layout) -> Bool {
 pub fn Attempt.pieces(self) -> Layout {
   claim @has_laid(result)
 
-  Layout.of(spot => if @setup.at(spot) == Tile {} { @tank.layout.at(spot) } else { Tile {} })
+  Layout.of(spot => if @terms.setup.at(spot) == Tile {} { @tank.layout.at(spot) } else { Tile {} })
 }
 
 pub fn Attempt.pieces_left(self) -> Kit {
-  claim result.walls + @tank.layout.wall_count() == @challenge.kit.walls + @setup.wall_count()
-  claim result.shelves + @tank.layout.shelf_count() == @challenge.kit.shelves + @setup.shelf_count()
+  claim result.walls + @tank.layout.wall_count()
+    == @terms.challenge.kit.walls + @terms.setup.wall_count()
+  claim result.shelves + @tank.layout.shelf_count()
+    == @terms.challenge.kit.shelves + @terms.setup.shelf_count()
   claim result.dippers + @tank.layout.dipper_count()
-    == @challenge.kit.dippers + @setup.dipper_count()
+    == @terms.challenge.kit.dippers + @terms.setup.dipper_count()
 
-  (kit, added) = (@challenge.kit, pieces_added(@setup, @tank.layout))
+  (kit, added) = (@terms.challenge.kit, pieces_added(@terms.setup, @tank.layout))
   Kit {
     walls: kit.walls - added.walls,
     shelves: kit.shelves - added.shelves,

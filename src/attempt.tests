@@ -10,7 +10,8 @@ fn attempt_with(limit: Int) -> Attempt {
   setup.lay(:dipper, [dipper])
   setup.lay(:wall, [rock])
   kit = Kit { walls: 10, shelves: 4, dippers: 1 }
-  Attempt.new(Challenge { lily, goal: Goal { limit, cycles: 2 }, kit }, setup, 20)
+  challenge = Challenge { lily, goal: Goal { limit, cycles: 2 }, kit }
+  Attempt.new(Terms { challenge, setup, rhythm: 20 })
 }
 
 fn Attempt.passes_within(edit self, steps: Int) -> Bool {
@@ -56,7 +57,8 @@ fn attempt_in_channel(floor: Piece, rhythm: Rhythm, goal: Goal) -> Attempt {
   setup.lay(:wall, line(1, 2, 57, 2) + line(2, 4, 58, 4))
   setup.lay(:bar, [Spot { x: 1, y: 1 }])
   kit = Kit { walls: 0, shelves: 0, dippers: 0 }
-  Attempt.new(Challenge { lily: far_end, goal, kit }, setup, rhythm)
+  challenge = Challenge { lily: far_end, goal, kit }
+  Attempt.new(Terms { challenge, setup, rhythm })
 }
 
 // These ripples are 0.06 mm high once they've come.
@@ -71,7 +73,7 @@ fn Attempt.motion_in(edit self, steps: Int) -> Int {
   var highest = 0
   for _ in 0..steps {
     @step()
-    highest = max(highest, @tank.water.level_at(@challenge.lily).abs())
+    highest = max(highest, @tank.water.level_at(@terms.challenge.lily).abs())
   }
 
   highest
@@ -185,7 +187,7 @@ test "an earlier pond is put back under the same ripples, and has to be passed a
 }
 
 test "a whole pond is refused if it alters a fixed tile, or has more pieces than were given" {
-  var attempt = attempt_with(limit: 10), pond = attempt.setup
+  var attempt = attempt_with(limit: 10), pond = attempt.terms.setup
   (piece, spots, refusal) = each<(Piece, List<Spot>, Refusal)>(
     (:nothing, [rock], :only_fixed_tiles),
     (:dipper, [dipper], :only_fixed_tiles),
@@ -195,7 +197,7 @@ test "a whole pond is refused if it alters a fixed tile, or has more pieces than
 
   pond.lay(piece, spots)
   attempt.set_layout(pond) catch e {
-    expect e == refusal and attempt.tank.layout == attempt.setup
+    expect e == refusal and attempt.tank.layout == attempt.terms.setup
     return
   }
 
@@ -213,7 +215,7 @@ test "an attempt that's resumed is the one that laying its pieces would give" (m
     fresh.lay(piece, [lily.moved(spot.x % 3 - 1, spot.y % 3 - 1)]) catch _ {}
   }
 
-  resumed = Attempt.resume(fresh.terms(), fresh.pieces())
+  resumed = Attempt.resume(fresh.terms, fresh.pieces())
   expect resumed.tank == fresh.tank and resumed.pieces_left() == fresh.pieces_left()
   expect match (resumed.standing, fresh.standing) {
     (:on_trial(_), :on_trial(_)) => resumed.wait() == fresh.wait()
@@ -231,7 +233,7 @@ test "pieces aren't resumed on the teacher's tiles or the lily's, even as copies
   )
 
   pieces.lay(each(:wall, :shelf, :dipper), [spot])
-  _ = Attempt.resume(attempt_with(limit: 10).terms(), pieces) catch e {
+  _ = Attempt.resume(attempt_with(limit: 10).terms, pieces) catch e {
     expect e == misfit
     return
   }
@@ -241,7 +243,7 @@ test "pieces aren't resumed on the teacher's tiles or the lily's, even as copies
 
 test "pieces are resumed up to the number given of each kind, and no further" {
   (piece, given) = each((Piece.wall, 10), (:shelf, 4), (:shallows, 4), (:dipper, 1), (:bar, 1))
-  terms = attempt_with(limit: 10).terms()
+  terms = attempt_with(limit: 10).terms
   var pieces = Layout.new()
   pieces.lay(piece, line(1, 0, given, 0))
   expect Attempt.resume(terms, pieces).pieces() == pieces
@@ -256,15 +258,15 @@ test "with too many of several kinds, walls are named first, and then shelves" {
     (10, 4, :too_many_dippers, "it has too many dippers (2, with 1 given)"),
   )
 
-  var attempt = attempt_with(limit: 10), pieces = Layout.new(), pond = attempt.setup
+  var attempt = attempt_with(limit: 10), pieces = Layout.new(), pond = attempt.terms.setup
   for y, (piece, count) in [(Piece.wall, walls), (Piece.shelf, shelves), (Piece.bar, 2)] {
     pieces.lay(piece, line(1, y, count, y))
     pond.lay(piece, line(1, y, count, y))
   }
 
   attempt.set_layout(pond) catch e { expect e == refusal }
-  expect attempt.tank.layout == attempt.setup
-  _ = Attempt.resume(attempt.terms(), pieces) catch e {
+  expect attempt.tank.layout == attempt.terms.setup
+  _ = Attempt.resume(attempt.terms, pieces) catch e {
     expect e.message() == message
     return
   }

@@ -11,9 +11,7 @@ pub type Bench = free(Tank) | challenge(Attempt)
 pub spec fn Bench.has_rules_of(self, other: Bench) -> Bool {
   match (self, other) {
     (:free(_), :free(_)) => true
-    (:challenge(a), :challenge(b)) => {
-      a.challenge == b.challenge and a.setup == b.setup and a.rhythm == b.rhythm
-    }
+    (:challenge(a), :challenge(b)) => a.terms == b.terms
     else => false
   }
 }
@@ -23,8 +21,8 @@ pub spec fn Bench.is_start_of(self, scene: Scene) -> Bool {
   @tank() == Tank.new(scene.layout, scene.rhythm) and match self {
     :free(_) => scene.challenge is none
     :challenge(attempt) => {
-      scene.challenge == attempt.challenge
-        and attempt.setup == scene.layout
+      scene.challenge == attempt.terms.challenge
+        and attempt.terms.setup == scene.layout
         and attempt.is_starting()
     }
   }
@@ -40,8 +38,8 @@ pub spec fn Bench.is_stilled_from(self, before: Bench) -> Bool {
 pub fn Bench.new(scene: Scene) -> Bench {
   claim result.is_start_of(scene)
 
-  if scene.challenge is some(challenge) {
-    :challenge(Attempt.new(challenge, scene.layout, scene.rhythm))
+  if scene.terms() is some(terms) {
+    :challenge(Attempt.new(terms))
   } else {
     :free(Tank.new(scene.layout, scene.rhythm))
   }

@@ -45,11 +45,7 @@ pub data Entry {
 
 // Whether this has the attempt's own terms and pieces, and the verdict on them.
 pub spec fn Entry.is_record_of(self, attempt: Attempt) -> Bool {
-  @terms.challenge == attempt.challenge
-    and @terms.setup == attempt.setup
-    and @terms.rhythm == attempt.rhythm
-    and attempt.has_laid(@pieces)
-    and @has_passed == attempt.is_passed()
+  @terms == attempt.terms and attempt.has_laid(@pieces) and @has_passed == attempt.is_passed()
 }
 
 pub fn Entry.new(challenge: Str, student: Student, attempt: Attempt, corks: [Spot]) -> Entry {
@@ -62,7 +58,7 @@ pub fn Entry.new(challenge: Str, student: Student, attempt: Attempt, corks: [Spo
     has_passed: attempt.is_passed(),
     pieces: attempt.pieces(),
     corks,
-    terms: attempt.terms(),
+    terms: attempt.terms,
   }
 }
 

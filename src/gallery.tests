@@ -34,7 +34,7 @@ test "every challenge can be passed, and not just in a lull" {
   var attempt = played_out(scene, solution(scene.name))
   expect attempt.is_passed()
 
-  Challenge { lily, goal, .. } = attempt.challenge
+  Challenge { lily, goal, .. } = attempt.terms.challenge
   for _ in 0..5 * steps_per_second {
     attempt.step()
     expect attempt.tank.water.level_at(lily).abs() < goal.limit * per_hundredth

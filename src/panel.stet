@@ -26,7 +26,8 @@ pub fn show(app: App) {
 }
 
 fn progress(attempt: Attempt, lily: Cork) {
-  (goal, kit, left) = (attempt.challenge.goal, attempt.challenge.kit, attempt.pieces_left())
+  (goal, kit, left) =
+    (attempt.terms.challenge.goal, attempt.terms.challenge.kit, attempt.pieces_left())
   cycles = if attempt.standing is :on_trial(trial) { trial.calm_cycles() } else { 0 }
   readout("Limit", "±{hundredths_as_mm(goal.limit)}")
   readout("Calm cycles", "{cycles}/{goal.cycles}")

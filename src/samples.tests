@@ -16,7 +16,7 @@ pub fn built_in(name: Str) -> Scene {
 }
 
 pub fn attempt_at(scene: Scene) -> Attempt {
-  Attempt.new(scene.challenge else panic("it's a challenge"), scene.layout, scene.rhythm)
+  Attempt.new(scene.terms() else panic("it's a challenge"))
 }
 
 // Returns an entry with so many walls along the top row. Its verdict is made up.
