@@ -182,7 +182,7 @@ pub fn App.lay(edit self, piece: Piece) {
 
   // A cork is safe on any tile that a student can't change.
   claim if @bench is :challenge(attempt) {
-    every cork in old @corks { attempt.is_clear(cork.spot) or @corks.has(cork) }
+    every cork in old @corks { attempt.terms.is_clear(cork.spot) or @corks.has(cork) }
   }
 
   before = @arrangement()

@@ -18,6 +18,17 @@ pub data Challenge { lily: Spot, goal: Goal, kit: Kit }
 // All that decides whether some pieces pass. `setup` has the teacher's pieces.
 pub data Terms { challenge: Challenge, setup: Layout, rhythm: Rhythm }
 
+// Whether a student may change this tile. The claims use this, and the code uses `is_fixed`, so
+// that one slip can't change both.
+pub spec fn Terms.is_clear(self, spot: Spot) -> Bool {
+  @setup.at(spot) == Tile {} and spot != @challenge.lily
+}
+
+// Whether this tile is the teacher's or the lily's.
+fn Terms.is_fixed(self, spot: Spot) -> Bool {
+  @setup.at(spot) != Tile {} or spot == @challenge.lily
+}
+
 pub table Refusal  | message: Str {
   only_fixed_tiles | "That's part of the challenge, so it can't be changed."
   too_many_walls   | "You don't have that much wall left."
@@ -25,17 +36,25 @@ pub table Refusal  | message: Str {
   too_many_dippers | "You don't have that many dippers left."
 }
 
+// The kinds of piece that a Kit counts.
+pub table Kind | plural: Str   | refusal: Refusal {
+  walls        | "wall tiles"  | :too_many_walls
+  shelves      | "shelf tiles" | :too_many_shelves
+  dippers      | "dippers"     | :too_many_dippers
+}
+
+// More pieces of one kind than were given.
+pub data Excess { kind: Kind, laid: Size, given: Size }
+
 // Why pieces from an earlier attempt can't be laid on today's terms.
-pub type Misfit =
-  | on_teachers_tile(Spot)
-  | on_lily(Spot)
-  | too_many(kind: Text, laid: Size, given: Size)
+pub type Misfit = on_teachers_tile(Spot) | on_lily(Spot) | too_many(Excess)
 
 pub fn Misfit.message(self) -> Text {
   match self {
     :on_teachers_tile(spot) => "its piece at {spot.x},{spot.y} is on the teacher's tile"
     :on_lily(spot) => "its piece at {spot.x},{spot.y} is on the lily's tile"
-    :too_many(kind, laid, given) => "it has too many {kind} ({laid}, with {given} given)"
+    :too_many(Excess { kind, laid, given }) =>
+      "it has too many {kind.plural} ({laid}, with {given} given)"
   }
 }
 
@@ -98,8 +117,7 @@ pub fn Attempt.new(terms: Terms) -> Attempt {
 fn Attempt.start(terms: Terms, pond: Layout) -> Attempt {
   proved require not terms.setup.dippers().is_empty()
   proved require every spot: Spot {
-    (terms.setup.at(spot) == Tile {} and spot != terms.challenge.lily)
-      or pond.at(spot) == terms.setup.at(spot)
+    terms.is_clear(spot) or pond.at(spot) == terms.setup.at(spot)
   }
 
   proved require is_within_kit(terms.setup, pond, terms.challenge.kit)
@@ -129,30 +147,24 @@ pub fn Attempt.resume(terms: Terms, pieces: Layout) -> Attempt {
 
   // It opens whenever every piece is on a clear tile and the kit is enough for them.
   claim succeeds
-    == ((every spot: Spot {
-      pieces.at(spot) == Tile {}
-        or (terms.setup.at(spot) == Tile {} and spot != terms.challenge.lily)
-    }) and is_within_kit(terms.setup, overlaid(terms.setup, pieces), terms.challenge.kit))
+    == ((every spot: Spot { pieces.at(spot) == Tile {} or terms.is_clear(spot) })
+      and is_within_kit(terms.setup, overlaid(terms.setup, pieces), terms.challenge.kit))
 
-  Terms { challenge, setup, .. } = terms
+  setup = terms.setup
   for spot in all_spots() {
-    if pieces.at(spot) == Tile {} { continue }
-    if setup.at(spot) != Tile {} { fail Misfit.on_teachers_tile(spot) }
-    if spot == challenge.lily { fail Misfit.on_lily(spot) }
+    if pieces.at(spot) != Tile {} and terms.is_fixed(spot) {
+      fail if setup.at(spot) == Tile {} {
+        Misfit.on_lily(spot)
+      } else {
+        Misfit.on_teachers_tile(spot)
+      }
+    }
   }
 
   pond =
     Layout.of(spot => if pieces.at(spot) == Tile {} { setup.at(spot) } else { pieces.at(spot) })
-  (added, kit) = (pieces_added(setup, pond), challenge.kit)
-  check_count("wall tiles", added.walls, kit.walls)
-  check_count("shelf tiles", added.shelves, kit.shelves)
-  check_count("dippers", added.dippers, kit.dippers)
-
+  if terms.excess_in(pond) is some(excess) { fail Misfit.too_many(excess) }
   Attempt.start(terms, pond)
-}
-
-fn check_count(kind: Str, laid: Size, given: Size) {
-  if laid > given { fail Misfit.too_many(kind, laid, given) }
 }
 
 // Whether this is that attempt one step later. Until the trial is passed, it's told of the lily's
@@ -229,19 +241,15 @@ pub fn Attempt.still_the_water(edit self) {
   @standing = new_standing(@terms, @tank.layout)
 }
 
-pub spec fn Attempt.is_clear(self, spot: Spot) -> Bool {
-  @terms.setup.at(spot) == Tile {} and spot != @terms.challenge.lily
-}
-
 // Returns those of the spots that the teacher left clear.
 pub fn Attempt.clear_spots(self, spots: [Spot]) -> List<Spot> {
-  spots.filter(spot => @terms.setup.at(spot) == Tile {} and spot != @terms.challenge.lily)
+  spots.filter(spot => not @terms.is_fixed(spot))
 }
 
 // The pond as a stroke would leave it, if there were no limit on pieces.
 spec fn Attempt.asked_for(self, piece: Piece, spots: [Spot]) -> Layout {
   var pond = @tank.layout
-  pond.lay(piece, spots.filter(spot => @is_clear(spot)))
+  pond.lay(piece, spots.filter(spot => @terms.is_clear(spot)))
   pond
 }
 
@@ -254,7 +262,7 @@ pub fn Attempt.lay(edit self, piece: Piece, spots: [Spot]) {
 
   // A stroke is laid whenever it has a clear tile and the kit is enough for it.
   claim succeeds
-    == (spots.any(spot => @is_clear(spot))
+    == (spots.any(spot => @terms.is_clear(spot))
       and is_within_kit(@terms.setup, (old self).asked_for(piece, spots), @terms.challenge.kit))
   claim if succeeds { @tank.layout == (old self).asked_for(piece, spots) }
 
@@ -273,22 +281,21 @@ pub fn Attempt.set_layout(edit self, take pond: Layout) {
   claim @tank.water == old @tank.water and @tank.motor == old @tank.motor
 
   claim succeeds
-    == ((every spot: Spot { @is_clear(spot) or pond.at(spot) == @terms.setup.at(spot) })
-      and is_within_kit(@terms.setup, pond, @terms.challenge.kit))
+    == ((every spot: Spot {
+      @terms.is_clear(spot) or pond.at(spot) == @terms.setup.at(spot)
+    }) and is_within_kit(@terms.setup, pond, @terms.challenge.kit))
+
   claim if succeeds { @tank.layout == pond }
 
   if pond == @tank.layout { return }
 
   for spot in all_spots() {
-    is_fixed = @terms.setup.at(spot) != Tile {} or spot == @terms.challenge.lily
-    if is_fixed and pond.at(spot) != @terms.setup.at(spot) { fail Refusal.only_fixed_tiles }
+    if @terms.is_fixed(spot) and pond.at(spot) != @terms.setup.at(spot) {
+      fail Refusal.only_fixed_tiles
+    }
   }
 
-  added = pieces_added(@terms.setup, pond)
-  if added.walls > @terms.challenge.kit.walls { fail Refusal.too_many_walls }
-  if added.shelves > @terms.challenge.kit.shelves { fail Refusal.too_many_shelves }
-  if added.dippers > @terms.challenge.kit.dippers { fail Refusal.too_many_dippers }
-
+  if @terms.excess_in(pond) is some(excess) { fail excess.kind.refusal }
   @tank.layout = pond
   @standing = new_standing(@terms, @tank.layout)
 }
@@ -296,7 +303,7 @@ pub fn Attempt.set_layout(edit self, take pond: Layout) {
 // Whether these are all that the student has in the pond, with none of the teacher's.
 pub spec fn Attempt.has_laid(self, pieces: Layout) -> Bool {
   every spot: Spot {
-    pieces.at(spot) == if @is_clear(spot) { @tank.layout.at(spot) } else { Tile {} }
+    pieces.at(spot) == if @terms.is_clear(spot) { @tank.layout.at(spot) } else { Tile {} }
   }
 }
 
@@ -321,6 +328,24 @@ pub fn Attempt.pieces_left(self) -> Kit {
     shelves: kit.shelves - added.shelves,
     dippers: kit.dippers - added.dippers,
   }
+}
+
+// Returns the first kind of piece, if any, of which the pond has more than the student was given.
+fn Terms.excess_in(self, pond: Layout) -> Excess? {
+  proved require every spot: Spot {
+    @setup.at(spot) == Tile {} or pond.at(spot) == @setup.at(spot)
+  }
+
+  claim (result is none) == is_within_kit(@setup, pond, @challenge.kit)
+
+  (added, kit) = (pieces_added(@setup, pond), @challenge.kit)
+  excess_of(:walls, added.walls, kit.walls)
+    else excess_of(:shelves, added.shelves, kit.shelves)
+    else excess_of(:dippers, added.dippers, kit.dippers)
+}
+
+fn excess_of(kind: Kind, laid: Size, given: Size) -> Excess? {
+  if laid > given { Excess { kind, laid, given } } else { none }
 }
 
 fn pieces_added(setup: Layout, pond: Layout) -> Kit {

@@ -248,7 +248,7 @@ test "pieces are resumed up to the number given of each kind, and no further" {
   pieces.lay(piece, line(1, 0, given, 0))
   expect Attempt.resume(terms, pieces).pieces() == pieces
   pieces.lay(piece, line(0, 0, 0, 0))
-  expect Attempt.resume(terms, pieces) fails Misfit.too_many(_, _, _)
+  expect Attempt.resume(terms, pieces) fails Misfit.too_many(_)
 }
 
 test "with too many of several kinds, walls are named first, and then shelves" {

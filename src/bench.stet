@@ -65,7 +65,7 @@ pub fn Bench.step(edit self) {
 // Returns those of the spots that a stroke wouldn't skip.
 pub fn Bench.changeable(self, spots: [Spot]) -> List<Spot> {
   claim if self is :challenge(attempt) {
-    every spot in result { attempt.is_clear(spot) }
+    every spot in result { attempt.terms.is_clear(spot) }
   }
 
   match self {
