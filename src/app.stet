@@ -8,7 +8,7 @@ import ./form { Form, Slip }
 import ./history { Arrangement, History }
 import ./layout { Piece, Spot }
 import ./library { Library }
-import ./markbook { Markbook }
+import ./menu { Menu }
 import ./motor { Rhythm }
 import ./scene { Scene, has_terms, offers }
 import ./stroke { Shape, Stroke }
@@ -26,14 +26,7 @@ pub type Dialog = menu | save | hand_in | class_list | help
 pub data ClassList { challenge: Text = "", chosen: Size = 0, problem: Text? = none }
 
 pub data App {
-  // What the menu lists, and the position of the one that it has selected.
-  scenes: List<Scene>,
-  chosen: Size = 0,
-  // The names of the challenges that have been passed since the program started. Each has a
-  // tick in the menu, which reads "passed ✓".
-  passed: Set<Text> = Set(),
-  // The entries, as they were when the file was last read.
-  markbook: Markbook = Markbook.new([], []),
+  menu: Menu,
   dialog: Dialog? = none,
   form: Form,
   slip: Slip = Slip {},
@@ -57,14 +50,15 @@ pub data App {
   notice: Text? = none,
 }
 
-// Returns the app as it is when this scene has just been opened.
-pub fn App.new(take scenes: List<Scene>, chosen: Size = 0) -> App {
-  require chosen < scenes.size
+// Returns the app as it is when the menu's chosen scene has just been opened.
+pub fn App.new(take menu: Menu) -> App {
+  require menu.chosen < menu.scenes.size
 
-  claim result.title == scenes[chosen].name and result.bench.is_start_of(scenes[chosen])
-  claim result.passed.is_empty() and result.history.earlier.is_empty()
+  claim result.title == menu.scenes[menu.chosen].name
+    and result.bench.is_start_of(menu.scenes[menu.chosen])
+  claim identical(result.menu, menu) and result.history.earlier.is_empty()
 
-  scene = scenes[chosen]
+  scene = menu.chosen_scene()
   App {
     form: Form.new(scene),
     title: scene.name,
@@ -72,26 +66,27 @@ pub fn App.new(take scenes: List<Scene>, chosen: Size = 0) -> App {
     lily: scene.challenge.map(challenge => Cork.new(challenge.lily)),
     corks: scene.corks.map(spot => Cork.new(spot)),
     notice: scene.hint,
-    scenes,
-    chosen,
+    menu,
   }
 }
 
 // Returns the app as it is when the program starts on this file.
 pub fn App.start(saved: Library) -> App {
-  App { ..App.new(saved.menu()), markbook: saved.markbook() }
+  claim result.menu.passed.is_empty()
+
+  App.new(Menu { scenes: saved.menu(), markbook: saved.markbook() })
 }
 
 pub fn App.open_chosen(edit self) {
-  claim @title == (old @scenes)[old @chosen].name and @bench.is_start_of((old @scenes)[old @chosen])
-  claim @scenes == old @scenes and @passed == old @passed and @history.earlier.is_empty()
+  claim @title == @menu.scenes[@menu.chosen].name and @bench.is_start_of(@menu.scenes[@menu.chosen])
+  claim identical(@menu, old @menu) and @history.earlier.is_empty()
 
-  self = App { ..App.new(@scenes, @chosen), passed: @passed, markbook: @markbook }
+  self = App.new(@menu)
 }
 
 // Opens the chosen scene with none of a challenge's rules, so that the teacher can change it.
 pub fn App.edit_chosen(edit self) {
-  claim @bench is :free(_) and @passed == old @passed and @history.earlier.is_empty()
+  claim @bench is :free(_) and @menu.passed == old @menu.passed and @history.earlier.is_empty()
 
   @open_chosen()
   @bench = :free(@bench.tank())
@@ -107,12 +102,12 @@ pub fn App.advance_frame(edit self) {
   // The open challenge gets a tick if it's passed on the terms that the menu has for it, and
   // nothing else gains or loses one.
   claim every name: Text {
-    @passed.has(name)
-      == ((old @passed).has(name)
+    @menu.passed.has(name)
+      == ((old @menu.passed).has(name)
         or (name == @title
           and @bench is :challenge(attempt)
           and attempt.is_passed()
-          and offers(@scenes, name, attempt.terms)))
+          and offers(@menu.scenes, name, attempt.terms)))
   }
 
   for _ in 0..steps_per_frame {
@@ -127,8 +122,8 @@ pub fn App.advance_frame(edit self) {
   // The menu may have been given other terms since the attempt began.
   if @bench is :challenge(attempt)
       and attempt.is_passed()
-      and has_terms(@scenes, @title, attempt.terms) {
-    @passed.add(@title)
+      and has_terms(@menu.scenes, @title, attempt.terms) {
+    @menu.passed.add(@title)
   }
 }
 
@@ -177,7 +172,7 @@ pub proof fn a_change_is_undone(before: App, changed: App, later: App, undone: A
 }
 
 pub fn App.lay(edit self, piece: Piece) {
-  claim @bench.has_rules_of(old @bench) and @passed == old @passed
+  claim @bench.has_rules_of(old @bench) and @menu.passed == old @menu.passed
   claim @remembers(old self)
 
   // A cork is safe on any tile that a student can't change.
@@ -290,7 +285,7 @@ pub fn App.nearest_corks(self, count: Size) -> List<Int> {
 
 // The rhythm stays as it is at either end of its range.
 pub fn App.change_rhythm(edit self, change: Int) {
-  claim @bench.has_rules_of(old @bench) and @passed == old @passed
+  claim @bench.has_rules_of(old @bench) and @menu.passed == old @menu.passed
 
   if edit @bench is :free(tank) {
     if Rhythm.of(tank.motor.rhythm + change) is some(rhythm) { tank.motor.rhythm = rhythm }
@@ -301,7 +296,7 @@ pub fn App.change_rhythm(edit self, change: Int) {
 
 pub fn App.still_the_water(edit self) {
   claim @bench.is_stilled_from(old @bench) and identical(@exposure, Exposure.blank())
-  claim @passed == old @passed
+  claim @menu.passed == old @menu.passed
 
   @bench.still_the_water()
   @exposure = Exposure.blank()
@@ -328,34 +323,15 @@ pub fn App.to_scene(self) -> Scene {
 pub fn App.finish_saving(edit self, name: Str, saved: Library) {
   // A save never takes the name of a pond in the menu without a warning about that name.
   proved require @form.feedback.warned_of()?.name == name
-    or every scene in @scenes { scene.name != name }
+    or every scene in @menu.scenes { scene.name != name }
 
-  claim not @passed.has(name) and @keeps_ticks_honest(old self)
+  claim not @menu.passed.has(name) and @menu.keeps_ticks_honest(old @menu)
 
-  _ = @passed.swap_remove(name)
-  @bring_in(saved)
-  @chosen = @scenes.find_where(scene => scene.name == name) else panic("it was just saved")
+  _ = @menu.passed.swap_remove(name)
+  @menu.bring_in(saved)
+  @menu.chosen = @menu.position_of(name) else panic("it was just saved")
   (@title, @dialog) = (name, none)
   @notice = "Saved. Press o to open it."
-}
-
-// No tick is gained, and none moves to a challenge other than the one that earned it.
-spec fn App.keeps_ticks_honest(self, before: App) -> Bool {
-  (every name in @passed { before.passed.has(name) }) and every scene in @scenes {
-    if @passed.has(scene.name) { before.scenes.has(scene) }
-  }
-}
-
-// Takes in what the file holds. Another copy of the program may have replaced ponds there.
-fn App.bring_in(edit self, saved: Library) {
-  claim @keeps_ticks_honest(old self)
-
-  for scene in saved.ponds {
-    if not @scenes.has(scene) { _ = @passed.swap_remove(scene.name) }
-    library.put(edit @scenes, scene)
-  }
-
-  @markbook = saved.markbook()
 }
 
 pub fn App.begin_handing_in(edit self) {
@@ -375,10 +351,12 @@ pub fn App.to_entry(self, student: Student) -> Entry {
 
 // `saved` is all that the file holds, now that it has this entry.
 pub fn App.finish_handing_in(edit self, entry: Entry, saved: Library) {
-  claim identical(@bench, old @bench) and @title == old @title and @keeps_ticks_honest(old self)
+  claim identical(@bench, old @bench)
+    and @title == old @title
+    and @menu.keeps_ticks_honest(old @menu)
   claim entry.is_current(saved.menu()) or @notice == uncounted_notice
 
-  @bring_in(saved)
+  @menu.bring_in(saved)
   @slip.feedback.clear()
   (@student, @dialog) = (entry.student, none)
 
@@ -390,43 +368,37 @@ pub fn App.finish_handing_in(edit self, entry: Entry, saved: Library) {
   }
 }
 
-// Lists the chosen challenge's entries. The menu becomes what it would be if the program were
-// started on `saved`, so that an entry opens on the terms that its result was worked out from.
+// Lists the chosen challenge's entries. The menu is reset, so that an entry opens on the terms
+// that its result was worked out from.
 pub fn App.open_class_list(edit self, saved: Library) {
-  claim identical(@bench, old @bench) and @title == old @title and @keeps_ticks_honest(old self)
-  claim @markbook.is_true_to(@scenes, saved.entries)
+  claim identical(@bench, old @bench)
+    and @title == old @title
+    and @menu.keeps_ticks_honest(old @menu)
+  claim @menu.markbook.is_true_to(@menu.scenes, saved.entries)
 
-  (name, menu) = (@scenes[@chosen].name, saved.menu())
-  for scene in menu {
-    if not @scenes.has(scene) { _ = @passed.swap_remove(scene.name) }
-  }
-
-  (@scenes, @markbook) = (menu, saved.markbook())
-
-  // The challenge itself may have left the file.
-  @chosen = @scenes.find_where(scene => scene.name == name) else 0
-  (@class_list, @dialog) = (ClassList { challenge: name }, :class_list)
+  (@class_list, @dialog) = (ClassList { challenge: @menu.chosen_scene().name }, :class_list)
+  @menu.reset_to(saved)
 }
 
 // Starts an attempt at the challenge as it now stands, with the entry's pieces and corks. If it
 // can't, the class list says why.
 pub fn App.open_entry(edit self, entry: Entry) {
-  claim @scenes == old @scenes and @passed == old @passed
+  claim @menu.scenes == old @menu.scenes and @menu.passed == old @menu.passed
   claim (identical(@bench, old @bench) and @title == old @title and @class_list.problem is not none)
     or (@title == entry.challenge
       and @history.earlier.is_empty()
       and @bench is :challenge(attempt)
-      and offers(@scenes, @title, attempt.terms)
+      and offers(@menu.scenes, @title, attempt.terms)
       and attempt.is_start_with(attempt.terms, entry.pieces))
 
-  some(index) = @scenes.find_where(scene => scene.name == entry.challenge)
-    else return @refuse_entry("its challenge has gone")
-  terms = @scenes[index].terms() else return @refuse_entry("its challenge has gone")
+  some(index) =
+    @menu.position_of(entry.challenge) else return @refuse_entry("its challenge has gone")
+  terms = @menu.scenes[index].terms() else return @refuse_entry("its challenge has gone")
   attempt = Attempt.resume(terms, entry.pieces) catch misfit {
     return @refuse_entry(misfit.message())
   }
 
-  @chosen = index
+  @menu.chosen = index
   @open_chosen()
   afloat = entry.corks.filter(spot => attempt.tank.layout.at(spot).floor is not :wall)
   (@bench, @corks, @student) =

@@ -42,28 +42,34 @@ fn help(edit app: App) {
 
 fn menu(edit app: App, file: Path) {
   ui.dialog("menu", "Open a pond in place of this one", width: :fixed(56), gap: 1, () => {
-    app.chosen = ui.list("ponds", app.scenes.size, app.chosen, height: :fixed(12), index => {
-      scene = app.scenes[index]
-      ui.row(() => {
-        ui.label(scene.name, width: :fill)
-        if scene.challenge is not none {
-          if app.markbook.tally(scene.name) is some(tally) { ui.label(" {tally}  ") }
-          ui.label(
-            if app.passed.has(scene.name) { "passed ✓" } else { "challenge" },
-            align: :right,
-            width: :fixed(9),
-          )
-        }
-      })
-    })
+    app.menu.chosen = ui.list(
+      "ponds",
+      app.menu.scenes.size,
+      app.menu.chosen,
+      height: :fixed(12),
+      index => {
+        scene = app.menu.scenes[index]
+        ui.row(() => {
+          ui.label(scene.name, width: :fill)
+          if scene.challenge is not none {
+            if app.menu.markbook.tally(scene.name) is some(tally) { ui.label(" {tally}  ") }
+            ui.label(
+              if app.menu.passed.has(scene.name) { "passed ✓" } else { "challenge" },
+              align: :right,
+              width: :fixed(9),
+            )
+          }
+        })
+      },
+    )
 
-    ui.column(height: :fixed(2), () => ui.text(app.scenes[app.chosen].hint, style: Style {
+    ui.column(height: :fixed(2), () => ui.text(app.menu.chosen_scene().hint, style: Style {
       dim: true,
     }))
 
     if ui.is_pressed(:enter, help: "open") { app.open_chosen() }
     if ui.is_pressed(:char('e'), help: "edit") { app.edit_chosen() }
-    is_challenge = app.scenes[app.chosen].challenge is not none
+    is_challenge = app.menu.chosen_scene().challenge is not none
     if is_challenge and ui.is_pressed(:char('c'), help: "class list") {
       read_class_list(edit app, file)
     }
@@ -84,7 +90,7 @@ fn read_class_list(edit app: App, file: Path) {
 
 fn class_list(edit app: App) {
   challenge = app.class_list.challenge
-  rows = app.markbook.rows_for(challenge)
+  rows = app.menu.markbook.rows_for(challenge)
   columns = [
     ui.TableColumn { title: "Name" },
     ui.TableColumn { title: "Result", width: :fixed(12) },
@@ -95,7 +101,7 @@ fn class_list(edit app: App) {
     if app.class_list.problem is some(problem) {
       ui.label(problem, style: Style { color: :yellow })
     } else {
-      ui.label(app.markbook.tally(challenge) else "Nobody has handed in yet.")
+      ui.label(app.menu.markbook.tally(challenge) else "Nobody has handed in yet.")
     }
 
     app.class_list.chosen = ui.table_list(

@@ -1,10 +1,12 @@
 import ./cork { Cork }
 import ./layout { Layout, Piece }
+import ./menu { Menu }
 import ./scene { Scene }
 
 // Returns still, empty water, with the cursor in the top left corner.
 fn empty_pond() -> App {
-  var app = App.new([Scene { name: "Empty", hint: "", rhythm: 20, layout: Layout.new() }])
+  var app =
+    App.new(Menu { scenes: [Scene { name: "Empty", hint: "", rhythm: 20, layout: Layout.new() }] })
   app.cursor = Spot { x: 0, y: 0 }
   app
 }

@@ -21,7 +21,7 @@ pub fn save(edit app: App, file: Path) {
 
 fn save_or_warn(edit app: App, file: Path) {
   (name, earlier) = (app.form.trimmed_name(), app.form.feedback.warned_of())
-  saved = library.save(file, app.to_scene(), earlier, menu: app.scenes) catch Clash(clash) {
+  saved = library.save(file, app.to_scene(), earlier, menu: app.menu.scenes) catch Clash(clash) {
     return app.form.feedback.warn(pond_warning(clash, was_warned: earlier is not none), clash)
   }
 

@@ -33,7 +33,7 @@ test "a challenge says why it refuses a key" {
 
 test "the panel counts down each kind of piece" {
   var screen = Screen.with_challenge(limit: 10)
-  if edit screen.app.scenes[0].challenge is some(challenge) {
+  if edit screen.app.menu.scenes[0].challenge is some(challenge) {
     challenge.kit = Kit { walls: 9, shelves: 8, dippers: 7 }
   }
 

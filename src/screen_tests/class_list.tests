@@ -14,7 +14,7 @@ test "after a restart, the menu counts the first lesson's passes, and c lists th
   expect screen.menu_line("Breakwater") == "Breakwater 2 of 3 passed challenge"
   expect screen.menu_line("The harbor") == "The harbor challenge"
   expect screen.class_list("Breakwater") == first_list
-  screen.app.passed.add("Breakwater")
+  screen.app.menu.passed.add("Breakwater")
   expect screen.class_list("The harbor") == []
   expect screen.menu_line("Breakwater") == "Breakwater 2 of 3 passed passed ✓"
   expect not screen.press("o\x1b[Hc").contains("lass list")
@@ -51,7 +51,7 @@ test "c brings back a built-in challenge whose eased version has left the file" 
   write_by_hand([], saved_entries())
   expect screen.class_list("Breakwater") == ["Di Other terms 0"]
   screen.wait(100ms)
-  expect screen.app.scenes == gallery.scenes() and screen.app.passed.is_empty()
+  expect screen.app.menu.scenes == gallery.scenes() and screen.app.menu.passed.is_empty()
 }
 
 test "a pond that has left the file stays in the menu through a save and a hand-in, until c" {
@@ -62,9 +62,9 @@ test "a pond that has left the file stays in the menu through a save and a hand-
   screen.open("Breakwater")
   screen.hand_in("Ann")
   names = gallery.scenes().map(scene => scene.name)
-  expect screen.app.scenes.map(scene => scene.name) == names + ["Tub", "Pool"]
+  expect screen.app.menu.scenes.map(scene => scene.name) == names + ["Tub", "Pool"]
   expect screen.class_list("Breakwater") == ["Ann Not yet 0"]
-  expect screen.app.scenes.map(scene => scene.name) == names + ["Pool"]
+  expect screen.app.menu.scenes.map(scene => scene.name) == names + ["Pool"]
   screen.choose("The harbor")
   expect screen.press("c").contains("Nobody has handed in yet.")
 }

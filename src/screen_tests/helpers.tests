@@ -11,6 +11,7 @@ import ../entry { Entry }
 import ../gallery
 import ../layout { Layout, Spot }
 import ../library
+import ../menu { Menu }
 import ../samples { built_in, entry_for }
 import ../scene { Scene }
 import ../trial { Goal }
@@ -28,13 +29,17 @@ pub fn Screen.with_one_dipper(size: (Int, Int) = (80, 24)) -> Screen {
   var pond = Layout.new()
   pond.lay(:dipper, [Spot { x: 12, y: 20 }])
   plain = Scene { name: "One dipper", hint: "Watch it.", rhythm: 15, layout: pond }
-  Screen { app: App.new([plain] + gallery.scenes()), session: ui.Session.new(size), size }
+  Screen {
+    app: App.new(Menu { scenes: [plain] + gallery.scenes() }),
+    session: ui.Session.new(size),
+    size,
+  }
 }
 
 // The lily is at 18,20, with the cursor on it, and moves by about 0.6 mm in the open.
 pub fn Screen.with_challenge(limit: Int) -> Screen {
   var screen = Screen.with_one_dipper()
-  screen.app.scenes[0].challenge = Challenge {
+  screen.app.menu.scenes[0].challenge = Challenge {
     lily: Spot { x: 18, y: 20 },
     goal: Goal { limit, cycles: 2 },
     kit: Kit { walls: 4, shelves: 0, dippers: 0 },
@@ -135,7 +140,7 @@ pub fn Screen.pass_breakwater(edit self) {
 // Opens the menu and selects the pond.
 pub fn Screen.choose(edit self, name: Str) {
   @press("o")
-  @app.chosen = @app.scenes.find_where(scene => scene.name == name) else panic("it's in the menu")
+  @app.menu.chosen = @app.menu.position_of(name) else panic("it's in the menu")
 }
 
 pub fn Screen.open(edit self, name: Str) -> ignorable Text {

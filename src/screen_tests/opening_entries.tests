@@ -6,6 +6,7 @@ import ../entry { Entry }
 import ../gallery
 import ../layout { Spot }
 import ../library
+import ../menu { Menu }
 import ../samples { built_in, entry_for }
 import ../scene { Scene }
 import ../water
@@ -26,7 +27,7 @@ test "an entry opens as a new attempt, whose pieces are still the student's" {
   expect screen.class_list("Breakwater") == first_list
 
   ann = screen.open_entry("Ann")
-  expect ann.contains("0/8") and has_walls_left(ann, 9) and screen.app.passed.is_empty()
+  expect ann.contains("0/8") and has_walls_left(ann, 9) and screen.app.menu.passed.is_empty()
   screen.wait_to_pass()
   expect screen.menu_line("Breakwater") == "Breakwater 2 of 3 passed passed ✓"
   screen.press_at("w", [(34, 19), (34, 21), (35, 20), (33, 20)])
@@ -100,7 +101,11 @@ test "so are those of a saved challenge that has left the file" {
   mine = Scene { ..built_in("Breakwater"), name: "Mine" }
   entries: List<Entry> = [entry_for(mine, "Ann", has_passed: true)]
   write_by_hand([], entries)
-  var screen = Screen { app: App.new(gallery.scenes() + [mine]), session: ui.Session.new((80, 24)) }
+  var screen = Screen {
+    app: App.new(Menu { scenes: gallery.scenes() + [mine] }),
+    session: ui.Session.new((80, 24)),
+  }
+
   screen.choose("Mine")
   expect entry_lines(screen.press("c")) == ["Ann Other terms 0"]
   expect screen.press("\r").contains("Not opened: its challenge has gone.")

@@ -41,7 +41,7 @@ test "a challenge can be changed from the menu, but isn't passed or saved from t
   screen.press("\x1b")
   expect screen.press("y").contains("sets where the lily is")
   expect screen.press("oe+").contains("1.6 Hz")
-  expect not screen.wait(4s).contains("Passed") and screen.app.passed.is_empty()
+  expect not screen.wait(4s).contains("Passed") and screen.app.menu.passed.is_empty()
   expect screen.press("v").contains("1.00")
 }
 

@@ -105,7 +105,7 @@ test "u leaves the water, the switches, the cursor, the mark and the graphs that
   expect before.corks[0].motion() > 0 and before.lily?.motion() != 0
   screen.press("u")
   (app, tank) = (screen.app, screen.app.tank())
-  expect tank.layout == app.scenes[0].layout
+  expect tank.layout == app.menu.scenes[0].layout
   expect tank.water == before.tank().water and tank.motor == before.tank().motor
   expect app.is_paused and app.shows_exposure and app.exposure == before.exposure
   expect (app.cursor, app.mark, app.shape) == (before.cursor, before.mark, before.shape)
@@ -147,7 +147,7 @@ test "undoing a tile neither keeps a pass nor brings one back, and undoing a cor
   expect screen.press("lcu").contains("Passed!")
   text = screen.press(each("u", "wu"))
   expect text.contains("Counting in 3 s") and text.contains("0/2")
-  save_warned("ponds.json", screen.app.scenes[0])
+  save_warned("ponds.json", screen.app.menu.scenes[0])
   screen.hand_in("Ann")
   expect not saved_entries()[0].has_passed
 }

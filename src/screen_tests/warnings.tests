@@ -53,7 +53,7 @@ test "each built-in name has its own warning, and a new name needs none" {
   expect Fs.files.is_empty()
   expect screen.press("{clear}Mine\r").contains("Saved.")
   expect saved_ponds().map(scene => scene.name) == ["Mine"]
-  expect gallery.scenes().all(scene => screen.app.scenes.has(scene))
+  expect gallery.scenes().all(scene => screen.app.menu.scenes.has(scene))
 }
 
 test "changing the name or closing the form withdraws the warning, even if the name comes back" {
@@ -118,7 +118,7 @@ test "Enter saves exactly when it would replace nothing but what was warned of" 
   for number, step in [SaveStep.enter] + steps + [:enter] {
     match step {
       :enter => {
-        (menu, file) = (screen.app.scenes, saved_ponds())
+        (menu, file) = (screen.app.menu.scenes, saved_ponds())
         mine = screen.app.to_scene()
         text = screen.press_and_count_down("\r")
         at_stake = copy file.first_where(pond => pond.name == name.text)
@@ -133,9 +133,9 @@ test "Enter saves exactly when it would replace nothing but what was warned of" 
         warned_of = at_stake
         if is_warned {
           expect text.contains(words) and text.contains("Enter again")
-          expect screen.app.scenes == menu and saved_ponds() == file
+          expect screen.app.menu.scenes == menu and saved_ponds() == file
         } else {
-          expect screen.app.scenes.has(mine) and saved_ponds().has(mine)
+          expect screen.app.menu.scenes.has(mine) and saved_ponds().has(mine)
           in_file.add(name)
           in_menu.add_all(in_file)
           screen.press("wlv")
