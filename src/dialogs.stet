@@ -131,13 +131,13 @@ fn class_list(edit app: App) {
 }
 
 fn save_form(edit app: App, file: Path, is_in_sight: Bool) {
-  title = if app.lily is none { "Save this pond" } else { "Save this challenge" }
+  title = if app.workspace.lily is none { "Save this pond" } else { "Save this challenge" }
   ui.dialog("save", title, width: :fixed(70), gap: 1, () => {
     var is_entered = false
     ui.column(() => {
       field("Name", edit app.form.name, edit is_entered)
       field("Hint", edit app.form.hint, edit is_entered)
-      if app.lily is none { return }
+      if app.workspace.lily is none { return }
       field("Motion limit, mm", edit app.form.limit, edit is_entered)
       field("Calm cycles", edit app.form.cycles, edit is_entered)
       field("Wall tiles given", edit app.form.walls, edit is_entered)

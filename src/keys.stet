@@ -2,6 +2,7 @@
 import extra/term_ui as ui
 import extra/tui { Key }
 import ./app { App, uncounted_notice }
+import ./workspace { Workspace }
 
 // How many tiles the cursor moves while Shift is held.
 const stride = 5
@@ -65,28 +66,12 @@ pub fn handle(edit app: App) {
     false
   })
 
-  handle_moves(edit app)
-  if is_typed(' ') { app.toggle_mark() }
-  if ui.is_pressed(:escape) { app.mark = none }
-  if app.mark is not none and ui.is_pressed(:tab) { app.shape = app.shape.next() }
-  if is_typed('w') { app.lay(:wall) }
-  if is_typed('s') { app.lay(:shelf) }
-  if is_typed('a') { app.lay(:shallows) }
-  if is_typed('d') { app.lay(:dipper) }
-  if is_typed('b') { app.lay(:bar) }
-  if is_typed('x') { app.lay(:nothing) }
-  if is_typed('c') { app.toggle_cork() }
-  if is_typed('y') { app.toggle_lily() }
-  if is_typed('u') { app.undo() }
-  if is_typed('+') or is_typed('=') { app.change_rhythm(1) }
-  if is_typed('-') { app.change_rhythm(-1) }
-  if is_typed('m') { app.bench.switch_motor() }
-  if is_typed('r') { app.still_the_water() }
-  if is_typed('e') { app.shows_exposure = not app.shows_exposure }
-  if is_typed('p') { app.is_paused = not app.is_paused }
-  if app.is_paused and is_typed('.') { app.advance_frame() }
+  handle_cursor(edit app.workspace)
+  if handle_changes(edit app.workspace) is some(text) { app.notice = text }
+  handle_controls(edit app.workspace)
+  if app.workspace.is_paused and is_typed('.') { app.advance_frame() }
   if is_typed('v') {
-    if app.bench is :challenge(_) { app.begin_handing_in() } else { app.begin_saving() }
+    if app.workspace.bench is :challenge(_) { app.begin_handing_in() } else { app.begin_saving() }
   }
 
   if is_typed('o') { app.dialog = :menu }
@@ -102,13 +87,44 @@ pub fn handle_only_quit() {
   })
 }
 
-fn handle_moves(edit app: App) {
+fn handle_cursor(edit workspace: Workspace) {
   for way in directions {
-    if ui.is_pressed(way.arrow) or is_typed(way.letter) { app.move_cursor(way.right, way.down) }
+    if ui.is_pressed(way.arrow) or is_typed(way.letter) {
+      workspace.move_cursor(way.right, way.down)
+    }
+
     if ui.is_pressed(way.arrow, mods: :shift) or is_typed(way.capital) {
-      app.move_cursor(way.right * stride, way.down * stride)
+      workspace.move_cursor(way.right * stride, way.down * stride)
     }
   }
+
+  if is_typed(' ') { workspace.toggle_mark() }
+  if ui.is_pressed(:escape) { workspace.mark = none }
+  if workspace.mark is not none and ui.is_pressed(:tab) { workspace.shape = workspace.shape.next() }
+}
+
+// Returns anything that the status line should say about the key.
+fn handle_changes(edit workspace: Workspace) -> Text? {
+  var reply: Text? = none
+  if is_typed('w') { reply = workspace.lay(:wall) }
+  if is_typed('s') { reply = workspace.lay(:shelf) }
+  if is_typed('a') { reply = workspace.lay(:shallows) }
+  if is_typed('d') { reply = workspace.lay(:dipper) }
+  if is_typed('b') { reply = workspace.lay(:bar) }
+  if is_typed('x') { reply = workspace.lay(:nothing) }
+  if is_typed('c') { reply = workspace.toggle_cork() }
+  if is_typed('y') { reply = workspace.toggle_lily() }
+  if is_typed('u') { reply = workspace.undo() }
+  if is_typed('+') or is_typed('=') { reply = workspace.change_rhythm(1) }
+  if is_typed('-') { reply = workspace.change_rhythm(-1) }
+  reply
+}
+
+fn handle_controls(edit workspace: Workspace) {
+  if is_typed('m') { workspace.bench.switch_motor() }
+  if is_typed('r') { workspace.still_the_water() }
+  if is_typed('e') { workspace.shows_exposure = not workspace.shows_exposure }
+  if is_typed('p') { workspace.is_paused = not workspace.is_paused }
 }
 
 fn is_typed(char: Char) -> Bool { ui.is_pressed(:char(char)) }

@@ -1,27 +1,27 @@
 // The panel beside the pond.
 import extra/term_ui as ui
 import extra/tui { Color, Style }
-import ./app { App }
 import ./attempt { Attempt }
 import ./cork { Cork }
 import ./graph
 import ./motor { steps_per_second }
 import ./trial { per_hundredth }
 import ./water { per_millimeter }
+import ./workspace { Workspace }
 
 const muted = Style { dim: true }
 const strong = Style { bold: true }
 
-pub fn show(app: App) {
+pub fn show(workspace: Workspace) {
   ui.column(width: :fill, gap: 1, padding: (1, 0), () => {
-    if app.lily is some(lily) {
+    if workspace.lily is some(lily) {
       ui.with_size(height: :fit, (columns, _) => {
         motion_graph("Lily", lily, scale_for(lily.motion()), columns, 3, :green)
-        if app.bench is :challenge(attempt) { progress(attempt, lily) }
+        if workspace.bench is :challenge(attempt) { progress(attempt, lily) }
       })
     }
 
-    ui.with_size((columns, rows) => cork_graphs(app, columns, rows))
+    ui.with_size((columns, rows) => cork_graphs(workspace, columns, rows))
   })
 }
 
@@ -57,18 +57,18 @@ fn verdict(attempt: Attempt, lily: Cork) -> (Text, Color) {
 
 // Each cork takes a row for its title and two to four for its graph. If they don't all fit, those
 // nearest the cursor are shown.
-fn cork_graphs(app: App, columns: Size, rows: Size) {
-  if app.corks.is_empty() {
+fn cork_graphs(workspace: Workspace, columns: Size, rows: Size) {
+  if workspace.corks.is_empty() {
     return ui.text("Press c to float a cork, and see how it bobs.", style: muted)
   }
 
-  graph_rows = (rows / app.corks.size - 1).clamp(2, 4)
-  shown = app.nearest_corks(rows / (graph_rows + 1))
+  graph_rows = (rows / workspace.corks.size - 1).clamp(2, 4)
+  shown = workspace.nearest_corks(rows / (graph_rows + 1))
 
   // The graphs share a scale, so that they can be compared by eye.
-  scale = scale_for(shown.map(index => app.corks[index].motion()).max() else return)
+  scale = scale_for(shown.map(index => workspace.corks[index].motion()).max() else return)
   for index in shown {
-    motion_graph("Cork {index + 1}", app.corks[index], scale, columns, graph_rows, :yellow)
+    motion_graph("Cork {index + 1}", workspace.corks[index], scale, columns, graph_rows, :yellow)
   }
 }
 

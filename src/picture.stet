@@ -2,9 +2,9 @@
 // them about square.
 import colors { ColorSupport }
 import extra/tui { Color, Frame, Style }
-import ./app { App }
 import ./layout { Dipper, Floor, Spot }
 import ./water
+import ./workspace { Workspace }
 
 // The picture's size in pixels.
 pub data Zoom { width: Int, height: Int } where width >= layout.width and height >= layout.height
@@ -38,12 +38,12 @@ type Pixel = water(Floor, Shade) | wall | dipper(Dipper) | selected | cursor
 
 fn Pixel.is_shelf(self) -> Bool { self is :water(:shelf | :shallows, _) }
 
-pub fn draw(edit frame: Frame, app: App, zoom: Zoom, palette: ColorSupport) {
-  selection = Set.of(app.selection())
+pub fn draw(edit frame: Frame, workspace: Workspace, zoom: Zoom, palette: ColorSupport) {
+  selection = Set.of(workspace.selection())
   for row in 0..zoom.rows() {
     for x in 0..zoom.width {
-      upper = pixel_at(app, selection, zoom, x, row * 2)
-      lower = pixel_at(app, selection, zoom, x, row * 2 + 1)
+      upper = pixel_at(workspace, selection, zoom, x, row * 2)
+      lower = pixel_at(workspace, selection, zoom, x, row * 2 + 1)
       if palette is :ansi256 | :true_color {
         style = Style { color: color_of(upper, palette), background: color_of(lower, palette) }
         frame.put(x, row, "▀", style)
@@ -54,10 +54,10 @@ pub fn draw(edit frame: Frame, app: App, zoom: Zoom, palette: ColorSupport) {
     }
   }
 
-  for index, cork in app.corks {
+  for index, cork in workspace.corks {
     draw_float(
       edit frame,
-      app,
+      workspace,
       zoom,
       cork.spot,
       if index < 9 { "{index + 1}" } else { "o" },
@@ -65,8 +65,8 @@ pub fn draw(edit frame: Frame, app: App, zoom: Zoom, palette: ColorSupport) {
     )
   }
 
-  if app.lily is some(lily) {
-    draw_float(edit frame, app, zoom, lily.spot, "✿", lily_color)
+  if workspace.lily is some(lily) {
+    draw_float(edit frame, workspace, zoom, lily.spot, "✿", lily_color)
   }
 }
 
@@ -95,9 +95,16 @@ const ink = Color.rgb(0, 0, 0)
 
 // Something that floats takes up a whole character, which has the cursor's color while it hides it.
 // It's then reversed too, for a terminal that has no colors.
-fn draw_float(edit frame: Frame, app: App, zoom: Zoom, spot: Spot, symbol: Str, color: Color) {
+fn draw_float(
+  edit frame: Frame,
+  workspace: Workspace,
+  zoom: Zoom,
+  spot: Spot,
+  symbol: Str,
+  color: Color,
+) {
   (x, row) = zoom.character_at(spot)
-  style = if zoom.character_at(app.cursor) == (x, row) {
+  style = if zoom.character_at(workspace.cursor) == (x, row) {
     Style { color: cursor_color, background: ink, bold: true, reverse: true }
   } else {
     Style { color: ink, background: color, bold: true }
@@ -106,20 +113,20 @@ fn draw_float(edit frame: Frame, app: App, zoom: Zoom, spot: Spot, symbol: Str, 
   frame.put(x, row, symbol, style)
 }
 
-fn pixel_at(app: App, selection: Set<Spot>, zoom: Zoom, x: Int, y: Int) -> Pixel {
+fn pixel_at(workspace: Workspace, selection: Set<Spot>, zoom: Zoom, x: Int, y: Int) -> Pixel {
   spot = zoom.spot_at(x, y)
-  tile = app.tank().layout.at(spot)
-  if spot == app.cursor { return :cursor }
+  tile = workspace.tank().layout.at(spot)
+  if spot == workspace.cursor { return :cursor }
   if selection.has(spot) { return :selected }
   if tile.dipper is some(dipper) { return :dipper(dipper) }
   if tile.floor is :wall { return :wall }
 
   cell_x = x * layout.width * water.detail / zoom.width
   cell_y = y * layout.height * water.detail / zoom.height
-  shade = if app.shows_exposure {
-    exposed_shade(app.exposure.roughness(cell_x, cell_y))
+  shade = if workspace.shows_exposure {
+    exposed_shade(workspace.exposure.roughness(cell_x, cell_y))
   } else {
-    shade_of(app.tank().water.cell_level(cell_x, cell_y))
+    shade_of(workspace.tank().water.cell_level(cell_x, cell_y))
   }
 
   :water(tile.floor, shade)

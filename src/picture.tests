@@ -1,20 +1,18 @@
 import ./cork { Cork }
 import ./layout { Layout, Piece }
-import ./menu { Menu }
 import ./scene { Scene }
 
 // Returns still, empty water, with the cursor in the top left corner.
-fn empty_pond() -> App {
-  var app =
-    App.new(Menu { scenes: [Scene { name: "Empty", hint: "", rhythm: 20, layout: Layout.new() }] })
-  app.cursor = Spot { x: 0, y: 0 }
-  app
+fn empty_pond() -> Workspace {
+  var workspace = Workspace.new(Scene { name: "Empty", hint: "", rhythm: 20, layout: Layout.new() })
+  workspace.cursor = Spot { x: 0, y: 0 }
+  workspace
 }
 
 // Returns each character's text and style as the terminal shows them, row by row.
-fn seen(app: App, zoom: Zoom, palette: ColorSupport) -> List<(Char, Style)> {
+fn seen(workspace: Workspace, zoom: Zoom, palette: ColorSupport) -> List<(Char, Style)> {
   var frame = Frame.new((zoom.width, zoom.rows())), characters = List<(Char, Style)>()
-  draw(edit frame, app, zoom, palette)
+  draw(edit frame, workspace, zoom, palette)
   for row in frame.runs() {
     for run in row {
       colorless = Style { ..run.style, color: :usual, background: :usual }
@@ -29,9 +27,9 @@ fn seen(app: App, zoom: Zoom, palette: ColorSupport) -> List<(Char, Style)> {
 const smallest = Zoom { width: 60, height: 40 }
 
 test "without colors, a shelf on an odd row is underlined too" {
-  var app = empty_pond()
-  app.bench.lay(:shelf, [Spot { x: 30, y: 21 }])
-  expect seen(app, smallest, :no_color)[10 * 60 + 30].1.underline
+  var workspace = empty_pond()
+  workspace.bench.lay(:shelf, [Spot { x: 30, y: 21 }])
+  expect seen(workspace, smallest, :no_color)[10 * 60 + 30].1.underline
 }
 
 // The picture's height in characters. From 40 on, every tile has at least one to itself.
@@ -47,19 +45,19 @@ test "every piece can be seen, wherever it's laid and on whatever terminal" (
   rows: Rows,
   palette: Palette,
 ) {
-  var app = empty_pond()
-  app.cursor = Spot { x: (spot.x + 30) % layout.width, y: spot.y }
-  before = seen(app, zoom_with(rows), palette)
-  app.bench.lay(each(:wall, :shelf, :shallows, :dipper, :bar), [spot])
-  expect seen(app, zoom_with(rows), palette) != before
+  var workspace = empty_pond()
+  workspace.cursor = Spot { x: (spot.x + 30) % layout.width, y: spot.y }
+  before = seen(workspace, zoom_with(rows), palette)
+  workspace.bench.lay(each(:wall, :shelf, :shallows, :dipper, :bar), [spot])
+  expect seen(workspace, zoom_with(rows), palette) != before
 }
 
 test "without colors, the cursor shows on a cork that it has just floated" {
-  var app = empty_pond()
-  app.toggle_cork()
-  on_the_cork = seen(app, smallest, :no_color)[0]
-  app.move_cursor(5, 0)
-  expect seen(app, smallest, :no_color)[0] != on_the_cork
+  var workspace = empty_pond()
+  _ = workspace.toggle_cork()
+  on_the_cork = seen(workspace, smallest, :no_color)[0]
+  workspace.move_cursor(5, 0)
+  expect seen(workspace, smallest, :no_color)[0] != on_the_cork
 }
 
 test "the cursor can be seen, whatever is on its tile or beside it" (
@@ -68,15 +66,15 @@ test "the cursor can be seen, whatever is on its tile or beside it" (
   rows: Rows,
   palette: Palette,
 ) {
-  var app = empty_pond()
-  app.bench.lay(piece, [cursor])
+  var workspace = empty_pond()
+  workspace.bench.lay(piece, [cursor])
   afloat = Cork.new(cursor.moved(0, each(-1, 0, 1)))
-  if each(true, false) { app.corks = [afloat] } else { app.lily = afloat }
+  if each(true, false) { workspace.corks = [afloat] } else { workspace.lily = afloat }
 
   // Some character differs from how it looks with the cursor in either of two other places.
   views = [0, 20, 40].map(right => {
-    app.cursor = Spot { x: (cursor.x + right) % layout.width, y: cursor.y }
-    seen(app, zoom_with(rows), palette)
+    workspace.cursor = Spot { x: (cursor.x + right) % layout.width, y: cursor.y }
+    seen(workspace, zoom_with(rows), palette)
   })
 
   expect any i, here in views[0] { here != views[1][i] and here != views[2][i] }

@@ -2,12 +2,13 @@
 import colors { ColorSupport }
 import extra/term_ui as ui
 import extra/tui { Run, Style }
-import ./app { App, frames_per_second }
+import ./app { App }
 import ./dialogs
 import ./keys
 import ./layout { Tile }
 import ./panel
 import ./picture { Zoom }
+import ./workspace { Workspace, frames_per_second }
 
 const min_panel_columns = 20
 
@@ -30,14 +31,17 @@ pub fn show(edit app: App, file: Path, palette: ColorSupport, size: (Int, Int)) 
   ui.row(height: :fixed(zoom.rows()), () => {
     ui.canvas(
       width: :fixed(zoom.width),
-      (edit frame) => picture.draw(edit frame, app, zoom, palette),
+      (edit frame) => picture.draw(edit frame, app.workspace, zoom, palette),
     )
-    panel.show(app)
+    panel.show(app.workspace)
   })
 
   status_line(app)
   for reminders in keys.reminders { key_row(reminders) }
-  if not app.is_paused and ui.every("frame", 1s / frames_per_second) { app.advance_frame() }
+  if not app.workspace.is_paused and ui.every("frame", 1s / frames_per_second) {
+    app.advance_frame()
+  }
+
   keys.handle(edit app)
   dialogs.show(edit app, file, is_in_sight: true)
 }
@@ -54,11 +58,11 @@ fn ask_to_enlarge(edit app: App, file: Path) {
 }
 
 fn heading(app: App) {
-  motor = app.tank().motor
+  motor = app.workspace.tank().motor
   ui.row(gap: 2, padding: (1, 0), () => {
     ui.label("Ripple Pond: {app.title}", style: Style { bold: true }, width: :fill)
-    if app.shows_exposure { ui.label("Long exposure: dark is calm") }
-    if app.is_paused { ui.label("Paused", style: warning) }
+    if app.workspace.shows_exposure { ui.label("Long exposure: dark is calm") }
+    if app.workspace.is_paused { ui.label("Paused", style: warning) }
     if not motor.is_running { ui.label("Motor off", style: warning) }
     ui.label("{motor.rhythm / 10}.{motor.rhythm % 10} Hz")
   })
@@ -66,14 +70,15 @@ fn heading(app: App) {
 
 fn status_line(app: App) {
   if app.notice is some(notice) { return ui.label(" {notice}", style: warning) }
-  if app.mark is not none {
-    tiles = app.selection().size.with_noun("tile", "tiles")
+  Workspace { cursor, mark, shape, .. } = app.workspace
+  if mark is not none {
+    tiles = app.workspace.selection().size.with_noun("tile", "tiles")
     return ui.label(
-      " Marked {app.shape.name}, {tiles}. A piece's key lays it, and Tab changes its shape."
+      " Marked {shape.name}, {tiles}. A piece's key lays it, and Tab changes its shape."
     )
   }
 
-  ui.label(" {app.cursor.x},{app.cursor.y}: {describe(app.tank().layout.at(app.cursor))}")
+  ui.label(" {cursor.x},{cursor.y}: {describe(app.workspace.tank().layout.at(cursor))}")
 }
 
 fn describe(tile: Tile) -> Text {

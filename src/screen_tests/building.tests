@@ -1,8 +1,8 @@
 // The cursor, the mark, and laying pieces, corks and the lily.
 import system { FakeDisk }
-import ../app { frames_per_second }
 import ../layout { Spot }
 import ../library
+import ../workspace { frames_per_second }
 import ./helpers { Presses, Screen, all_keys }
 
 with Fs, Disk, FileInfo, FileControl = FakeDisk.new()
@@ -19,7 +19,7 @@ test "walls and shelves are laid and erased at the cursor" {
   expect screen.press("ls").contains("31,20: shelf, 9 mm")
   expect screen.press("a").contains("31,20: shallows, 4 mm")
   expect screen.press("x").contains("31,20: deep water")
-  expect screen.app.tank().layout.at(Spot { x: 30, y: 20 }).floor == :wall
+  expect screen.tank().layout.at(Spot { x: 30, y: 20 }).floor == :wall
 }
 
 test "a second d makes a dipper lag" {
@@ -38,7 +38,7 @@ test "a wall is laid from the mark to the cursor, and a gap is cut in it" {
   expect screen.press(" JJ").contains("Marked line, 11 tiles")
   screen.press("wKx")
   for y in 0..40 {
-    is_wall = screen.app.tank().layout.at(Spot { x: 30, y }).floor is :wall
+    is_wall = screen.tank().layout.at(Spot { x: 30, y }).floor is :wall
     expect is_wall == (20 <= y <= 30 and y != 25)
   }
 }
@@ -60,7 +60,7 @@ test "a cork and a wall never share a tile" {
 test "erasing picks up the corks that it reaches" {
   var screen = Screen.with_one_dipper()
   screen.press("clclcl hhx")
-  expect screen.app.corks.map(cork => cork.spot) == [Spot { x: 30, y: 20 }]
+  expect screen.app.workspace.corks.map(cork => cork.spot) == [Spot { x: 30, y: 20 }]
 }
 
 test "the lily only floats on open water" {
@@ -86,7 +86,9 @@ test "whatever is typed, corks stay afloat and what's saved can be read" (
   for press in presses {
     screen.session.advance(1s / frames_per_second)
     screen.press(all_keys[press % all_keys.size])
-    expect screen.app.corks.all(cork => screen.app.tank().layout.at(cork.spot).floor is not :wall)
+    expect screen.app.workspace.corks.all(
+      cork => screen.tank().layout.at(cork.spot).floor is not :wall
+    )
   }
 
   expect library.load("ponds.json") succeeds

@@ -26,7 +26,7 @@ test "a challenge says why it isn't being passed" {
 test "a challenge says why it refuses a key" {
   var screen = Screen.with_challenge(limit: 10)
   expect screen.press("w").contains("part of the challenge")
-  expect screen.press("+").contains("sets the rhythm") and screen.app.tank().motor.rhythm == 15
+  expect screen.press("+").contains("sets the rhythm") and screen.tank().motor.rhythm == 15
   expect screen.press("l Jw").contains("don't have that much wall")
   expect has_walls_left(screen.press("kkw"), 0)
 }
@@ -111,7 +111,7 @@ test "a teacher's pinhole saves and opens, and is open until a student's wall to
   screen.lay_wall((20, 0), (20, 39))
   screen.press_at("x", [(20, 20)])
   screen.save_and_open_challenge()
-  expect screen.app.bench is :challenge(attempt)
+  expect screen.app.workspace.bench is :challenge(attempt)
     and attempt.standing is :on_trial(trial)
     and trial.wait == 200
   expect screen.press_at("w", [(25, 20)]).contains("Counting in")

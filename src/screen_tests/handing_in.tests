@@ -44,9 +44,9 @@ test "an attempt carries on undisturbed, and its name is filled in once it's bee
   screen.press("wlc")
   screen.wait(500ms)
   screen.press("vAnn\x1b")
-  tank = copy screen.app.tank()
+  tank = copy screen.tank()
   expect screen.press("vBo\r").contains("Handed in as Bo.")
-  expect screen.app.tank() == tank and saved_entries()[0].corks == [Spot { x: 31, y: 20 }]
+  expect screen.tank() == tank and saved_entries()[0].corks == [Spot { x: 31, y: 20 }]
   expect screen.press("v").contains("Bo") and screen.app.slip.name == "Bo"
 }
 

@@ -5,7 +5,7 @@ import io
 import json
 import extra/term_ui as ui
 import extra/tui
-import ../app { App, frames_per_second }
+import ../app { App }
 import ../attempt { Challenge, Kit }
 import ../entry { Entry }
 import ../gallery
@@ -15,7 +15,9 @@ import ../menu { Menu }
 import ../samples { built_in, entry_for }
 import ../scene { Scene }
 import ../trial { Goal }
+import ../tank { Tank }
 import ../view
+import ../workspace { frames_per_second }
 
 pub data Screen {
   app: App,
@@ -105,12 +107,14 @@ pub const all_keys: List<Text> = [
 
 pub type Presses = List<u8> where it.size <= 40
 
-pub fn Screen.level(self, x: Int, y: Int) -> Int { @app.tank().water.level_at(Spot { x, y }) }
+pub fn Screen.tank(self) -> read Tank { @app.workspace.tank() }
+
+pub fn Screen.level(self, x: Int, y: Int) -> Int { @tank().water.level_at(Spot { x, y }) }
 
 // Types the key on each of these tiles.
 pub fn Screen.press_at(edit self, key: Str, tiles: [(Int, Int)]) -> ignorable Text {
   for (x, y) in tiles {
-    @app.cursor = Spot { x, y }
+    @app.workspace.cursor = Spot { x, y }
     @press(key)
   }
 

@@ -22,7 +22,7 @@ test "an entry opens as a new attempt, whose pieces are still the student's" {
   screen.wait(500ms)
   cy = screen.open_entry("Cy")
   expect cy.contains("Ripple Pond: Breakwater") and cy.contains("0/8") and has_walls_left(cy, 11)
-  expect screen.app.tank().water == water.Water.still()
+  expect screen.tank().water == water.Water.still()
   expect has_walls_left(screen.press_at("x", [(20, 0)]), 12)
   expect screen.class_list("Breakwater") == first_list
 
@@ -45,7 +45,7 @@ test "an entry opens with its own corks, but for any that would be on a wall" {
   screen.press_at("w", [(5, 5)])
   screen.save_over()
   screen.open_entry("Ann")
-  expect screen.app.corks.map(cork => cork.spot) == [Spot { x: 6, y: 5 }]
+  expect screen.app.workspace.corks.map(cork => cork.spot) == [Spot { x: 6, y: 5 }]
 }
 
 test "a pass that's changed and handed in again is replaced by what it is now" {

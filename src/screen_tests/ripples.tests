@@ -23,27 +23,28 @@ test "stilled water stays still while the motor is off" {
   screen.wait(500ms)
   expect screen.press("mr").contains("Motor off")
   screen.wait(500ms)
-  expect screen.app.tank().water == water.Water.still()
+  expect screen.tank().water == water.Water.still()
 }
 
 test "stilling the water wipes the long exposure, and starts a challenge's wait again" {
   var screen = Screen.with_challenge(limit: 100)
-  expect screen.wait(3s).contains("Calm so far") and screen.app.exposure.roughness(30, 40) > 0
+  expect screen.wait(3s).contains("Calm so far")
+    and screen.app.workspace.exposure.roughness(30, 40) > 0
   expect screen.press("r").contains("Counting in 3 s")
-  expect screen.app.tank().water == water.Water.still()
-  expect screen.app.exposure.roughness(30, 40) == 0
+  expect screen.tank().water == water.Water.still()
+  expect screen.app.workspace.exposure.roughness(30, 40) == 0
 }
 
 test "a second on the clock is a second in the pond, for the lily too" {
   var screen = Screen.with_challenge(limit: 100)
-  var tank = copy screen.app.tank(), levels = List<Int>()
+  var tank = copy screen.tank(), levels = List<Int>()
   screen.wait(2s)
   for _ in 0..120 {
     tank.step()
     levels.push(tank.water.level_at(Spot { x: 18, y: 20 }))
   }
 
-  expect screen.app.tank() == tank and screen.app.lily?.levels == levels
+  expect screen.tank() == tank and screen.app.workspace.lily?.levels == levels
 }
 
 test "the rhythm changes by tenths, within its range" {
@@ -57,8 +58,8 @@ test "a cork graphs the water beneath it, and c picks it up again" {
   var screen = Screen.with_one_dipper()
   screen.press("HHcLLLLLLLc")
   text = screen.wait(1s)
-  expect screen.app.corks[0].levels.last() == screen.level(20, 20)
-  expect screen.app.corks[0].motion() > water.per_millimeter / 2
+  expect screen.app.workspace.corks[0].levels.last() == screen.level(20, 20)
+  expect screen.app.workspace.corks[0].motion() > water.per_millimeter / 2
   expect text.lines().any(line => line.contains("Cork 2") and line.contains("±0.00 mm"))
   expect not screen.press("c").contains("Cork 2")
 }
@@ -74,7 +75,7 @@ test "e switches to the long exposure, which is already developed" {
   var screen = Screen.with_one_dipper()
   screen.wait(1s)
   expect screen.press("e").contains("Long exposure")
-  expect screen.app.exposure.roughness(30, 40) > 0
+  expect screen.app.workspace.exposure.roughness(30, 40) > 0
   expect not screen.press("e").contains("Long exposure")
 }
 

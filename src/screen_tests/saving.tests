@@ -13,7 +13,7 @@ test "a pond with a lily is saved as a challenge, which can then be played" {
   expect screen.press("{clear}Mine\t Now!\t{clear}0.2\t{clear}3\t{clear}7\r").contains("Saved.")
   [saved] = saved_ponds() else panic("one was saved")
   expect saved.name == "Mine" and saved.rhythm == 16 and saved.corks == [Spot { x: 30, y: 19 }]
-  expect saved.hint == "Watch it. Now!" and saved.layout == screen.app.tank().layout
+  expect saved.hint == "Watch it. Now!" and saved.layout == screen.tank().layout
   expect saved.challenge == Challenge {
     lily: Spot { x: 30, y: 20 },
     goal: Goal { limit: 20, cycles: 3 },

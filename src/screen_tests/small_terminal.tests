@@ -19,7 +19,7 @@ test "while the terminal is too small, keys don't cost a pass or hand in, and q 
   set_time_limit(120s)
   var screen = Screen.from_file()
   screen.pass_breakwater()
-  screen.app.cursor = Spot { x: 32, y: 20 }
+  screen.app.workspace.cursor = Spot { x: 32, y: 20 }
   screen.resize(79, 24)
   screen.press("xuro")
   text = screen.resize(80, 24)
@@ -46,12 +46,12 @@ test "whatever is open, a small terminal shows only its message, and gives every
   screen.press_and_count_down(
     each("", "w l", "?", "o\x1b[F", "oc\x1b[B", "oev\t\t\x1b[D", "vAnn\r", "oev\r")
   )
-  (tank, before, file) = (copy screen.app.tank(), screen.frame(), Fs.files["ponds.json"])
+  (tank, before, file) = (copy screen.tank(), screen.frame(), Fs.files["ponds.json"])
   (columns, rows) = each((79, 24), (80, 23), (20, 5))
   screen.resize(columns, rows)
   for typed in all_keys + ["\x1b[200~pasted\x1b[201~", "\x1b[6~"] {
     expect screen.press(typed).words().list().join(" ") == too_small
-    expect screen.frame().cursor is none and screen.app.tank() == tank
+    expect screen.frame().cursor is none and screen.tank() == tank
   }
 
   expect screen.resize(80, 24) == before.text() and Fs.files["ponds.json"] == file

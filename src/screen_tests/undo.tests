@@ -14,22 +14,22 @@ fn pond_with(piece: Piece, tiles: [(Int, Int)]) -> Layout {
 }
 
 fn Screen.cork_tiles(self) -> List<(Int, Int)> {
-  @app.corks.map(cork => (cork.spot.x, cork.spot.y))
+  @app.workspace.corks.map(cork => (cork.spot.x, cork.spot.y))
 }
 
 type Pond = (Layout, List<(Int, Int)>, Spot?)
 
 // Reads the pond without `App.arrangement`, which is under test.
-fn Screen.pond(self) -> Pond { (@app.tank().layout, @cork_tiles(), @app.lily?.spot) }
+fn Screen.pond(self) -> Pond { (@tank().layout, @cork_tiles(), @app.workspace.lily?.spot) }
 
 test "u takes back a cork, then a whole stroke, and then nothing" {
   var screen = Screen.in_empty_pond()
   screen.lay_wall((10, 10), (10, 30))
   screen.press_at("c", [(20, 20)])
-  expect screen.press("u").contains("Undone.") and screen.app.corks.is_empty()
-  expect screen.app.tank().layout == pond_with(:wall, List.filled_by(21, i => (10, 10 + i)))
-  expect screen.press("u").contains("Undone.") and screen.app.tank().layout == Layout.new()
-  expect screen.press("u").contains("Nothing to undo.") and screen.app.tank().layout == Layout.new()
+  expect screen.press("u").contains("Undone.") and screen.app.workspace.corks.is_empty()
+  expect screen.tank().layout == pond_with(:wall, List.filled_by(21, i => (10, 10 + i)))
+  expect screen.press("u").contains("Undone.") and screen.tank().layout == Layout.new()
+  expect screen.press("u").contains("Nothing to undo.") and screen.tank().layout == Layout.new()
 }
 
 test "u brings back the floor, the lily and the cork that a wall covered, with its number" {
@@ -39,10 +39,10 @@ test "u brings back the floor, the lily and the cork that a wall covered, with i
   screen.press_at("c", [(12, 20), (40, 20)])
   screen.press_at("y", [(13, 20)])
   screen.lay_wall((8, 20), (16, 20))
-  expect screen.cork_tiles() == [(40, 20)] and screen.app.lily is none
+  expect screen.cork_tiles() == [(40, 20)] and screen.app.workspace.lily is none
   screen.press("u")
-  expect screen.app.tank().layout == pond_with(:shallows, List.filled_by(5, i => (10 + i, 20)))
-  expect screen.app.lily?.spot == Spot { x: 13, y: 20 }
+  expect screen.tank().layout == pond_with(:shallows, List.filled_by(5, i => (10 + i, 20)))
+  expect screen.app.workspace.lily?.spot == Spot { x: 13, y: 20 }
   expect screen.cork_tiles() == [(12, 20), (40, 20)]
 }
 
@@ -80,9 +80,9 @@ test "u goes back through the last 100 changes" {
   var screen = Screen.in_empty_pond()
   screen.press_at("w", List.filled_by(101, i => (i % 60, i / 60)))
   for _ in 0..100 { expect screen.press("u").contains("Undone.") }
-  expect screen.app.tank().layout == pond_with(:wall, [(0, 0)])
+  expect screen.tank().layout == pond_with(:wall, [(0, 0)])
   expect screen.press("u").contains("Nothing to undo.")
-  expect screen.app.tank().layout == pond_with(:wall, [(0, 0)])
+  expect screen.tank().layout == pond_with(:wall, [(0, 0)])
 }
 
 test "u is a letter in the form, and after a save it changes the pond but not the file" {
@@ -90,10 +90,10 @@ test "u is a letter in the form, and after a save it changes the pond but not th
   screen.press_at("w", [(10, 10)])
   expect screen.press("v{clear}Tub\r").contains("Saved.")
   file = Fs.files["ponds.json"]
-  expect screen.press("u").contains("Ripple Pond: Tub") and screen.app.tank().layout == Layout.new()
+  expect screen.press("u").contains("Ripple Pond: Tub") and screen.tank().layout == Layout.new()
   expect Fs.files["ponds.json"] == file
   screen.open("Tub")
-  expect screen.app.tank().layout == pond_with(:wall, [(10, 10)])
+  expect screen.tank().layout == pond_with(:wall, [(10, 10)])
 }
 
 test "u leaves the water, the switches, the cursor, the mark and the graphs that it didn't move" {
@@ -101,15 +101,15 @@ test "u leaves the water, the switches, the cursor, the mark and the graphs that
   screen.press("HHclyLw")
   screen.wait(1s)
   screen.press("+mepj ll\t")
-  before = screen.app
+  before = screen.app.workspace
   expect before.corks[0].motion() > 0 and before.lily?.motion() != 0
   screen.press("u")
-  (app, tank) = (screen.app, screen.app.tank())
-  expect tank.layout == app.menu.scenes[0].layout
+  (after, tank) = (screen.app.workspace, screen.tank())
+  expect tank.layout == screen.app.menu.scenes[0].layout
   expect tank.water == before.tank().water and tank.motor == before.tank().motor
-  expect app.is_paused and app.shows_exposure and app.exposure == before.exposure
-  expect (app.cursor, app.mark, app.shape) == (before.cursor, before.mark, before.shape)
-  expect app.corks == before.corks and app.lily == before.lily
+  expect after.is_paused and after.shows_exposure and after.exposure == before.exposure
+  expect (after.cursor, after.mark, after.shape) == (before.cursor, before.mark, before.shape)
+  expect after.corks == before.corks and after.lily == before.lily
 }
 
 fn is_first_cork_still(text: Str) -> Bool {
@@ -133,10 +133,10 @@ test "with nothing to undo, u only says so" {
   var screen = Screen.with_challenge(limit: 100)
   expect screen.wait(4s).contains("Passed!")
   screen.press(" l")
-  (tank, mark) = (copy screen.app.tank(), screen.app.mark)
+  (tank, mark) = (copy screen.tank(), screen.app.workspace.mark)
   text = screen.press("u")
   expect text.contains("Nothing to undo.") and text.contains("Passed!")
-  expect screen.app.tank() == tank and screen.app.mark == mark
+  expect screen.tank() == tank and screen.app.workspace.mark == mark
 }
 
 test "undoing a tile neither keeps a pass nor brings one back, and undoing a cork keeps it" {

@@ -16,7 +16,7 @@ test "replacing a saved pond takes a second Enter, for that name" {
   expect screen.press("wv\r").contains("b is already saved")
   expect screen.press("{clear}a\r").contains("a is already saved")
   expect screen.confirm().contains("Saved.")
-  floors = saved_ponds().map(scene => scene.layout.at(screen.app.cursor).floor)
+  floors = saved_ponds().map(scene => scene.layout.at(screen.app.workspace.cursor).floor)
   expect floors == [:wall, :deep]
 }
 
