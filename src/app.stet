@@ -9,7 +9,14 @@ import ./menu { Menu }
 import ./scene { Scene, has_terms, offers }
 import ./workspace { Workspace }
 
-pub const uncounted_notice = "Handed in, but it won't count: this challenge has changed or gone."
+// A message for the status line. The next key clears it, unless that's an Enter which it outlasts.
+pub data Notice { text: Text, outlasts_enter: Bool = false }
+
+// A double or held Enter would otherwise clear this before it was read.
+const uncounted_notice = Notice {
+  text: "Handed in, but it won't count: this challenge has changed or gone.",
+  outlasts_enter: true,
+}
 
 pub type Dialog = menu | save | hand_in | class_list | help
 
@@ -18,17 +25,17 @@ pub type Dialog = menu | save | hand_in | class_list | help
 pub data ClassList { challenge: Text = "", chosen: Size = 0, problem: Text? = none }
 
 pub data App {
-  menu: Menu,
+  // The open pond, its name, and whose attempt it is, if that's known.
+  workspace: Workspace,
+  title: Text,
+  student: Student? = none,
+  notice: Notice? = none,
+  // Which dialog is open, and what each one holds.
   dialog: Dialog? = none,
+  menu: Menu,
   form: Form,
   slip: Slip = Slip {},
   class_list: ClassList = ClassList {},
-  title: Text,
-  // Whose attempt this is, if that's known.
-  student: Student? = none,
-  workspace: Workspace,
-  // A message for the status line, which lasts until the next key.
-  notice: Text? = none,
 }
 
 // Returns the app as it is when the menu's chosen scene has just been opened.
@@ -44,7 +51,7 @@ pub fn App.new(take menu: Menu) -> App {
     form: Form.new(scene),
     title: scene.name,
     workspace: Workspace.new(scene),
-    notice: scene.hint,
+    notice: Notice { text: scene.hint },
     menu,
   }
 }
@@ -72,8 +79,14 @@ pub fn App.edit_chosen(edit self) {
 
   @open_chosen()
   @workspace.bench = :free(@workspace.tank())
-  @notice = "Change what you like, and then press v to save it."
+  @notify("Change what you like, and then press v to save it.")
 }
+
+// The form for saving has the only copy of the open pond's hint. So one that's typed there is the
+// pond's hint at once, whether or not it has been saved.
+pub fn App.hint(self) -> Str { @form.hint }
+
+pub fn App.notify(edit self, text: Str) { @notice = Notice { text } }
 
 pub fn App.advance_frame(edit self) {
   claim @workspace.bench.has_rules_of(old @workspace.bench) and @title == old @title
@@ -130,7 +143,7 @@ pub fn App.finish_saving(edit self, name: Str, saved: Library) {
   @menu.bring_in(saved)
   @menu.chosen = @menu.position_of(name) else panic("it was just saved")
   (@title, @dialog) = (name, none)
-  @notice = "Saved. Press o to open it."
+  @notify("Saved. Press o to open it.")
 }
 
 pub fn App.begin_handing_in(edit self) {
@@ -163,7 +176,7 @@ pub fn App.finish_handing_in(edit self, entry: Entry, saved: Library) {
   @notice = if entry.outcome(saved.menu()) is :other_terms {
     uncounted_notice
   } else {
-    "Handed in as {entry.student}."
+    Notice { text: "Handed in as {entry.student}." }
   }
 }
 

@@ -33,7 +33,7 @@ fn help(edit app: App) {
     ui.text(
       "To pass, keep the lily below its limit for enough cycles in a row, with the motor on and a clear way to every dipper. A gap must be 3 tiles wide between your walls, or 2 by the teacher's or the edge."
     )
-    if not app.form.hint.is_empty() { ui.text(app.form.hint, style: Style { color: :yellow }) }
+    if not app.hint().is_empty() { ui.text(app.hint(), style: Style { color: :yellow }) }
     if ui.is_pressed(:escape) or ui.is_pressed(:char('?')) or ui.is_pressed(:char('q')) {
       app.dialog = none
     }
@@ -81,7 +81,7 @@ fn menu(edit app: App, file: Path) {
 
 fn read_class_list(edit app: App, file: Path) {
   saved = library.load(file) catch e {
-    app.notice = "No class list: {e}."
+    app.notify("No class list: {e}.")
     return
   }
 

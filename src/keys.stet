@@ -1,7 +1,7 @@
 // What each key does.
 import extra/term_ui as ui
 import extra/tui { Key }
-import ./app { App, uncounted_notice }
+import ./app { App }
 import ./workspace { Workspace }
 
 // How many tiles the cursor moves while Shift is held.
@@ -60,14 +60,13 @@ pub fn handle(edit app: App) {
   claim never uses files  // Only a dialog reads or writes the saved ponds.
 
   ui.intercept_keys(event => {
-    // A double or held Enter would clear this notice before it was read.
-    is_stray = event is :key(:enter, _) and app.notice == uncounted_notice
-    if not is_stray { app.notice = none }
+    keeps_notice = event is :key(:enter, _) and app.notice?.outlasts_enter == true
+    if not keeps_notice { app.notice = none }
     false
   })
 
   handle_cursor(edit app.workspace)
-  if handle_changes(edit app.workspace) is some(text) { app.notice = text }
+  if handle_changes(edit app.workspace) is some(text) { app.notify(text) }
   handle_controls(edit app.workspace)
   if app.workspace.is_paused and is_typed('.') { app.advance_frame() }
   if is_typed('v') {

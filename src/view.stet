@@ -69,7 +69,7 @@ fn heading(app: App) {
 }
 
 fn status_line(app: App) {
-  if app.notice is some(notice) { return ui.label(" {notice}", style: warning) }
+  if app.notice is some(notice) { return ui.label(" {notice.text}", style: warning) }
   Workspace { cursor, mark, shape, .. } = app.workspace
   if mark is not none {
     tiles = app.workspace.selection().size.with_noun("tile", "tiles")

@@ -227,5 +227,5 @@ test "whatever is typed, u retraces each pond that there has been" (
     screen.press("u")
   }
 
-  expect screen.app.notice == "Nothing to undo." and Fs.files.is_empty()
+  expect screen.app.notice?.text == "Nothing to undo." and Fs.files.is_empty()
 }
