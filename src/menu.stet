@@ -51,6 +51,9 @@ pub fn Menu.reset_to(edit self, saved: Library) {
 
 // A tick is for the very challenge that earned it, which another copy of the program may replace.
 fn Menu.drop_ticks_replaced_by(edit self, arriving: [Scene]) {
+  claim @scenes == old @scenes and every name in @passed { (old @passed).has(name) }
+  claim every scene in arriving { @scenes.has(scene) or not @passed.has(scene.name) }
+
   for scene in arriving {
     if not @scenes.has(scene) { _ = @passed.swap_remove(scene.name) }
   }
