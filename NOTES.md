@@ -18,40 +18,48 @@ None.
 
 ## Other rules
 ### The pond
-- The pond is 60 by 40 tiles on every terminal. Ripples leave at its edges without an echo, and nothing gets around a wall that touches an edge.
+- The pond is 60 by 40 tiles on every terminal, and its picture grows with a larger one. Ripples leave at its edges without an echo, and nothing gets around a wall that touches an edge.
 - Wall tiles that meet only at a corner are still unbroken.
 - The grid slows quick ripples a little. That's worst in the shallows at 2.5 Hz, where a crest is about 5% slower than the depth gives, and a train of ripples about 14%.
+- Changing a floor over and over at a steady pace can pump a ripple right up to the cap, even with the motor off. It dies away once that stops.
 - One motor drives all of the dippers, so that "a cycle" has one meaning.
 - Corks and the lily bob in place, and don't disturb the water. Each takes up a whole character, so on a small terminal it hides the tile above or below it too. If the corks' graphs don't all fit, those nearest the cursor are shown.
 - Time stands still, and nothing is lost, while the pond is paused or the terminal is too small.
+- A terminal that's too small only says so, and ignores every key but `q`, Ctrl-C and Ctrl-Z.
+- With fewer than 256 colors, or with NO_COLOR set, the pond is drawn in symbols.
 
 ### Challenges
-- Each tile of a bar is a dipper, and the student's dippers need a clear way too. A stroke that leaves some dipper with none is laid all the same.
+- A way runs along rows and columns, and touching a student's wall at a corner counts, except on the way's two end tiles. The student's own dippers need one, and so does each tile of a bar. A stroke that narrows or closes it is laid all the same.
 - The lily's motion is its distance from the level of still water. Reaching the limit exactly breaks the run of calm cycles.
 - Before a pass, stopping the motor for a step or more starts the wait again.
 - A stroke skips the teacher's tiles and the lily's. One that needs more pieces than are left is refused whole. Erasing gives pieces back, and corks are free. A dipper on a student's shelf is two pieces, here and in an entry's count.
-- The menu's "passed ✓" lasts until the program ends, or until that challenge is replaced in the menu. It isn't saved, since students share machines, and an entry gives none until it's opened and passes again.
+- The menu's ticks aren't saved, since students share machines, and an entry gives none until it's opened and passes again.
 
 ### Undo
+- A change is one press of `w`, `s`, `a`, `x`, `d`, `b`, `c` or `y`, however many tiles it covered. There's no redo.
 - In a challenge, `u` never brings back a pass or cycles that were counted. One that only moves corks leaves them alone.
 - `u` leaves the graphs of the corks and the lily that it doesn't move. One that comes back starts with a flat graph.
-- Opening a pond to edit it, or from an entry, leaves nothing to undo either. `u` does nothing while the menu, the class list or the help is open.
+- An entry's pieces aren't changes. `u` does nothing while the menu, the class list or the help is open.
 
 ### Saving and handing in
-- Nothing is saved until `v`. Opening a pond or quitting drops the one on the screen without asking.
-- A challenge with no dipper, or whose lily is already fenced in, isn't saved. Nothing checks that a teacher's challenge can be passed.
+- A challenge with no dipper, or whose lily is already fenced in, isn't saved.
+- If a save or a hand-in fails, the form stays open and says why.
 - A name that's in the menu, the file or both brings one warning, which says whether it's a built-in pond's. A saved pond with a built-in one's name takes its place in the menu.
 - In either form, any edit of the name, or closing the form, withdraws the warning. Editing another field doesn't.
 - An Enter that comes before a warning has had its second only starts that second again, and doesn't read the file. If the one that confirms it fails, as on a busy file, the reason takes the warning's place, and the next Enter warns afresh.
 - A warning that a small terminal hid starts its second again when it's back in sight, unless it had already had it.
-- "Another copy has just saved…" comes if the file's pond of that name is new since the warning, or differs in any way, even in its hint. Other ponds and entries bring no new warning, and nor does a pond that has left the file.
-- The warning about an entry tells a pass on other terms from one that counts.
+- If another copy saves that pond or replaces that entry after the warning, even changing only a hint, nothing is written, and I'm warned afresh. For a pond, that says "Another copy has just saved…". Other ponds and entries bring no new warning, and nor does a pond that has left the file.
+- The warning about an entry says whether it was a pass, a pass on other terms, or no pass.
 - The message that a hand-in won't count lasts until any key but Enter. Other messages in the status line go at Enter too.
 
 ### Entries and the file
-- A student's name is counted in characters as a person sees them, and may begin with a letter or digit of any script. An accent is the same however it's typed, and accented letters sort after z. A dot above an i or an I isn't an accent. Two entries by one student that tie in the list keep their order in the file.
-- The terms that a challenge "has now" are those in the file, or else the built-in ones. The menu's counts and the class list are as of the last time that this copy read the file: at the start, a save, a hand-in or `c`. If `c` can't read the file, the status line says why, and there's no list.
-- A hand-in brings other copies' ponds into the menu, as a save does, and rule 8 isn't about those. Neither takes a pond out of the menu, but `c` does if it has left the file, and brings back any built-in one that it had replaced.
-- An entry opens with the corks that it was handed in with, in place of the challenge's.
-- A challenge has gone if no pond has its name, or that pond has no lily. In `--results`, those that have gone are in order of name, ignoring case.
+- A student's name has 1 to 20 characters as a person sees them, and begins with a letter or digit of any script. The letters i, I, ı and İ count as one, and an accent is the same however it's typed. Names are shown and printed as typed.
+- An older file may have entries for both "Yılmaz" and "YILMAZ". Both are kept, listed and counted, and a hand-in replaces just one: the one that has the same spacing, with ı and İ in the same places, or else the first in the file.
+- The class list has "Passed", then "Not yet", then "Other terms", each by fewest pieces and then by name. Names sort as they're matched, with accented letters after z, and entries that tie keep their order in the file.
+- The terms that a challenge "has now" are those in the file, or else the built-in ones. The hint and the corks aren't terms. The menu's counts and the class list are as of the last time that this copy read the file: at the start, a save, a hand-in or `c`. If `c` can't read the file, the status line says why, and there's no list.
+- A save or a hand-in brings other copies' ponds into the menu with no warning, and rule 8 isn't about those. Neither takes a pond out of the menu, but `c` does if it has left the file, and brings back any built-in one that it had replaced.
+- An entry opens with the corks that it was handed in with, in place of the challenge's, but for any that would be on a wall. Opening it doesn't change it.
+- A challenge has gone if no pond has its name, or that pond has no lily. Its entries are kept, as "Other terms".
+- `--results` has challenges in the menu's order, then those that have gone, by name and ignoring case, and entries in the class list's order. It needs no terminal. With no file it prints the first line alone, and with a damaged one it prints only an error, and exits with 1.
+- In `--results`, a challenge's name that begins with `=`, `+`, `-` or `@` gets a `'` in front, so that a spreadsheet won't run it, and no other does. So "=1" and "'=1" print alike.
 - The program won't start on a file that it can't read in full, and never saves over one. That includes a file with two entries for one challenge whose names differ only in case, leaving aside ı and İ, or with a student's name that the form would refuse.

@@ -1,7 +1,7 @@
 // Copies of the real main share a simulated machine. Unlike a Session, they go on receiving keys
 // while they wait for the file, and time passes meanwhile.
 import extra/tui
-import server/scenarios { HostProcess, read_file, set_disk_fault, start_command }
+import server/scenarios { HostProcess, read_file, run_command, set_disk_fault, start_command }
 import ./main
 import ./screen_tests/helpers { prompt }
 
@@ -41,6 +41,20 @@ fn is_wall_saved() -> Bool { scenarios.holds(read_file("ponds.json"), "#") }
 // These keys open a pond from the menu, and pause it.
 const open_empty_pond = "o\x1b[H" + "\x1b[B".repeat(6) + "\rp"
 const open_breakwater = "o\x1b[H" + "\x1b[B".repeat(7) + "\rp"
+
+test "the first lesson in README.md goes as it says" with scenarios {
+  set_time_limit(120s)
+  scenarios.run(main.main, autostart: false, () => {
+    var mine = Seat.start()
+    expect mine.press("o" + "\x1b[B".repeat(7) + "\r").contains("Ripple Pond: Breakwater")
+    expect mine.press("l lllkkkw" + "jjjjjj hhhkkkw", wait: 10s).contains("Passed!")
+    expect mine.press("vAnn\r").contains("Handed in as Ann.")
+    mine.process.type_text("q")
+    expect mine.process.wait_for_exit(1s) == 0
+    expect run_command("--results").stdout
+      == "challenge,student,result,pieces\nBreakwater,Ann,Passed,7\n"
+  })
+}
 
 test "an Enter that's pressed while the form waits for the file doesn't replace a pond"
     with scenarios {
