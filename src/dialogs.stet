@@ -5,6 +5,8 @@ import ./app { App }
 import ./feedback { Feedback }
 import ./keys
 import ./library
+import ./menu { Menu }
+import ./scene { Scene }
 import ./submit
 
 // A dialog is out of sight while the terminal is too small.
@@ -47,20 +49,7 @@ fn menu(edit app: App, file: Path) {
       app.menu.scenes.size,
       app.menu.chosen,
       height: :fixed(12),
-      index => {
-        scene = app.menu.scenes[index]
-        ui.row(() => {
-          ui.label(scene.name, width: :fill)
-          if scene.challenge is not none {
-            if app.menu.markbook.tally(scene.name) is some(tally) { ui.label(" {tally}  ") }
-            ui.label(
-              if app.menu.passed.has(scene.name) { "passed ✓" } else { "challenge" },
-              align: :right,
-              width: :fixed(9),
-            )
-          }
-        })
-      },
+      index => menu_row(app.menu, app.menu.scenes[index]),
     )
 
     ui.column(height: :fixed(2), () => ui.text(app.menu.chosen_scene().hint, style: Style {
@@ -76,6 +65,16 @@ fn menu(edit app: App, file: Path) {
 
     if ui.is_pressed(:escape, help: "back") { app.dialog = none }
     ui.key_help()
+  })
+}
+
+fn menu_row(ponds: Menu, scene: Scene) {
+  ui.row(() => {
+    ui.label(scene.name, width: :fill)
+    if scene.challenge is none { return }
+    if ponds.markbook.tally(scene.name) is some(tally) { ui.label(" {tally}  ") }
+    badge = if ponds.passed.has(scene.name) { "passed ✓" } else { "challenge" }
+    ui.label(badge, align: :right, width: :fixed(9))
   })
 }
 
